@@ -7,7 +7,13 @@ pub fn with_server(scene: fn()) {
   scenarios.run(main.main, settings: ["ADMIN_NAME=ada", "ADMIN_PASSWORD=password of ada"], scene)
 }
 
-pub fn log_in(name: Str) -> TestClient {
+pub fn signed_in(name: Str) -> TestClient {
   login = json.object().put("name", name).put("password", "password of {name}").finish()
   as_user(name).with_login(anonymous().post("/login", login))
+}
+
+pub fn hire(admin: TestClient, name: Str, role: Str) -> TestClient {
+  person = json.object().put("name", name).put("password", "password of {name}").put("role", role)
+  expect admin.post("/people", person.finish()).status() == 201
+  signed_in(name)
 }

@@ -1,15 +1,27 @@
 // The stored data, and the rules that every change to it has to pass. Everyone who can sign in
 // works on the same fleet, and may read all of it.
+import json { Json }
 import server/saved_state { Tx }
 import server/store
 
 pub type Role = admin | operator | analyst | approver
+pub Role is Json
 
 // A name never changes and is never given to someone else, so other rows refer to people by it.
 pub data Person { name: Text, role: Role }
 
+pub data PersonIndexes { name: store.Index<Text>, role: store.Index<Text> }
+
+pub PersonIndexes is store.Indexes<Text, Person> {
+  fn add_keys(edit self, _id: Text, person: Person) {
+    @name.add_unique(person.name)
+    @role.add(person.role.name)
+  }
+}
+
 pub type State {
-  pub people: store.Table<Text, Person> = store.Table(),  // by member id
+  // by member id
+  pub people: store.Table<Text, Person, store.InMemory, PersonIndexes> = store.Table(),
 }
 
 pub State is store.Tables

@@ -1,5 +1,5 @@
-import server/scenarios { anonymous }
-import ../scenes { with_server }
+import server/scenarios { anonymous, as_user }
+import ../scenes { hire, signed_in, with_server }
 
 with scenarios
 
@@ -7,5 +7,41 @@ test "the first admin comes from the settings" {
   with_server(() => {
     expect anonymous().post("/login", `{"name":"ada","password":"password of ada"}`).status() == 200
     expect anonymous().post("/login", `{"name":"ada","password":"a wrong guess"}`).status() == 401
+  })
+}
+
+test "only an admin adds people, and never another admin" {
+  with_server(() => {
+    ada = signed_in("ada")
+    otto = hire(ada, "otto", "operator")
+    eve = `{"name":"eve","password":"password of eve","role":"approver"}`
+    expect anonymous().post("/people", eve).status() == 401
+    expect otto.post("/people", eve).status() == 403
+    expect ada.post("/people", eve.replace("approver", "admin")).status() == 400
+    expect ada.post("/people", eve.replace("eve", "otto")).status() == 409
+    expect otto.get("/people").int_at("items.size") == 2
+  })
+}
+
+test "someone who is disabled is shut out at once" {
+  with_server(() => {
+    ada = signed_in("ada")
+    otto = hire(ada, "otto", "operator")
+    expect otto.post("/people/ada/disable", "").status() == 403
+    expect ada.post("/people/otto/disable", "").status() == 204
+    expect otto.get("/people").status() == 401
+    expect ada.get("/people").contains(`{"name":"otto","role":"operator","disabled":true}`)
+  })
+}
+
+test "a person can replace the password that the admin gave them" {
+  with_server(() => {
+    otto = hire(signed_in("ada"), "otto", "operator")
+    change = `{"old_password":"password of otto","new_password":"known only to me"}`
+    renewed = as_user("otto").with_login(otto.post("/password", change))
+    expect anonymous().post("/login", `{"name":"otto","password":"password of otto"}`).status()
+      == 401
+    expect renewed.post("/logout", "").status() == 204
+    expect renewed.get("/people").status() == 401
   })
 }
