@@ -10,10 +10,12 @@ import server/http
 import server/members
 import server/saved_state
 import ./routes/people
+import ./routes/satellites
 import ./state { Person, database }
 
 fn add_routes(edit router: http.Router<Text>) {
   people.add_routes(edit router)
+  satellites.add_routes(edit router)
   router.health("/healthz", () => true)
 }
 
@@ -25,7 +27,7 @@ pub fn main() {
   system.private_file_modes()
   host = settings.host("HOST") else "127.0.0.1"
   port = settings.port("PORT") else 8080
-  http_config = http.Config { max_body: 65_536, staff_role: 1, logged_params: ["id"] }
+  http_config = http.Config { max_body: 65_536, staff_role: 1, logged_params: ["name", "id"] }
 
   // Check the settings first, since opening the data may upgrade it, and that can't be undone.
   http_config.validate(host)

@@ -1,7 +1,8 @@
 // What the scenario tests share. They run the real server on a simulated network, disk and clock.
 import json
-import server/scenarios { TestClient, anonymous, as_user }
+import server/scenarios { Reply, TestClient, anonymous, as_user }
 import ./main
+import ./samples
 
 pub fn with_server(scene: fn()) {
   scenarios.run(main.main, settings: ["ADMIN_NAME=ada", "ADMIN_PASSWORD=password of ada"], scene)
@@ -17,3 +18,40 @@ pub fn hire(admin: TestClient, name: Str, role: Str) -> TestClient {
   expect admin.post("/people", person.finish()).status() == 201
   signed_in(name)
 }
+
+// Each desk's deputy has the same initial as its primary.
+pub data Crew {
+  ada: TestClient,   // admin
+  otto: TestClient,  // operator
+  ana: TestClient,   // analyst
+  nina: TestClient,  // navigation
+  ned: TestClient,
+  pia: TestClient,  // payload
+  paul: TestClient,
+  dora: TestClient,  // flight director
+  dan: TestClient,
+}
+
+// Adds everyone, and the satellite kestrel.
+pub fn set_up_crew() -> Crew {
+  ada = signed_in("ada")
+  crew = Crew {
+    ada,
+    otto: hire(ada, "otto", "operator"),
+    ana: hire(ada, "ana", "analyst"),
+    nina: hire(ada, "nina", "approver"),
+    ned: hire(ada, "ned", "approver"),
+    pia: hire(ada, "pia", "approver"),
+    paul: hire(ada, "paul", "approver"),
+    dora: hire(ada, "dora", "approver"),
+    dan: hire(ada, "dan", "approver"),
+  }
+
+  expect ada.put("/satellites/kestrel", json.encode(samples.kestrel())).status() == 201
+  crew
+}
+
+pub fn with_crew(scene: fn(Crew)) { with_server(() => scene(set_up_crew())) }
+
+// Returns the status and the error's code, as in "409 burn_pending".
+pub fn refusal(reply: Reply) -> Text { "{reply.status()} {reply.text_at("error")}" }

@@ -3,6 +3,7 @@
 import json { Json }
 import server/saved_state { Tx }
 import server/store
+import ./satellite { Satellite }
 
 pub type Role = admin | operator | analyst | approver
 pub Role is Json
@@ -21,6 +22,7 @@ pub PersonIndexes is store.Indexes<Text, Person> {
 
 pub type State {
   // by member id
+  pub satellites: store.Table<Text, Satellite> = store.Table(),
   pub people: store.Table<Text, Person, store.InMemory, PersonIndexes> = store.Table(),
 }
 
@@ -33,7 +35,7 @@ pub State is saved_state.Stored {
 
   fn rules(before: State, after: State, edit tx: Tx) {
     // A new table won't compile until it's listed here. Give it a rule, or write `name: _`.
-    State { people } = after
+    State { people, satellites: _ } = after
 
     tx.guard_rule(
       "a person's name and role never change",

@@ -1,0 +1,30 @@
+import server/scenarios
+import ../samples { kestrel }
+import ../scenes { refusal, with_crew }
+
+with scenarios
+
+test "only an admin sets up a satellite, and everyone can read it" {
+  with_crew(crew => {
+    wider = json.encode(Satellite { ..kestrel(), limit_m: 2000 })
+    expect refusal(crew.dora.put("/satellites/kestrel", wider)) == "403 wrong_role"
+    expect crew.ada.put("/satellites/kestrel", wider).status() == 200
+    expect crew.ana.get("/satellites/kestrel").int_at("limit_m") == 2000
+    expect crew.ana.get("/satellites").text_at("items.0.name") == "kestrel"
+    expect crew.ana.get("/satellites/osprey").status() == 404
+  })
+}
+
+test "the desks need six different approvers" {
+  with_crew(crew => {
+    settings = json.encode(kestrel())
+    expect refusal(crew.ada.put("/satellites/osprey", settings.replace("paul", "dora")))
+      == "400 shared_seat"
+
+    expect crew.ada.post("/people/paul/disable", "").status() == 204
+    for name in ["ana", "nobody", "paul"] {
+      expect refusal(crew.ada.put("/satellites/osprey", settings.replace("paul", name)))
+        == "400 not_an_approver"
+    }
+  })
+}
