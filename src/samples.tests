@@ -1,6 +1,7 @@
 // Sample values for the tests.
 import ./drift { Burn, Meters, MillimetersPerSecond, Warning }
 import ./satellite { Satellite, Seat }
+import ./situation { KnownWarning, Situation }
 
 // A command takes 2 minutes to send, and has to be on board 10 minutes before its burn.
 pub fn kestrel() -> Satellite {
@@ -32,4 +33,10 @@ pub fn approach(along_m: Meters, revision: Size = 1) -> Warning {
     miss_m: [0, along_m, 0],
     drift: [[0, 0, 0], [0, -3, 0], [0, 0, 0]],
   }
+}
+
+// Kestrel at the start of a scene. Its warnings are named w0, w1 and so on.
+pub fn facing(warnings: [Warning]) -> Situation {
+  known = List.filled_by(warnings.size, i => KnownWarning { id: "w{i}", warning: warnings[i] })
+  Situation { now: after(0s), satellite: kestrel(), warnings: known, fired: [] }
 }
