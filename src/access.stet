@@ -3,11 +3,12 @@ import error
 import server/saved_state { Tx }
 import ./state { Role, State }
 
-pub type Action = set_up_satellite
+pub type Action = set_up_satellite | operate
 
 table may(role: Role, action: Action) -> Bool {
-  :admin | :set_up_satellite => true
-  _      | _                 => false
+  :admin    | :set_up_satellite => true
+  :operator | :operate          => true
+  _         | _                 => false
 }
 
 // Returns the name of the person who is making this change, or fails with 403.

@@ -9,13 +9,17 @@ import server/config
 import server/http
 import server/members
 import server/saved_state
+import ./routes/checks
 import ./routes/people
 import ./routes/satellites
+import ./routes/warnings
 import ./state { Person, database }
 
 fn add_routes(edit router: http.Router<Text>) {
   people.add_routes(edit router)
   satellites.add_routes(edit router)
+  warnings.add_routes(edit router)
+  checks.add_routes(edit router)
   router.health("/healthz", () => true)
 }
 

@@ -1,6 +1,7 @@
 // What the scenario tests share. They run the real server on a simulated network, disk and clock.
 import json
 import server/scenarios { Reply, TestClient, anonymous, as_user }
+import ./drift { Warning }
 import ./main
 import ./samples
 
@@ -55,3 +56,7 @@ pub fn with_crew(scene: fn(Crew)) { with_server(() => scene(set_up_crew())) }
 
 // Returns the status and the error's code, as in "409 burn_pending".
 pub fn refusal(reply: Reply) -> Text { "{reply.status()} {reply.text_at("error")}" }
+
+pub fn Crew.warn(self, id: Str, warning: Warning) -> Reply {
+  @otto.put("/satellites/kestrel/warnings/{id}", json.encode(warning))
+}

@@ -3,7 +3,9 @@
 import json { Json }
 import server/saved_state { Tx }
 import server/store
+import ./drift { Warning }
 import ./satellite { Satellite }
+import ./situation { KnownWarning, Situation }
 
 pub type Role = admin | operator | analyst | approver
 pub Role is Json
@@ -20,9 +22,23 @@ pub PersonIndexes is store.Indexes<Text, Person> {
   }
 }
 
+// How long a row is kept once its time has passed.
+const kept_for = 168h
+
+pub data WarningIndexes { forgotten: store.Due }
+
+pub WarningIndexes is store.Indexes<(Text, Text), Warning> {
+  fn add_keys(edit self, _key: (Text, Text), warning: Warning) {
+    @forgotten.add(warning.closest_at + kept_for)
+  }
+}
+
 pub type State {
   // by member id
   pub satellites: store.Table<Text, Satellite> = store.Table(),
+
+  // By satellite and id.
+  pub warnings: store.Table<(Text, Text), Warning, store.InMemory, WarningIndexes> = store.Table(),
   pub people: store.Table<Text, Person, store.InMemory, PersonIndexes> = store.Table(),
 }
 
@@ -30,16 +46,32 @@ pub State is store.Tables
 
 pub const database = saved_state.Database<State>.new()
 
+// Returns none if there's no such satellite.
+pub fn State.situation(self, name: Str, now: Moment) -> Situation? {
+  satellite = try @satellites.get(name)
+  warnings =
+    @warnings.all().under(name).to_list().map((((_, id), warning)) => KnownWarning { id, warning })
+  Situation { now, satellite, warnings, fired: [] }
+}
+
 pub State is saved_state.Stored {
   keeps_members = true
 
   fn rules(before: State, after: State, edit tx: Tx) {
     // A new table won't compile until it's listed here. Give it a rule, or write `name: _`.
-    State { people, satellites: _ } = after
+    State { people, satellites: _, warnings } = after
 
     tx.guard_rule(
       "a person's name and role never change",
       people.all_old_rows(before.people, _ => false),
+    )
+
+    few_warnings =
+      warnings.all_changes(before.warnings, ((name, _), _, _) => warnings.count_under(name) <= 5000)
+    tx.guard_rule(
+      "a satellite has at most 5,000 warnings",
+      few_warnings,
+      message: "This satellite has 5,000 warnings already.",
     )
   }
 }
