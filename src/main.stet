@@ -10,6 +10,7 @@ import server/http
 import server/members
 import server/saved_state
 import ./routes/checks
+import ./routes/contacts
 import ./routes/people
 import ./routes/satellites
 import ./routes/warnings
@@ -19,6 +20,7 @@ fn add_routes(edit router: http.Router<Text>) {
   people.add_routes(edit router)
   satellites.add_routes(edit router)
   warnings.add_routes(edit router)
+  contacts.add_routes(edit router)
   checks.add_routes(edit router)
   router.health("/healthz", () => true)
 }

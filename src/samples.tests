@@ -1,7 +1,7 @@
 // Sample values for the tests.
 import ./drift { Burn, Meters, MillimetersPerSecond, Warning }
 import ./satellite { Satellite, Seat }
-import ./situation { KnownWarning, Situation }
+import ./situation { Contact, KnownContact, KnownWarning, Situation }
 
 // A command takes 2 minutes to send, and has to be on board 10 minutes before its burn.
 pub fn kestrel() -> Satellite {
@@ -35,8 +35,22 @@ pub fn approach(along_m: Meters, revision: Size = 1) -> Warning {
   }
 }
 
-// Kestrel at the start of a scene. Its warnings are named w0, w1 and so on.
-pub fn facing(warnings: [Warning]) -> Situation {
-  known = List.filled_by(warnings.size, i => KnownWarning { id: "w{i}", warning: warnings[i] })
-  Situation { now: after(0s), satellite: kestrel(), warnings: known, fired: [] }
+pub fn pass(start: Duration, length: Duration = 10m) -> Contact {
+  Contact { station: "Svalbard", starts_at: after(start), ends_at: after(start + length) }
+}
+
+// With these, a command for `nudge` has to start by 8h 8m. Navigation's deadline is then 6h 8m,
+// payload's is 7h 8m, and the director's is 7h 48m.
+pub fn usual_passes() -> List<Contact> { [pass(2h), pass(5h), pass(8h), pass(11h)] }
+
+// Kestrel at the start of a scene. Its warnings are named w0, w1 and so on, and its contacts c0,
+// c1.
+pub fn facing(warnings: [Warning], contacts: [Contact] = usual_passes()) -> Situation {
+  Situation {
+    now: after(0s),
+    satellite: kestrel(),
+    warnings: List.filled_by(warnings.size, i => KnownWarning { id: "w{i}", warning: warnings[i] }),
+    contacts: List.filled_by(contacts.size, i => KnownContact { id: "c{i}", contact: contacts[i] }),
+    fired: [],
+  }
 }

@@ -4,6 +4,7 @@ import server/scenarios { Reply, TestClient, anonymous, as_user }
 import ./drift { Warning }
 import ./main
 import ./samples
+import ./situation { Contact }
 
 pub fn with_server(scene: fn()) {
   scenarios.run(main.main, settings: ["ADMIN_NAME=ada", "ADMIN_PASSWORD=password of ada"], scene)
@@ -59,4 +60,8 @@ pub fn refusal(reply: Reply) -> Text { "{reply.status()} {reply.text_at("error")
 
 pub fn Crew.warn(self, id: Str, warning: Warning) -> Reply {
   @otto.put("/satellites/kestrel/warnings/{id}", json.encode(warning))
+}
+
+pub fn Crew.book(self, id: Str, contact: Contact) -> Reply {
+  @otto.put("/satellites/kestrel/contacts/{id}", json.encode(contact))
 }

@@ -5,7 +5,7 @@ import server/saved_state { Tx }
 import server/store
 import ./drift { Warning }
 import ./satellite { Satellite }
-import ./situation { KnownWarning, Situation }
+import ./situation { Contact, KnownContact, KnownWarning, Situation }
 
 pub type Role = admin | operator | analyst | approver
 pub Role is Json
@@ -33,12 +33,21 @@ pub WarningIndexes is store.Indexes<(Text, Text), Warning> {
   }
 }
 
+pub data ContactIndexes { forgotten: store.Due }
+
+pub ContactIndexes is store.Indexes<(Text, Text), Contact> {
+  fn add_keys(edit self, _key: (Text, Text), contact: Contact) {
+    @forgotten.add(contact.ends_at + kept_for)
+  }
+}
+
 pub type State {
   // by member id
   pub satellites: store.Table<Text, Satellite> = store.Table(),
 
   // By satellite and id.
   pub warnings: store.Table<(Text, Text), Warning, store.InMemory, WarningIndexes> = store.Table(),
+  pub contacts: store.Table<(Text, Text), Contact, store.InMemory, ContactIndexes> = store.Table(),
   pub people: store.Table<Text, Person, store.InMemory, PersonIndexes> = store.Table(),
 }
 
@@ -51,7 +60,9 @@ pub fn State.situation(self, name: Str, now: Moment) -> Situation? {
   satellite = try @satellites.get(name)
   warnings =
     @warnings.all().under(name).to_list().map((((_, id), warning)) => KnownWarning { id, warning })
-  Situation { now, satellite, warnings, fired: [] }
+  contacts =
+    @contacts.all().under(name).to_list().map((((_, id), contact)) => KnownContact { id, contact })
+  Situation { now, satellite, warnings, contacts, fired: [] }
 }
 
 pub State is saved_state.Stored {
@@ -59,7 +70,7 @@ pub State is saved_state.Stored {
 
   fn rules(before: State, after: State, edit tx: Tx) {
     // A new table won't compile until it's listed here. Give it a rule, or write `name: _`.
-    State { people, satellites: _, warnings } = after
+    State { people, satellites: _, warnings, contacts } = after
 
     tx.guard_rule(
       "a person's name and role never change",
@@ -72,6 +83,14 @@ pub State is saved_state.Stored {
       "a satellite has at most 5,000 warnings",
       few_warnings,
       message: "This satellite has 5,000 warnings already.",
+    )
+
+    few_contacts =
+      contacts.all_changes(before.contacts, ((name, _), _, _) => contacts.count_under(name) <= 5000)
+    tx.guard_rule(
+      "a satellite has at most 5,000 contacts",
+      few_contacts,
+      message: "This satellite has 5,000 contacts already.",
     )
   }
 }

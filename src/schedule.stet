@@ -1,0 +1,104 @@
+// Finds the last ground contact that can deliver a burn's command, and works back to deadlines.
+import json { Json }
+import ./satellite { Desk, Satellite }
+import ./situation { KnownContact, Situation }
+
+pub data Deadlines { navigation: Moment, payload: Moment, director: Moment }
+
+pub fn Deadlines.of(self, desk: Desk) -> Moment {
+  match desk {
+    :navigation => @navigation
+    :payload => @payload
+    :director => @director
+  }
+}
+
+pub type Urgency = routine | urgent | last_contact
+pub Urgency is Json
+
+pub data Plan {
+  contact: KnownContact,  // The last one that can deliver the command.
+  send_by: Moment,        // The last moment at which the command can start to go out.
+  deadlines: Deadlines,
+  contacts_left: Int,  // How many can still deliver it, including that one.
+  next_loss: Moment,   // After this, there's one fewer.
+}
+
+pub fn Plan.urgency(self) -> Urgency {
+  match @contacts_left {
+    1 => :last_contact
+    2 => :urgent
+    else => :routine
+  }
+}
+
+// Returns none if no contact can deliver the command any more.
+pub fn plan(situation: Situation, burn_at: Moment) -> Plan? {
+  claim (result is none) == every known in situation.contacts {
+    not delivers(situation, known, burn_at, max(situation.now, known.contact.starts_at))
+  }
+
+  claim if result is some(found) { is_in_time(found, situation, burn_at) }
+
+  // No contact, this one or another, would allow a later start.
+  claim if result is some(found) {
+    every known in situation.contacts {
+      every start: Moment {
+        if delivers(situation, known, burn_at, start) { start <= found.send_by }
+      }
+    }
+  }
+
+  claim if result is some(found) {
+    (satellite, due) = (situation.satellite, found.deadlines)
+    found.send_by - due.director == satellite.director.reserve_s * 1s
+      and due.director - due.payload == satellite.payload.reserve_s * 1s
+      and due.payload - due.navigation == satellite.navigation.reserve_s * 1s
+  }
+
+  satellite = situation.satellite
+  usable = situation.contacts.filter(known => {
+    max(situation.now, known.contact.starts_at) <= latest_start(satellite, known, burn_at)
+  })
+
+  first = try usable.min_by(known => latest_start(satellite, known, burn_at))
+  last = try usable.max_by(known => latest_start(satellite, known, burn_at))
+  send_by = latest_start(satellite, last, burn_at)
+  Plan {
+    contact: last,
+    send_by,
+    deadlines: work_back(satellite, send_by),
+    contacts_left: usable.size,
+    next_loss: latest_start(satellite, first, burn_at),
+  }
+}
+
+fn latest_start(satellite: Satellite, known: KnownContact, burn_at: Moment) -> Moment {
+  min(known.contact.ends_at, burn_at - satellite.arm_s * 1s) - satellite.send_s * 1s
+}
+
+fn work_back(satellite: Satellite, send_by: Moment) -> Deadlines {
+  director = send_by - satellite.director.reserve_s * 1s
+  payload = director - satellite.payload.reserve_s * 1s
+  Deadlines { navigation: payload - satellite.navigation.reserve_s * 1s, payload, director }
+}
+
+// Whether a command that starts to go out at `start` is all sent within the contact, and is on
+// board in time for its burn.
+pub spec fn delivers(
+  situation: Situation,
+  known: KnownContact,
+  burn_at: Moment,
+  start: Moment,
+) -> Bool {
+  finish = start.micros() + situation.satellite.send_s * 1_000_000
+  situation.now <= start
+    and known.contact.starts_at <= start
+    and finish <= known.contact.ends_at.micros()
+    and finish + situation.satellite.arm_s * 1_000_000 <= burn_at.micros()
+}
+
+pub spec fn is_in_time(found: Plan, situation: Situation, burn_at: Moment) -> Bool {
+  situation.contacts.has(found.contact)
+    and delivers(situation, found.contact, burn_at, found.send_by)
+}

@@ -1,0 +1,36 @@
+import ./samples { after, facing, pass, usual_passes }
+import ./situation { Contact }
+
+// The burn is at 10h, so its command has to be on board by 9h 50m, and takes 2 minutes to send.
+fn plan_at(elapsed: Duration, contacts: [Contact]) -> Plan? {
+  plan(Situation { ..facing([], contacts), now: after(elapsed) }, after(10h))
+}
+
+test "the deadlines are worked back from the last contact before the burn" {
+  found = plan_at(0s, usual_passes()) else panic("there are contacts")
+  expect found.contact.id == "c2" and found.send_by == after(8h + 8m)
+  expect found.deadlines
+    == Deadlines { navigation: after(6h + 8m), payload: after(7h + 8m), director: after(7h + 48m) }
+  expect found.contacts_left == 3 and found.next_loss == after(2h + 8m)
+}
+
+// The order of the list doesn't matter, and nor does which contact starts last.
+expect plan_at(0s, usual_passes().reversed())?.contact.id == "c1"
+expect plan_at(0s, [pass(8h, 30m), pass(8h + 5m)])?.contact.id == "c0"
+
+// A contact that's too short is passed over.
+expect plan_at(0s, [pass(2h), pass(8h, 119s)])?.contact.id == "c0"
+expect plan_at(0s, [pass(2h), pass(8h, 120s)])?.contact.id == "c1"
+
+// Only the part of a contact that leaves time to arm is of use.
+expect plan_at(0s, [pass(9h + 45m, 1h)])?.send_by == after(9h + 48m)
+expect plan_at(0s, [pass(9h + 48m + 1ms, 1h)]) is none
+
+// A contact that's under way is of use while enough of it is left.
+expect plan_at(8h + 8m, usual_passes())?.contact.id == "c2"
+expect plan_at(8h + 8m + 1ms, usual_passes()) is none
+expect plan_at(0s, []) is none
+
+expect plan_at(2h, usual_passes())?.urgency() == :routine
+expect plan_at(3h, usual_passes())?.urgency() == :urgent
+expect plan_at(6h, usual_passes())?.urgency() == :last_contact
