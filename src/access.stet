@@ -3,11 +3,12 @@ import error
 import server/saved_state { Tx }
 import ./state { Role, State }
 
-pub type Action = set_up_satellite | operate
+pub type Action = set_up_satellite | operate | propose
 
 table may(role: Role, action: Action) -> Bool {
   :admin    | :set_up_satellite => true
   :operator | :operate          => true
+  :analyst  | :propose          => true
   _         | _                 => false
 }
 

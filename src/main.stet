@@ -9,6 +9,7 @@ import server/config
 import server/http
 import server/members
 import server/saved_state
+import ./routes/cases
 import ./routes/checks
 import ./routes/contacts
 import ./routes/people
@@ -22,6 +23,7 @@ fn add_routes(edit router: http.Router<Text>) {
   warnings.add_routes(edit router)
   contacts.add_routes(edit router)
   checks.add_routes(edit router)
+  cases.add_routes(edit router)
   router.health("/healthz", () => true)
 }
 

@@ -1,7 +1,8 @@
 // What the scenario tests share. They run the real server on a simulated network, disk and clock.
 import json
 import server/scenarios { Reply, TestClient, anonymous, as_user }
-import ./drift { Warning }
+import ./burn_case { Proposal }
+import ./drift { Burn, Warning }
 import ./main
 import ./samples
 import ./situation { Contact }
@@ -56,7 +57,7 @@ pub fn set_up_crew() -> Crew {
 pub fn with_crew(scene: fn(Crew)) { with_server(() => scene(set_up_crew())) }
 
 // Returns the status and the error's code, as in "409 burn_pending".
-pub fn refusal(reply: Reply) -> Text { "{reply.status()} {reply.text_at("error")}" }
+pub fn refused(reply: Reply) -> Text { "{reply.status()} {reply.text_at("error")}" }
 
 pub fn Crew.warn(self, id: Str, warning: Warning) -> Reply {
   @otto.put("/satellites/kestrel/warnings/{id}", json.encode(warning))
@@ -65,3 +66,28 @@ pub fn Crew.warn(self, id: Str, warning: Warning) -> Reply {
 pub fn Crew.book(self, id: Str, contact: Contact) -> Reply {
   @otto.put("/satellites/kestrel/contacts/{id}", json.encode(contact))
 }
+
+// Kestrel has the usual contacts, and an approach "a" at 200 m, which `nudge` solves.
+pub fn with_threat(scene: fn(Crew)) {
+  with_crew(crew => {
+    for i, contact in samples.usual_passes() { expect crew.book("c{i}", contact).status() == 201 }
+    expect crew.warn("a", samples.approach(-200)).status() == 201
+    scene(crew)
+  })
+}
+
+pub fn Crew.propose(self, proposal: Proposal) -> Reply {
+  @ana.post("/satellites/kestrel/cases", json.encode(proposal))
+}
+
+// Returns the new case's path.
+pub fn Crew.open_case(self, burn: Burn = samples.nudge()) -> Text {
+  "/cases/{@propose(Proposal { burn }).text_at("id")}"
+}
+
+// Returns the types of the events in a history or an inbox, with spaces between them.
+pub fn events_in(page: Reply) -> Text {
+  List.filled_by(page.int_at("items.size"), i => page.text_at("items.{i}.event.type")).join(" ")
+}
+
+pub fn Crew.history(self, case: Str) -> Text { events_in(@ana.get("{case}/history")) }

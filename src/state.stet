@@ -3,7 +3,9 @@
 import json { Json }
 import server/saved_state { Tx }
 import server/store
+import ./burn_case { Case }
 import ./drift { Warning }
+import ./event { Event }
 import ./satellite { Satellite }
 import ./situation { Contact, KnownContact, KnownWarning, Situation }
 
@@ -41,6 +43,28 @@ pub ContactIndexes is store.Indexes<(Text, Text), Contact> {
   }
 }
 
+pub data CaseIndexes {
+  listed: store.Index<(Text, Text)>,  // by satellite and status, where "" stands for any
+}
+
+pub CaseIndexes is store.Indexes<Text, Case> {
+  fn add_keys(edit self, _id: Text, case: Case) {
+    @listed.add(("", ""))
+    @listed.add((case.satellite, ""))
+    @listed.add(("", case.status.name))
+    @listed.add((case.satellite, case.status.name))
+  }
+}
+
+// One event in a case's history. `by` is none if the passing of time caused it.
+pub data Entry { case_id: Text, at: Moment, by: Text?, event: Event }
+
+pub data EntryIndexes { case_id: store.Index<Text> }
+
+pub EntryIndexes is store.Indexes<Text, Entry> {
+  fn add_keys(edit self, _id: Text, entry: Entry) { @case_id.add(entry.case_id) }
+}
+
 pub type State {
   // by member id
   pub satellites: store.Table<Text, Satellite> = store.Table(),
@@ -48,6 +72,10 @@ pub type State {
   // By satellite and id.
   pub warnings: store.Table<(Text, Text), Warning, store.InMemory, WarningIndexes> = store.Table(),
   pub contacts: store.Table<(Text, Text), Contact, store.InMemory, ContactIndexes> = store.Table(),
+
+  // By ids that rise with time.
+  pub cases: store.Table<Text, Case, store.InMemory, CaseIndexes> = store.Table(),
+  pub history: store.Table<Text, Entry, store.InMemory, EntryIndexes> = store.Table(),
   pub people: store.Table<Text, Person, store.InMemory, PersonIndexes> = store.Table(),
 }
 
@@ -70,7 +98,9 @@ pub State is saved_state.Stored {
 
   fn rules(before: State, after: State, edit tx: Tx) {
     // A new table won't compile until it's listed here. Give it a rule, or write `name: _`.
-    State { people, satellites: _, warnings, contacts } = after
+    State { people, satellites: _, warnings, contacts, cases: _, history } = after
+
+    tx.guard_rule("history is never rewritten", history.all_old_rows(before.history, _ => false))
 
     tx.guard_rule(
       "a person's name and role never change",

@@ -1,13 +1,13 @@
 import server/scenarios
 import ../samples { kestrel }
-import ../scenes { refusal, with_crew }
+import ../scenes { refused, with_crew }
 
 with scenarios
 
 test "only an admin sets up a satellite, and everyone can read it" {
   with_crew(crew => {
     wider = json.encode(Satellite { ..kestrel(), limit_m: 2000 })
-    expect refusal(crew.dora.put("/satellites/kestrel", wider)) == "403 wrong_role"
+    expect refused(crew.dora.put("/satellites/kestrel", wider)) == "403 wrong_role"
     expect crew.ada.put("/satellites/kestrel", wider).status() == 200
     expect crew.ana.get("/satellites/kestrel").int_at("limit_m") == 2000
     expect crew.ana.get("/satellites").text_at("items.0.name") == "kestrel"
@@ -18,12 +18,12 @@ test "only an admin sets up a satellite, and everyone can read it" {
 test "the desks need six different approvers" {
   with_crew(crew => {
     settings = json.encode(kestrel())
-    expect refusal(crew.ada.put("/satellites/osprey", settings.replace("paul", "dora")))
+    expect refused(crew.ada.put("/satellites/osprey", settings.replace("paul", "dora")))
       == "400 shared_seat"
 
     expect crew.ada.post("/people/paul/disable", "").status() == 204
     for name in ["ana", "nobody", "paul"] {
-      expect refusal(crew.ada.put("/satellites/osprey", settings.replace("paul", name)))
+      expect refused(crew.ada.put("/satellites/osprey", settings.replace("paul", name)))
         == "400 not_an_approver"
     }
   })

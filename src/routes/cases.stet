@@ -1,0 +1,87 @@
+// Proposing burns, and taking them through approval.
+import error
+import server/http { Created, Reply, Request, Response, SignedIn }
+import server/verbs { Verbs }
+import ../access { Action }
+import ../burn_case { Case, Proposal, Status }
+import ../casework
+import ../event { Event }
+import ../refusal { Refusal }
+import ../satellite { Label }
+import ../situation { Situation }
+import ../state { database }
+import ./paging { Page, Wanted }
+import ./views { CaseView, EntryView }
+
+pub fn add_routes(edit router: http.Router<Text>) {
+  router.read("GET /cases", list)
+  router.read("GET /cases/:id", show)
+  router.read("GET /cases/:id/history", history)
+  router.write("POST /cases/:id/withdraw", withdraw)
+
+  // allow(mass-assignment): a Proposal is just the part of a case that the analyst supplies.
+  router.write("POST /satellites/:name/cases", propose)
+}
+
+data Filter is http.Query { satellite: Label? = none, status: Status? = none }
+
+// The newest come first.
+fn list(_: SignedIn<Text>, request: Request, filter: Filter, wanted: Wanted) -> Page<CaseView> {
+  database.read(request, state => {
+    rows = state.cases.all_with_key(
+      it => it.listed,
+      (filter.satellite else "", filter.status?.name else ""),
+    )
+    page = rows.reversed().page(wanted.from, wanted.limit, (id, case) => views.of_case(id, case))
+    Page { items: page.items, next: page.next }
+  })
+}
+
+fn show(_: SignedIn<Text>, id: Str) -> CaseView {
+  views.of_case(id, error.found(database.state().cases.get(id)))
+}
+
+fn history(_: SignedIn<Text>, request: Request, id: Str, wanted: Wanted) -> Page<EntryView> {
+  database.read(request, state => {
+    _ = error.found(state.cases.get(id))
+    rows = state.history.all_with_key(it => it.case_id, id)
+    page = rows.page(wanted.from, wanted.limit, (_, entry) => views.of_entry(entry))
+    Page { items: page.items, next: page.next }
+  })
+}
+
+fn propose(caller: SignedIn<Text>, request: Request, name: Label, proposal: Proposal) -> Response {
+  database.write(request, caller, (state, tx) => {
+    analyst = access.permit(state, tx, :propose)
+    situation = error.found(state.situation(name, tx.now))
+    (case, events) = burn_case.open(situation, name, analyst, proposal) catch e {
+      fail e.to_error()
+    }
+
+    id = tx.new_id()
+    casework.save(edit state, edit tx, id, case, events)
+    Created(views.of_case(id, case)).respond()
+  })
+}
+
+fn withdraw(caller: SignedIn<Text>, request: Request, id: Str) -> Response {
+  act(caller, request, id, :propose, (case, _, _) => case.withdraw())
+}
+
+// Takes one step of a case, and responds with the case. `step` is also given the caller's name.
+fn act(
+  caller: SignedIn<Text>,
+  request: Request,
+  id: Str,
+  action: Action,
+  step: pure fn(edit Case, Situation, Str) -> List<Event> fails Refusal,
+) -> Response {
+  database.write(request, caller, (state, tx) => {
+    name = access.permit(state, tx, action)
+    var case = error.found(state.cases.get(id))
+    situation = state.situation(case.satellite, tx.now) else panic("a satellite is never removed")
+    events = step(edit case, situation, name) catch e { fail e.to_error() }
+    casework.save(edit state, edit tx, id, case, events)
+    http.json_of(200, views.of_case(id, case))
+  })
+}
