@@ -3,13 +3,19 @@
 import json { Json }
 import server/store
 import ./drift { Burn }
-import ./event { Event, Figures, Reason }
+import ./event { Event, Figures, Reason, Replanning }
 import ./refusal { Refusal }
 import ./review { Prediction, passes, verdict }
 import ./schedule { Plan }
 import ./situation { Situation }
 
-pub type Status = in_review | withdrawn
+pub type Status =
+  | in_review
+  | blocked   // The latest warnings don't let it pass its review.
+  | canceled  // No threat is left. It's reopened if one returns that the burn would deal with.
+  | expired   // No contact can deliver its command any more.
+  | withdrawn
+
 pub Status is Json
 
 // Giving a reason for an emergency asks for emergency review.
@@ -23,6 +29,7 @@ pub type Case {
   pub readonly proposer: Text,
   pub readonly proposal: Proposal,
   pub readonly status: Status = :in_review,
+  pub readonly round: Int = 1,  // It goes up each time that the case is reopened.
   pub readonly concerns: List<Prediction>,
   pub readonly plan: Plan?,  // It has one for as long as its command may yet be sent.
 }
@@ -40,6 +47,56 @@ pub fn open(
   if not passes(found, proposal.is_emergency()) { fail Refusal.of_verdict(found) }
   plan = schedule.plan(situation, proposal.burn.at) else fail Refusal.no_contact
   (Case { satellite, proposer, proposal, concerns, plan }, [:proposed(Figures { concerns })])
+}
+
+// Brings the case up to date with the warnings, the contacts and the time.
+pub fn Case.update(edit self, situation: Situation) -> List<Event> {
+  previous = copy @plan else return []
+  plan = schedule.plan(situation, @proposal.burn.at) else {
+    was_canceled = @status is :canceled
+    @close(if was_canceled { :canceled } else { :expired })
+    return if was_canceled { [] } else { [:expired] }
+  }
+
+  @plan = plan
+  var events = @reassess(situation)
+  if @status is not :canceled
+      and (plan.contact.id != previous.contact.id or plan.send_by != previous.send_by) {
+    events.push(:replanned(Replanning { contact: plan.contact.id, send_by: plan.send_by }))
+  }
+
+  events
+}
+
+fn Case.reassess(edit self, situation: Situation) -> List<Event> {
+  concerns = review.concerns(situation, @proposal.burn)
+  is_same = @has_same_concerns(concerns, situation.now)
+  found = verdict(concerns)
+  @concerns = concerns
+  if passes(found, @proposal.is_emergency()) {
+    if is_same and @status is :in_review { return [] }
+    @status = :in_review
+    @round += 1
+    return [:reopened(Figures { concerns })]
+  }
+
+  status: Status = if found is :no_threat or @status is :canceled { :canceled } else { :blocked }
+  if status == @status { return [] }
+  @status = status
+  if status is :canceled { [:canceled] } else { [:blocked(Figures { concerns })] }
+}
+
+// An approach that has simply gone by isn't news.
+fn Case.has_same_concerns(self, latest: [Prediction], now: Moment) -> Bool {
+  latest == @concerns.filter(each => each.closest_at >= now)
+}
+
+// Returns the next time at which `update` would change the case, if nothing else happens first.
+pub fn Case.wakes_at(self) -> Moment? {
+  var last_quiet = (try @plan).next_loss
+  for concern in @concerns { last_quiet = min(last_quiet, concern.closest_at) }
+
+  last_quiet + 1ms
 }
 
 pub fn Case.withdraw(edit self) -> List<Event> {

@@ -8,6 +8,16 @@ pub type Reason = Text
 // A case keeps only its latest concerns, so its history has the earlier ones.
 pub data Figures { concerns: List<Prediction> }
 
-pub type Event = proposed(Figures) | withdrawn
+// The contact that a case is now tied to.
+pub data Replanning { contact: Text, send_by: Moment }
+
+pub type Event =
+  | proposed(Figures)
+  | reopened(Figures)
+  | blocked(Figures)
+  | canceled
+  | replanned(Replanning)
+  | expired
+  | withdrawn
 
 pub Event is Json { tag = :member("type") }

@@ -91,3 +91,5 @@ pub fn events_in(page: Reply) -> Text {
 }
 
 pub fn Crew.history(self, case: Str) -> Text { events_in(@ana.get("{case}/history")) }
+
+pub fn Crew.status(self, case: Str) -> Text { @ana.get(case).text_at("status") }

@@ -45,6 +45,8 @@ pub ContactIndexes is store.Indexes<(Text, Text), Contact> {
 
 pub data CaseIndexes {
   listed: store.Index<(Text, Text)>,  // by satellite and status, where "" stands for any
+  watched: store.Index<Text>,         // by satellite, for as long as news can change the case
+  wakes: store.Due,
 }
 
 pub CaseIndexes is store.Indexes<Text, Case> {
@@ -53,6 +55,8 @@ pub CaseIndexes is store.Indexes<Text, Case> {
     @listed.add((case.satellite, ""))
     @listed.add(("", case.status.name))
     @listed.add((case.satellite, case.status.name))
+    if case.plan is not none { @watched.add(case.satellite) }
+    @wakes.add(case.wakes_at())
   }
 }
 
@@ -98,7 +102,7 @@ pub State is saved_state.Stored {
 
   fn rules(before: State, after: State, edit tx: Tx) {
     // A new table won't compile until it's listed here. Give it a rule, or write `name: _`.
-    State { people, satellites: _, warnings, contacts, cases: _, history } = after
+    State { people, satellites: _, warnings, contacts, cases, history } = after
 
     tx.guard_rule("history is never rewritten", history.all_old_rows(before.history, _ => false))
 
@@ -121,6 +125,18 @@ pub State is saved_state.Stored {
       "a satellite has at most 5,000 contacts",
       few_contacts,
       message: "This satellite has 5,000 contacts already.",
+    )
+
+    // Each of them is checked again whenever a warning arrives.
+    few_cases = cases.all_new_values(
+      before.cases,
+      case => case.satellite,
+      name => cases.count_by(it => it.watched, name) <= 20,
+    )
+    tx.guard_rule(
+      "a satellite has at most 20 open cases",
+      few_cases,
+      message: "This satellite has 20 open cases. Withdraw one first.",
     )
   }
 }

@@ -1,6 +1,7 @@
 // Proposing burns, and taking them through approval.
 import error
 import server/http { Created, Reply, Request, Response, SignedIn }
+import server/jobs
 import server/verbs { Verbs }
 import ../access { Action }
 import ../burn_case { Case, Proposal, Status }
@@ -21,6 +22,10 @@ pub fn add_routes(edit router: http.Router<Text>) {
 
   // allow(mass-assignment): a Proposal is just the part of a case that the analyst supplies.
   router.write("POST /satellites/:name/cases", propose)
+
+  router.background(
+    () => jobs.when_due(database, state => state.cases.times(it => it.wakes), casework.wake)
+  )
 }
 
 data Filter is http.Query { satellite: Label? = none, status: Status? = none }
@@ -79,7 +84,7 @@ fn act(
   database.write(request, caller, (state, tx) => {
     name = access.permit(state, tx, action)
     var case = error.found(state.cases.get(id))
-    situation = state.situation(case.satellite, tx.now) else panic("a satellite is never removed")
+    situation = casework.situation_of(state, tx, case.satellite)
     events = step(edit case, situation, name) catch e { fail e.to_error() }
     casework.save(edit state, edit tx, id, case, events)
     http.json_of(200, views.of_case(id, case))

@@ -6,6 +6,7 @@ import server/http { Request, Response, SignedIn }
 import server/jobs
 import server/verbs { Verbs }
 import ../access
+import ../casework
 import ../satellite { Label }
 import ../situation { Contact }
 import ../state { database }
@@ -54,6 +55,7 @@ fn book(
     _ = error.found(state.satellites.get(name))
     status: u16 = if state.contacts.has((name, id)) { 200 } else { 201 }
     state.contacts.put((name, id), contact)
+    casework.update_satellite(edit state, edit tx, name)
     http.json_of(status, view(id, contact))
   })
 }
@@ -63,6 +65,7 @@ fn remove(caller: SignedIn<Text>, request: Request, name: Label, id: Label) -> R
     _ = access.permit(state, tx, :operate)
     _ = error.found(state.contacts.get((name, id)))
     state.contacts.remove((name, id))
+    casework.update_satellite(edit state, edit tx, name)
     http.empty(204)
   })
 }

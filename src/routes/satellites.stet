@@ -6,6 +6,7 @@ import server/http { Request, Response, SignedIn }
 import server/saved_state { Tx }
 import server/verbs { Verbs }
 import ../access
+import ../casework
 import ../satellite { Label, Satellite }
 import ../state { State, database }
 import ./paging { Page, Wanted }
@@ -41,6 +42,7 @@ fn set_up(caller: SignedIn<Text>, request: Request, name: Label, settings: Satel
     check_approvers(state, tx, settings.approvers())
     status: u16 = if state.satellites.has(name) { 200 } else { 201 }
     state.satellites.put(name, settings)
+    casework.update_satellite(edit state, edit tx, name)
     http.json_of(status, view(name, settings))
   })
 }

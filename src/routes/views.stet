@@ -33,6 +33,7 @@ pub data CaseView {
   burn: Burn,
   emergency: Text?,
   status: Status,
+  round: Int,
   verdict: Verdict,
   concerns: List<Prediction>,
   plan: PlanView?,
@@ -48,6 +49,7 @@ pub fn of_case(id: Str, case: Case) -> CaseView {
     burn: case.proposal.burn,
     emergency: case.proposal.emergency,
     status: case.status,
+    round: case.round,
     verdict: review.verdict(case.concerns),
     concerns: case.concerns,
     plan: case.plan.map(plan => of_plan(plan)),

@@ -6,6 +6,7 @@ import server/http { Request, Response, SignedIn }
 import server/jobs
 import server/verbs { Verbs }
 import ../access
+import ../casework
 import ../drift { Warning }
 import ../satellite { Label }
 import ../state { database }
@@ -62,6 +63,7 @@ fn report(
     }
 
     state.warnings.put((name, id), warning)
+    casework.update_satellite(edit state, edit tx, name)
     http.json_of(if earlier is none { 201 } else { 200 }, view(id, warning))
   })
 }

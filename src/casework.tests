@@ -1,0 +1,103 @@
+import json
+import server/scenarios { wait }
+import ./burn_case { Proposal }
+import ./drift { Warning }
+import ./samples { after, approach, kestrel, nudge, pass }
+import ./satellite { Satellite }
+import ./scenes { refused, with_threat }
+
+with scenarios
+
+test "a warning reopens a case only if it changes what's at stake" {
+  with_threat(crew => {
+    case = crew.open_case()
+    _ = crew.warn("a", approach(-200, revision: 2))
+    _ = crew.warn("far", approach(9000))
+    _ = crew.warn("far", approach(8000, revision: 2))
+    expect crew.history(case) == "proposed"
+
+    _ = crew.warn("a", approach(-150, revision: 3))
+    shown = crew.ana.get(case)
+    expect shown.int_at("round") == 2 and shown.int_at("concerns.0.after_m") == 1650
+    expect crew.history(case) == "proposed reopened"
+  })
+}
+
+test "a new approach in the burn's path blocks the case until it's withdrawn" {
+  with_threat(crew => {
+    case = crew.open_case()
+    _ = crew.warn("b", approach(2300))
+    expect crew.status(case) == "blocked"
+      and crew.ana.get(case).text_at("verdict") == "creates_risk"
+
+    _ = crew.warn("b", Warning { ..approach(2300, revision: 2), withdrawn: true })
+    expect crew.status(case) == "in_review" and crew.history(case) == "proposed blocked reopened"
+  })
+}
+
+test "a case is canceled when its threat goes, and reopened if that returns in time" {
+  with_threat(crew => {
+    case = crew.open_case()
+    _ = crew.warn("a", approach(-3000, revision: 2))
+    expect crew.status(case) == "canceled"
+    _ = crew.warn("a", approach(900, revision: 3))  // The burn would make this one worse.
+    expect crew.status(case) == "canceled"
+    _ = crew.warn("a", approach(-300, revision: 4))
+    expect crew.status(case) == "in_review"
+
+    _ = crew.warn("a", approach(-3000, revision: 5))
+    wait(9h)
+    _ = crew.warn("a", approach(-300, revision: 6))
+    expect crew.history(case) == "proposed canceled reopened canceled"
+  })
+}
+
+test "a change to the limit is applied to open cases" {
+  with_threat(crew => {
+    case = crew.open_case()
+    _ = crew.ada.put("/satellites/kestrel", json.encode(Satellite { ..kestrel(), limit_m: 2000 }))
+    expect crew.status(case) == "blocked"
+  })
+}
+
+test "a case follows the last contact that can deliver its command" {
+  with_threat(crew => {
+    case = crew.open_case()
+    _ = crew.book("late", pass(9h))
+    expect crew.ana.get(case).text_at("plan.contact.id") == "late"
+    _ = crew.book("late", pass(9h, 1m))
+    expect crew.ana.get(case).text_at("plan.contact.id") == "c2"
+
+    for id in ["c0", "c1", "c2"] { _ = crew.otto.delete("/satellites/kestrel/contacts/{id}") }
+    expect crew.status(case) == "expired" and crew.ana.get(case).json_at("plan") == "null"
+  })
+}
+
+test "a case expires by itself once it's too late to send" {
+  with_threat(crew => {
+    case = crew.open_case()
+    wait(8h + 7m)
+    expect crew.status(case) == "in_review"
+    wait(2m)
+    expect crew.status(case) == "expired"
+  })
+}
+
+test "a case that an earlier approach blocks is reopened once that has gone by" {
+  with_threat(crew => {
+    case = crew.open_case()
+    _ = crew.warn("soon", Warning { ..approach(500), closest_at: after(1h) })
+    expect crew.status(case) == "blocked"
+    wait(61m)
+    expect crew.status(case) == "in_review"
+  })
+}
+
+test "a satellite has at most 20 open cases" {
+  with_threat(crew => {
+    cases = List.filled_by(20, _ => crew.open_case())
+    expect crew.propose(Proposal { burn: nudge() }).status() == 409
+    _ = crew.ana.post("{cases[0]}/withdraw", "")
+    expect crew.propose(Proposal { burn: nudge() }).status() == 201
+  })
+}
