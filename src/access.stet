@@ -3,12 +3,13 @@ import error
 import server/saved_state { Tx }
 import ./state { Role, State }
 
-pub type Action = set_up_satellite | operate | propose
+pub type Action = set_up_satellite | operate | propose | sign
 
 table may(role: Role, action: Action) -> Bool {
   :admin    | :set_up_satellite => true
   :operator | :operate          => true
   :analyst  | :propose          => true
+  :approver | :sign             => true
   _         | _                 => false
 }
 

@@ -3,26 +3,38 @@
 import json { Json }
 import server/store
 import ./drift { Burn }
-import ./event { Event, Figures, Reason, Replanning }
+import ./event { Approved, Event, Figures, Reason, Rejected, Replanning }
 import ./refusal { Refusal }
 import ./review { Prediction, passes, verdict }
+import ./satellite { Desk, Label, Satellite }
 import ./schedule { Plan }
 import ./situation { Situation }
 
 pub type Status =
   | in_review
-  | blocked   // The latest warnings don't let it pass its review.
-  | canceled  // No threat is left. It's reopened if one returns that the burn would deal with.
-  | expired   // No contact can deliver its command any more.
+  | authorized  // All three desks have signed.
+  | blocked     // The latest warnings don't let it pass its review.
+  | canceled    // No threat is left. It's reopened if one returns that the burn would deal with.
+  | expired     // No contact can deliver its command any more.
+  | rejected
   | withdrawn
 
 pub Status is Json
+
+pub fn Status.is_pending(self) -> Bool { self is :authorized }
 
 // Giving a reason for an emergency asks for emergency review.
 pub data Proposal { burn: Burn, emergency: Reason? = none }
 pub Proposal is Json
 
 pub fn Proposal.is_emergency(self) -> Bool { @emergency is not none }
+
+// A signature is for one round, so that it can't land on figures that its signer hasn't seen.
+pub data Approval { round: Int, accepts: List<Label> = [] }
+pub Approval is Json
+
+pub data Signature { desk: Desk, by: Text, at: Moment }
+pub Signature is Json
 
 pub type Case {
   pub readonly satellite: Text,
@@ -32,6 +44,7 @@ pub type Case {
   pub readonly round: Int = 1,  // It goes up each time that the case is reopened.
   pub readonly concerns: List<Prediction>,
   pub readonly plan: Plan?,  // It has one for as long as its command may yet be sent.
+  pub readonly signatures: List<Signature> = [],  // for this round
 }
 
 pub Case is store.Row
@@ -74,8 +87,9 @@ fn Case.reassess(edit self, situation: Situation) -> List<Event> {
   found = verdict(concerns)
   @concerns = concerns
   if passes(found, @proposal.is_emergency()) {
-    if is_same and @status is :in_review { return [] }
+    if is_same and @status is :in_review | :authorized { return [] }
     @status = :in_review
+    @signatures = []
     @round += 1
     return [:reopened(Figures { concerns })]
   }
@@ -83,6 +97,7 @@ fn Case.reassess(edit self, situation: Situation) -> List<Event> {
   status: Status = if found is :no_threat or @status is :canceled { :canceled } else { :blocked }
   if status == @status { return [] }
   @status = status
+  @signatures = []
   if status is :canceled { [:canceled] } else { [:blocked(Figures { concerns })] }
 }
 
@@ -97,6 +112,51 @@ pub fn Case.wakes_at(self) -> Moment? {
   for concern in @concerns { last_quiet = min(last_quiet, concern.closest_at) }
 
   last_quiet + 1ms
+}
+
+// Signs for the desk that this person sits at. The director's signature authorizes the burn.
+pub fn Case.approve(edit self, situation: Situation, name: Str, approval: Approval) -> List<Event> {
+  var events = @update(situation)
+  desk = @desk_of(situation.satellite, name)
+  if @status is not :in_review { fail Refusal.wrong_status }
+  if approval.round != @round { fail Refusal.old_round }
+  if @signatures.any(each => each.desk == desk or each.by == name) { fail Refusal.already_signed }
+  if Int(desk) != @signatures.size { fail Refusal.out_of_turn }
+  if not @is_accepted(desk, approval.accepts) { fail Refusal.risk_not_accepted }
+  if desk is :director and situation.has_pending_burn { fail Refusal.burn_pending }
+
+  @signatures.push(Signature { desk, by: name, at: situation.now })
+  events.push(:approved(Approved { desk, round: @round, accepts: approval.accepts.map(id => id) }))
+  if desk is :director {
+    @status = :authorized
+    events.push(:authorized)
+  }
+
+  events
+}
+
+fn Case.is_accepted(self, desk: Desk, accepts: [Label]) -> Bool {
+  if desk is not :director { return accepts.is_empty() }
+  risks = @concerns.filter(each => each.ends_inside())
+  accepts.size == risks.size and risks.all(risk => accepts.any(id => id == risk.warning))
+}
+
+// Any desk can stop a burn, in or out of turn, until its command is sent.
+pub fn Case.reject(edit self, situation: Situation, name: Str, reason: Reason) -> List<Event> {
+  var events = @update(situation)
+  desk = @desk_of(situation.satellite, name)
+  if @plan is none { fail Refusal.wrong_status }
+  @close(:rejected)
+  events.push(:rejected(Rejected { desk, reason }))
+  events
+}
+
+fn Case.desk_of(self, satellite: Satellite, name: Str) -> Desk {
+  for desk in Desk.all {
+    if satellite.seat(desk).primary == name { return desk }
+  }
+
+  fail Refusal.not_at_a_desk
 }
 
 pub fn Case.withdraw(edit self) -> List<Event> {

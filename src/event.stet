@@ -1,6 +1,7 @@
 // What can happen to a case.
 import json { Json }
 import ./review { Prediction }
+import ./satellite { Desk }
 
 pub type Reason = Text
   where not it.is_blank() and it.size <= 2000, "must have 1 to 2,000 bytes, and not be blank"
@@ -11,12 +12,19 @@ pub data Figures { concerns: List<Prediction> }
 // The contact that a case is now tied to.
 pub data Replanning { contact: Text, send_by: Moment }
 
+// `accepts` is the warnings that the director agreed to leave inside the limit.
+pub data Approved { desk: Desk, round: Int, accepts: List<Text> }
+pub data Rejected { desk: Desk, reason: Reason }
+
 pub type Event =
   | proposed(Figures)
   | reopened(Figures)
   | blocked(Figures)
   | canceled
   | replanned(Replanning)
+  | approved(Approved)
+  | authorized
+  | rejected(Rejected)
   | expired
   | withdrawn
 

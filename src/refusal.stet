@@ -2,13 +2,19 @@
 import error
 import ./review { Verdict }
 
-pub table Refusal | status: u16 | message: error.Sentence {
-  no_threat       | 409         | "No known approach is inside the limit."
-  no_help         | 409         | "The burn doesn't widen any approach that's inside the limit."
-  creates_risk    | 409         | "The burn brings another approach inside the limit."
-  leaves_risk     | 409         | "The burn leaves an approach inside the limit."
-  no_contact      | 409         | "No contact can deliver the command before the burn."
-  wrong_status    | 409         | "The case's status doesn't allow that."
+pub table Refusal   | status: u16 | message: error.Sentence {
+  no_threat         | 409         | "No known approach is inside the limit."
+  no_help           | 409         | "The burn doesn't widen any approach that's inside the limit."
+  creates_risk      | 409         | "The burn brings another approach inside the limit."
+  leaves_risk       | 409         | "The burn leaves an approach inside the limit."
+  no_contact        | 409         | "No contact can deliver the command before the burn."
+  wrong_status      | 409         | "The case's status doesn't allow that."
+  not_at_a_desk     | 403         | "You don't sit at any of this satellite's desks."
+  old_round         | 409         | "That isn't the case's current round. Look at its figures again."
+  already_signed    | 409         | "You or your desk have signed this round already."
+  out_of_turn       | 409         | "An earlier desk has yet to sign."
+  risk_not_accepted | 409         | "The director, and nobody else, lists in accepts each warning that ends up inside the limit."
+  burn_pending      | 409         | "This satellite already has an authorized burn pending."
 }
 
 pub fn Refusal.of_verdict(verdict: Verdict) -> Refusal {

@@ -52,5 +52,6 @@ pub fn facing(warnings: [Warning], contacts: [Contact] = usual_passes()) -> Situ
     warnings: List.filled_by(warnings.size, i => KnownWarning { id: "w{i}", warning: warnings[i] }),
     contacts: List.filled_by(contacts.size, i => KnownContact { id: "c{i}", contact: contacts[i] }),
     fired: [],
+    has_pending_burn: false,
   }
 }

@@ -93,3 +93,17 @@ pub fn events_in(page: Reply) -> Text {
 pub fn Crew.history(self, case: Str) -> Text { events_in(@ana.get("{case}/history")) }
 
 pub fn Crew.status(self, case: Str) -> Text { @ana.get(case).text_at("status") }
+
+pub fn sign(approver: TestClient, case: Str, round: Int = 1) -> Reply {
+  approver.post("{case}/approve", json.object().put("round", round).finish())
+}
+
+// Has the desks before the director's sign.
+pub fn Crew.sign_up_to_director(self, case: Str, round: Int = 1) {
+  expect sign(@nina, case, round).status() == 200 and sign(@pia, case, round).status() == 200
+}
+
+pub fn Crew.authorize(self, case: Str, round: Int = 1) {
+  @sign_up_to_director(case, round)
+  expect sign(@dora, case, round).text_at("status") == "authorized"
+}

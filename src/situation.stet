@@ -18,4 +18,5 @@ pub data Situation {
   warnings: List<KnownWarning>,  // in order of id
   contacts: List<KnownContact>,
   fired: List<Burn>,  // the burns that it has already made
+  has_pending_burn: Bool,
 } where now >= Moment.epoch()  // so that working back from a time can't run off the calendar

@@ -46,6 +46,7 @@ pub ContactIndexes is store.Indexes<(Text, Text), Contact> {
 pub data CaseIndexes {
   listed: store.Index<(Text, Text)>,  // by satellite and status, where "" stands for any
   watched: store.Index<Text>,         // by satellite, for as long as news can change the case
+  pending: store.Index<Text>,         // by satellite
   wakes: store.Due,
 }
 
@@ -56,6 +57,7 @@ pub CaseIndexes is store.Indexes<Text, Case> {
     @listed.add(("", case.status.name))
     @listed.add((case.satellite, case.status.name))
     if case.plan is not none { @watched.add(case.satellite) }
+    if case.status.is_pending() { @pending.add_unique(case.satellite) }
     @wakes.add(case.wakes_at())
   }
 }
@@ -94,7 +96,8 @@ pub fn State.situation(self, name: Str, now: Moment) -> Situation? {
     @warnings.all().under(name).to_list().map((((_, id), warning)) => KnownWarning { id, warning })
   contacts =
     @contacts.all().under(name).to_list().map((((_, id), contact)) => KnownContact { id, contact })
-  Situation { now, satellite, warnings, contacts, fired: [] }
+  has_pending_burn = @cases.count_by(it => it.pending, name) > 0
+  Situation { now, satellite, warnings, contacts, fired: [], has_pending_burn }
 }
 
 pub State is saved_state.Stored {

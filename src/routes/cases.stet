@@ -1,12 +1,13 @@
 // Proposing burns, and taking them through approval.
 import error
+import json { Json }
 import server/http { Created, Reply, Request, Response, SignedIn }
 import server/jobs
 import server/verbs { Verbs }
 import ../access { Action }
-import ../burn_case { Case, Proposal, Status }
+import ../burn_case { Approval, Case, Proposal, Status }
 import ../casework
-import ../event { Event }
+import ../event { Event, Reason }
 import ../refusal { Refusal }
 import ../satellite { Label }
 import ../situation { Situation }
@@ -18,6 +19,8 @@ pub fn add_routes(edit router: http.Router<Text>) {
   router.read("GET /cases", list)
   router.read("GET /cases/:id", show)
   router.read("GET /cases/:id/history", history)
+  router.write("POST /cases/:id/approve", approve)
+  router.write("POST /cases/:id/reject", reject)
   router.write("POST /cases/:id/withdraw", withdraw)
 
   // allow(mass-assignment): a Proposal is just the part of a case that the analyst supplies.
@@ -67,6 +70,28 @@ fn propose(caller: SignedIn<Text>, request: Request, name: Label, proposal: Prop
     casework.save(edit state, edit tx, id, case, events)
     Created(views.of_case(id, case)).respond()
   })
+}
+
+fn approve(caller: SignedIn<Text>, request: Request, id: Str, approval: Approval) -> Response {
+  act(
+    caller,
+    request,
+    id,
+    :sign,
+    (case, situation, name) => case.approve(situation, name, approval),
+  )
+}
+
+data Rejection is Json { reason: Reason }
+
+fn reject(caller: SignedIn<Text>, request: Request, id: Str, rejection: Rejection) -> Response {
+  act(
+    caller,
+    request,
+    id,
+    :sign,
+    (case, situation, name) => case.reject(situation, name, rejection.reason),
+  )
 }
 
 fn withdraw(caller: SignedIn<Text>, request: Request, id: Str) -> Response {

@@ -1,6 +1,6 @@
 // How cases and their history are sent.
 import json { Json }
-import ../burn_case { Case, Status }
+import ../burn_case { Case, Signature, Status }
 import ../drift { Burn }
 import ../event { Event }
 import ../review { Prediction, Verdict }
@@ -37,6 +37,7 @@ pub data CaseView {
   verdict: Verdict,
   concerns: List<Prediction>,
   plan: PlanView?,
+  signatures: List<Signature>,
 }
 
 pub CaseView is Json { writes_null = true }
@@ -53,6 +54,7 @@ pub fn of_case(id: Str, case: Case) -> CaseView {
     verdict: review.verdict(case.concerns),
     concerns: case.concerns,
     plan: case.plan.map(plan => of_plan(plan)),
+    signatures: case.signatures,
   }
 }
 
