@@ -3,11 +3,11 @@
 import json { Json }
 import server/store
 import ./drift { Burn }
-import ./event { Approved, Event, Figures, Reason, Rejected, Replanning }
+import ./event { Approved, DeputyCall, Escalation, Event, Figures, Reason, Rejected, Replanning }
 import ./refusal { Refusal }
 import ./review { Prediction, passes, verdict }
 import ./satellite { Desk, Label, Satellite }
-import ./schedule { Plan }
+import ./schedule { Plan, Urgency }
 import ./situation { Situation }
 
 pub type Status =
@@ -45,6 +45,7 @@ pub type Case {
   pub readonly concerns: List<Prediction>,
   pub readonly plan: Plan?,  // It has one for as long as its command may yet be sent.
   pub readonly signatures: List<Signature> = [],  // for this round
+  pub readonly deputies_called: List<Desk> = [],  // for this round
 }
 
 pub Case is store.Row
@@ -59,26 +60,56 @@ pub fn open(
   found = verdict(concerns)
   if not passes(found, proposal.is_emergency()) { fail Refusal.of_verdict(found) }
   plan = schedule.plan(situation, proposal.burn.at) else fail Refusal.no_contact
-  (Case { satellite, proposer, proposal, concerns, plan }, [:proposed(Figures { concerns })])
+
+  var case = Case { satellite, proposer, proposal, concerns, plan }
+  var events: List<Event> = [:proposed(Figures { concerns })]
+  events += escalation(:routine, plan.urgency())
+  events += case.call_deputies(situation)
+  (case, events)
 }
 
 // Brings the case up to date with the warnings, the contacts and the time.
 pub fn Case.update(edit self, situation: Situation) -> List<Event> {
   previous = copy @plan else return []
+  was_canceled = @status is :canceled
   plan = schedule.plan(situation, @proposal.burn.at) else {
-    was_canceled = @status is :canceled
     @close(if was_canceled { :canceled } else { :expired })
     return if was_canceled { [] } else { [:expired] }
   }
 
   @plan = plan
   var events = @reassess(situation)
-  if @status is not :canceled
-      and (plan.contact.id != previous.contact.id or plan.send_by != previous.send_by) {
+  if @status is :canceled { return events }
+
+  if plan.contact.id != previous.contact.id or plan.send_by != previous.send_by {
     events.push(:replanned(Replanning { contact: plan.contact.id, send_by: plan.send_by }))
   }
 
+  events += escalation(if was_canceled { :routine } else { previous.urgency() }, plan.urgency())
+  events += @call_deputies(situation)
   events
+}
+
+fn escalation(previous: Urgency, urgency: Urgency) -> List<Event> {
+  if Int(urgency) > Int(previous) { [:escalated(Escalation { urgency })] } else { [] }
+}
+
+fn Case.call_deputies(edit self, situation: Situation) -> List<Event> {
+  overdue = Desk.all.filter(desk => @running_deadline(desk) is some(due) and situation.now > due)
+  @deputies_called += overdue
+  overdue.map(desk => Event.deputy_called(DeputyCall {
+    desk,
+    deputy: situation.satellite.seat(desk).deputy,
+  }))
+}
+
+// Returns none unless the case is waiting for this desk, and has yet to call in its deputy.
+fn Case.running_deadline(self, desk: Desk) -> Moment? {
+  if @status is not :in_review or Int(desk) < @signatures.size or @deputies_called.has(desk) {
+    return none
+  }
+
+  (try @plan).deadlines.of(desk)
 }
 
 fn Case.reassess(edit self, situation: Situation) -> List<Event> {
@@ -88,17 +119,21 @@ fn Case.reassess(edit self, situation: Situation) -> List<Event> {
   @concerns = concerns
   if passes(found, @proposal.is_emergency()) {
     if is_same and @status is :in_review | :authorized { return [] }
-    @status = :in_review
-    @signatures = []
+    @start_over(:in_review)
     @round += 1
     return [:reopened(Figures { concerns })]
   }
 
   status: Status = if found is :no_threat or @status is :canceled { :canceled } else { :blocked }
   if status == @status { return [] }
+  @start_over(status)
+  if status is :canceled { [:canceled] } else { [:blocked(Figures { concerns })] }
+}
+
+fn Case.start_over(edit self, status: Status) {
   @status = status
   @signatures = []
-  if status is :canceled { [:canceled] } else { [:blocked(Figures { concerns })] }
+  @deputies_called = []
 }
 
 // An approach that has simply gone by isn't news.
@@ -110,6 +145,9 @@ fn Case.has_same_concerns(self, latest: [Prediction], now: Moment) -> Bool {
 pub fn Case.wakes_at(self) -> Moment? {
   var last_quiet = (try @plan).next_loss
   for concern in @concerns { last_quiet = min(last_quiet, concern.closest_at) }
+  for desk in Desk.all {
+    if @running_deadline(desk) is some(due) { last_quiet = min(last_quiet, due) }
+  }
 
   last_quiet + 1ms
 }
@@ -153,7 +191,12 @@ pub fn Case.reject(edit self, situation: Situation, name: Str, reason: Reason) -
 
 fn Case.desk_of(self, satellite: Satellite, name: Str) -> Desk {
   for desk in Desk.all {
-    if satellite.seat(desk).primary == name { return desk }
+    seat = satellite.seat(desk)
+    if seat.primary == name { return desk }
+    if seat.deputy == name {
+      if not @deputies_called.has(desk) { fail Refusal.not_called_in }
+      return desk
+    }
   }
 
   fail Refusal.not_at_a_desk

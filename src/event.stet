@@ -2,6 +2,7 @@
 import json { Json }
 import ./review { Prediction }
 import ./satellite { Desk }
+import ./schedule { Urgency }
 
 pub type Reason = Text
   where not it.is_blank() and it.size <= 2000, "must have 1 to 2,000 bytes, and not be blank"
@@ -11,6 +12,9 @@ pub data Figures { concerns: List<Prediction> }
 
 // The contact that a case is now tied to.
 pub data Replanning { contact: Text, send_by: Moment }
+
+pub data Escalation { urgency: Urgency }
+pub data DeputyCall { desk: Desk, deputy: Text }
 
 // `accepts` is the warnings that the director agreed to leave inside the limit.
 pub data Approved { desk: Desk, round: Int, accepts: List<Text> }
@@ -22,6 +26,8 @@ pub type Event =
   | blocked(Figures)
   | canceled
   | replanned(Replanning)
+  | escalated(Escalation)
+  | deputy_called(DeputyCall)
   | approved(Approved)
   | authorized
   | rejected(Rejected)

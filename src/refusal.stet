@@ -10,6 +10,7 @@ pub table Refusal   | status: u16 | message: error.Sentence {
   no_contact        | 409         | "No contact can deliver the command before the burn."
   wrong_status      | 409         | "The case's status doesn't allow that."
   not_at_a_desk     | 403         | "You don't sit at any of this satellite's desks."
+  not_called_in     | 403         | "A deputy acts only once their desk has missed its deadline."
   old_round         | 409         | "That isn't the case's current round. Look at its figures again."
   already_signed    | 409         | "You or your desk have signed this round already."
   out_of_turn       | 409         | "An earlier desk has yet to sign."

@@ -4,6 +4,7 @@ import ../burn_case { Case, Signature, Status }
 import ../drift { Burn }
 import ../event { Event }
 import ../review { Prediction, Verdict }
+import ../satellite { Desk }
 import ../schedule { Deadlines, Plan, Urgency }
 import ../state { Entry }
 import ./contacts { ContactView }
@@ -38,6 +39,7 @@ pub data CaseView {
   concerns: List<Prediction>,
   plan: PlanView?,
   signatures: List<Signature>,
+  deputies_called: List<Desk>,
 }
 
 pub CaseView is Json { writes_null = true }
@@ -55,6 +57,7 @@ pub fn of_case(id: Str, case: Case) -> CaseView {
     concerns: case.concerns,
     plan: case.plan.map(plan => of_plan(plan)),
     signatures: case.signatures,
+    deputies_called: case.deputies_called,
   }
 }
 
