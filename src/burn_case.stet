@@ -3,7 +3,9 @@
 import json { Json }
 import server/store
 import ./drift { Burn }
-import ./event { Approved, DeputyCall, Escalation, Event, Figures, Reason, Rejected, Replanning }
+import ./event {
+  Approved, DeputyCall, Escalation, Event, Figures, Reason, Rejected, Replanning, Uplink,
+}
 import ./refusal { Refusal }
 import ./review { Prediction, passes, verdict }
 import ./satellite { Desk, Label, Satellite }
@@ -13,15 +15,18 @@ import ./situation { Situation }
 pub type Status =
   | in_review
   | authorized  // All three desks have signed.
-  | blocked     // The latest warnings don't let it pass its review.
-  | canceled    // No threat is left. It's reopened if one returns that the burn would deal with.
-  | expired     // No contact can deliver its command any more.
+  | sent        // An operator was told to go ahead, so its command may be on board.
+  | fired
+  | not_fired
+  | blocked   // The latest warnings don't let it pass its review.
+  | canceled  // No threat is left. It's reopened if one returns that the burn would deal with.
+  | expired   // No contact can deliver its command any more.
   | rejected
   | withdrawn
 
 pub Status is Json
 
-pub fn Status.is_pending(self) -> Bool { self is :authorized }
+pub fn Status.is_pending(self) -> Bool { self is :authorized | :sent }
 
 // Giving a reason for an emergency asks for emergency review.
 pub data Proposal { burn: Burn, emergency: Reason? = none }
@@ -70,6 +75,7 @@ pub fn open(
 
 // Brings the case up to date with the warnings, the contacts and the time.
 pub fn Case.update(edit self, situation: Situation) -> List<Event> {
+  if @status is :sent { return @recheck_sent(situation) }
   previous = copy @plan else return []
   was_canceled = @status is :canceled
   plan = schedule.plan(situation, @proposal.burn.at) else {
@@ -88,6 +94,15 @@ pub fn Case.update(edit self, situation: Situation) -> List<Event> {
   events += escalation(if was_canceled { :routine } else { previous.urgency() }, plan.urgency())
   events += @call_deputies(situation)
   events
+}
+
+// A command can't be called back from here, so all that news can do is raise an alarm.
+fn Case.recheck_sent(edit self, situation: Situation) -> List<Event> {
+  if situation.now > @proposal.burn.at { return [] }
+  concerns = review.concerns(situation, @proposal.burn)
+  is_same = @has_same_concerns(concerns, situation.now)
+  @concerns = concerns
+  if is_same { [] } else { [:changed_after_sending(Figures { concerns })] }
 }
 
 fn escalation(previous: Urgency, urgency: Urgency) -> List<Event> {
@@ -200,6 +215,24 @@ fn Case.desk_of(self, satellite: Satellite, name: Str) -> Desk {
   }
 
   fail Refusal.not_at_a_desk
+}
+
+// Gives an operator the go-ahead to send the command now. It's asked for first, and not reported
+// afterward, or a case could expire or be reopened while its command was already on board.
+pub fn Case.send(edit self, situation: Situation, contact_id: Str) -> List<Event> {
+  var events = @update(situation)
+  if @status is not :authorized { fail Refusal.wrong_status }
+  if not schedule.can_send(situation, contact_id, @proposal.burn.at) { fail Refusal.cannot_send }
+  @close(:sent)
+  events.push(:sent(Uplink { contact: contact_id }))
+  events
+}
+
+pub fn Case.record_outcome(edit self, now: Moment, has_fired: Bool) -> List<Event> {
+  if @status is not :sent { fail Refusal.wrong_status }
+  if has_fired and now < @proposal.burn.at { fail Refusal.not_due }
+  @close(if has_fired { :fired } else { :not_fired })
+  if has_fired { [:fired] } else { [:not_fired] }
 }
 
 pub fn Case.withdraw(edit self) -> List<Event> {

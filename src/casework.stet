@@ -5,7 +5,7 @@ import ./event { Event }
 import ./situation { Situation }
 import ./state { Entry, State }
 
-// Call this in each change to a satellite's settings, warnings or contacts.
+// Call this in each change to a satellite's settings, warnings, contacts or fired burns.
 pub fn update_satellite(edit state: State, edit tx: Tx, name: Str) {
   ids = state.cases.all_with_key(it => it.watched, name).keys()
   if ids.is_empty() { return }

@@ -16,6 +16,8 @@ pub data Replanning { contact: Text, send_by: Moment }
 pub data Escalation { urgency: Urgency }
 pub data DeputyCall { desk: Desk, deputy: Text }
 
+pub data Uplink { contact: Text }
+
 // `accepts` is the warnings that the director agreed to leave inside the limit.
 pub data Approved { desk: Desk, round: Int, accepts: List<Text> }
 pub data Rejected { desk: Desk, reason: Reason }
@@ -30,6 +32,10 @@ pub type Event =
   | deputy_called(DeputyCall)
   | approved(Approved)
   | authorized
+  | sent(Uplink)
+  | changed_after_sending(Figures)
+  | fired
+  | not_fired
   | rejected(Rejected)
   | expired
   | withdrawn

@@ -16,6 +16,8 @@ pub table Refusal   | status: u16 | message: error.Sentence {
   out_of_turn       | 409         | "An earlier desk has yet to sign."
   risk_not_accepted | 409         | "The director, and nobody else, lists in accepts each warning that ends up inside the limit."
   burn_pending      | 409         | "This satellite already has an authorized burn pending."
+  cannot_send       | 409         | "That contact isn't under way, or has too little time left for the command."
+  not_due           | 409         | "The burn's time hasn't come yet."
 }
 
 pub fn Refusal.of_verdict(verdict: Verdict) -> Refusal {

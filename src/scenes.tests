@@ -107,3 +107,11 @@ pub fn Crew.authorize(self, case: Str, round: Int = 1) {
   @sign_up_to_director(case, round)
   expect sign(@dora, case, round).text_at("status") == "authorized"
 }
+
+pub fn Crew.send(self, case: Str, contact: Str) -> Reply {
+  @otto.post("{case}/send", json.object().put("contact", contact).finish())
+}
+
+pub fn Crew.report(self, case: Str, fired: Bool) -> Reply {
+  @otto.post("{case}/outcome", json.object().put("fired", fired).finish())
+}

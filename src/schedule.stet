@@ -73,6 +73,20 @@ pub fn plan(situation: Situation, burn_at: Moment) -> Plan? {
   }
 }
 
+// Whether the command can start to go out through this contact right now.
+pub fn can_send(situation: Situation, contact_id: Str, burn_at: Moment) -> Bool {
+  claim result == any known in situation.contacts {
+    known.id == contact_id and delivers(situation, known, burn_at, situation.now)
+  }
+
+  situation.contacts.any(known => {
+    known.id == contact_id
+      and known.contact.starts_at
+        <= situation.now
+        <= latest_start(situation.satellite, known, burn_at)
+  })
+}
+
 fn latest_start(satellite: Satellite, known: KnownContact, burn_at: Moment) -> Moment {
   min(known.contact.ends_at, burn_at - satellite.arm_s * 1s) - satellite.send_s * 1s
 }

@@ -44,9 +44,10 @@ pub ContactIndexes is store.Indexes<(Text, Text), Contact> {
 }
 
 pub data CaseIndexes {
-  listed: store.Index<(Text, Text)>,  // by satellite and status, where "" stands for any
-  watched: store.Index<Text>,         // by satellite, for as long as news can change the case
-  pending: store.Index<Text>,         // by satellite
+  listed: store.Index<(Text, Text)>,   // by satellite and status, where "" stands for any
+  watched: store.Index<Text>,          // by satellite, for as long as news can change the case
+  pending: store.Index<Text>,          // by satellite
+  fired: store.Index<(Text, Moment)>,  // by satellite and time
   wakes: store.Due,
 }
 
@@ -56,8 +57,9 @@ pub CaseIndexes is store.Indexes<Text, Case> {
     @listed.add((case.satellite, ""))
     @listed.add(("", case.status.name))
     @listed.add((case.satellite, case.status.name))
-    if case.plan is not none { @watched.add(case.satellite) }
+    if case.plan is not none or case.status is :sent { @watched.add(case.satellite) }
     if case.status.is_pending() { @pending.add_unique(case.satellite) }
+    if case.status is :fired { @fired.add((case.satellite, case.proposal.burn.at)) }
     @wakes.add(case.wakes_at())
   }
 }
@@ -96,8 +98,13 @@ pub fn State.situation(self, name: Str, now: Moment) -> Situation? {
     @warnings.all().under(name).to_list().map((((_, id), warning)) => KnownWarning { id, warning })
   contacts =
     @contacts.all().under(name).to_list().map((((_, id), contact)) => KnownContact { id, contact })
+
+  // Every warning already shows the burns from before the oldest orbit data.
+  oldest = warnings.map(known => known.warning.tracked_at).min() else now
+  fired_since = @cases.all_by(it => it.fired).under(name).from((name, oldest))
+  fired = fired_since.values().map(case => case.proposal.burn)
   has_pending_burn = @cases.count_by(it => it.pending, name) > 0
-  Situation { now, satellite, warnings, contacts, fired: [], has_pending_burn }
+  Situation { now, satellite, warnings, contacts, fired, has_pending_burn }
 }
 
 pub State is saved_state.Stored {

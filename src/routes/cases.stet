@@ -22,6 +22,8 @@ pub fn add_routes(edit router: http.Router<Text>) {
   router.write("POST /cases/:id/approve", approve)
   router.write("POST /cases/:id/reject", reject)
   router.write("POST /cases/:id/withdraw", withdraw)
+  router.write("POST /cases/:id/send", send)
+  router.write("POST /cases/:id/outcome", record_outcome)
 
   // allow(mass-assignment): a Proposal is just the part of a case that the analyst supplies.
   router.write("POST /satellites/:name/cases", propose)
@@ -98,6 +100,24 @@ fn withdraw(caller: SignedIn<Text>, request: Request, id: Str) -> Response {
   act(caller, request, id, :propose, (case, _, _) => case.withdraw())
 }
 
+data Sending is Json { contact: Label }
+
+fn send(caller: SignedIn<Text>, request: Request, id: Str, asked: Sending) -> Response {
+  act(caller, request, id, :operate, (case, situation, _) => case.send(situation, asked.contact))
+}
+
+data Outcome is Json { fired: Bool }
+
+fn record_outcome(caller: SignedIn<Text>, request: Request, id: Str, outcome: Outcome) -> Response {
+  act(
+    caller,
+    request,
+    id,
+    :operate,
+    (case, situation, _) => case.record_outcome(situation.now, outcome.fired),
+  )
+}
+
 // Takes one step of a case, and responds with the case. `step` is also given the caller's name.
 fn act(
   caller: SignedIn<Text>,
@@ -112,6 +132,12 @@ fn act(
     situation = casework.situation_of(state, tx, case.satellite)
     events = step(edit case, situation, name) catch e { fail e.to_error() }
     casework.save(edit state, edit tx, id, case, events)
+
+    // The satellite is on a new path, which its other cases have to be checked against.
+    if case.status is :fired {
+      casework.update_satellite(edit state, edit tx, case.satellite)
+    }
+
     http.json_of(200, views.of_case(id, case))
   })
 }
