@@ -2,8 +2,9 @@
 import server/saved_state { Tx }
 import ./burn_case { Case }
 import ./event { Event }
+import ./satellite { Desk }
 import ./situation { Situation }
-import ./state { Entry, State }
+import ./state { Entry, Role, State }
 
 // Call this in each change to a satellite's settings, warnings, contacts or fired burns.
 pub fn update_satellite(edit state: State, edit tx: Tx, name: Str) {
@@ -30,11 +31,36 @@ pub fn situation_of(state: State, tx: Tx, name: Str) -> Situation {
   state.situation(name, tx.now) else panic("a satellite is never removed")
 }
 
-// `by` is the person whose request led to the events.
+// Saves a case, adds its events to the history, and tells the people whom they concern.
 pub fn save(edit state: State, edit tx: Tx, id: Str, case: Case, events: [Event]) {
   by = state.people.get(tx.user_id)?.name
+
+  // Those who were involved until now are told too, as when an authorization is undone.
+  var told = involved_in(state, case)
+  if state.cases.get(id) is some(earlier) { told.add_all(involved_in(state, earlier)) }
+
   state.cases.put(id, case)
   for event in events {
-    state.history.insert(tx.new_id(), Entry { case_id: id, at: tx.now, by, event })
+    state.history.insert(tx.new_id(), Entry {
+      case_id: id,
+      at: tx.now,
+      by,
+      event,
+      told: told.keys(),
+    })
   }
+}
+
+fn involved_in(state: State, case: Case) -> Set<Text> {
+  satellite = state.satellites.get(case.satellite) else panic("a satellite is never removed")
+  var names = Set.of([case.proposer])
+  for desk in Desk.all { names.add(satellite.seat(desk).primary) }
+  for desk in case.deputies_called { names.add(satellite.seat(desk).deputy) }
+  if case.status.is_pending() {
+    for operator in state.people.all_with_key(it => it.role, Role.operator.name).values() {
+      names.add(operator.name)
+    }
+  }
+
+  names
 }

@@ -12,6 +12,7 @@ import server/saved_state
 import ./routes/cases
 import ./routes/checks
 import ./routes/contacts
+import ./routes/inbox
 import ./routes/people
 import ./routes/satellites
 import ./routes/warnings
@@ -24,6 +25,7 @@ fn add_routes(edit router: http.Router<Text>) {
   contacts.add_routes(edit router)
   checks.add_routes(edit router)
   cases.add_routes(edit router)
+  inbox.add_routes(edit router)
   router.health("/healthz", () => true)
 }
 

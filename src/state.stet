@@ -64,13 +64,17 @@ pub CaseIndexes is store.Indexes<Text, Case> {
   }
 }
 
-// One event in a case's history. `by` is none if the passing of time caused it.
-pub data Entry { case_id: Text, at: Moment, by: Text?, event: Event }
+// One event in a case's history. `by` is none if the passing of time caused it. It's in the
+// inbox of each person in `told`.
+pub data Entry { case_id: Text, at: Moment, by: Text?, event: Event, told: List<Text> }
 
-pub data EntryIndexes { case_id: store.Index<Text> }
+pub data EntryIndexes { case_id: store.Index<Text>, told: store.Index<Text> }
 
 pub EntryIndexes is store.Indexes<Text, Entry> {
-  fn add_keys(edit self, _id: Text, entry: Entry) { @case_id.add(entry.case_id) }
+  fn add_keys(edit self, _id: Text, entry: Entry) {
+    @case_id.add(entry.case_id)
+    for name in entry.told { @told.add(name) }
+  }
 }
 
 pub type State {
