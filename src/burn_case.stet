@@ -7,9 +7,9 @@ import ./event {
   Approved, DeputyCall, Escalation, Event, Figures, Reason, Rejected, Replanning, Uplink,
 }
 import ./refusal { Refusal }
-import ./review { Prediction, passes, verdict }
+import ./review { Prediction, ends_too_close, passes, verdict }
 import ./satellite { Desk, Label, Satellite }
-import ./schedule { Plan, Urgency }
+import ./schedule { Plan, Urgency, delivers, is_in_time }
 import ./situation { Situation }
 
 pub type Status =
@@ -52,6 +52,22 @@ pub type Case {
   pub readonly signatures: List<Signature> = [],  // for this round
   pub readonly deputies_called: List<Desk> = [],  // for this round
 }
+  // The desks sign in order.
+  claim @signatures.size <= 3
+  claim every i, signature in @signatures { Int(signature.desk) == i }
+
+  // Nobody signs twice.
+  // allow(slow-guard): there are at most three.
+  claim every i in 0..@signatures.size {
+    every j in 0..i { @signatures[i].by != @signatures[j].by }
+  }
+
+  // No burn is authorized or sent without all three.
+  claim if @status is :authorized | :sent | :fired | :not_fired { @signatures.size == 3 }
+
+  claim if @status is not :canceled {
+    (@plan is not none) == (@status is :in_review | :authorized | :blocked)
+  }
 
 pub Case is store.Row
 
@@ -61,6 +77,17 @@ pub fn open(
   proposer: Str,
   proposal: Proposal,
 ) -> (Case, List<Event>) {
+  claim succeeds
+    == (passes(verdict(review.concerns(situation, proposal.burn)), proposal.is_emergency())
+      and schedule.plan(situation, proposal.burn.at) is not none)
+  claim if succeeds {
+    result.0.status is :in_review and result.0.is_sound(situation)
+  }
+
+  claim if succeeds {
+    result.0.proposal == proposal and result.0.signatures.is_empty()
+  }
+
   concerns = review.concerns(situation, proposal.burn)
   found = verdict(concerns)
   if not passes(found, proposal.is_emergency()) { fail Refusal.of_verdict(found) }
@@ -75,6 +102,34 @@ pub fn open(
 
 // Brings the case up to date with the warnings, the contacts and the time.
 pub fn Case.update(edit self, situation: Situation) -> List<Event> {
+  claim @proposal == old @proposal and @satellite == old @satellite
+  claim if @status is :in_review | :authorized { @is_sound(situation) }
+  claim if @status is :in_review | :authorized {
+    @concerns == review.concerns(situation, @proposal.burn)
+  }
+
+  // News never authorizes a burn, and never writes off one that was sent.
+  claim if @status.is_pending() or old @status is :sent { @status == old @status }
+
+  // A signature survives only if the figures that it was for do. Otherwise there's a new round.
+  claim if @status is :in_review | :authorized {
+    still_ahead = (old @concerns).filter(each => situation.now <= each.closest_at)
+    if @concerns == still_ahead and @round == old @round {
+      @signatures == old @signatures
+    } else {
+      @signatures.is_empty() and @round > old @round
+    }
+  }
+
+  // A deputy is called in when their desk is late, and not before.
+  claim every desk: Desk {
+    if @is_late(desk, situation.now) { @deputies_called.has(desk) }
+  }
+
+  claim every desk in @deputies_called {
+    (old @deputies_called).has(desk) or @is_late(desk, situation.now)
+  }
+
   if @status is :sent { return @recheck_sent(situation) }
   previous = copy @plan else return []
   was_canceled = @status is :canceled
@@ -110,6 +165,11 @@ fn escalation(previous: Urgency, urgency: Urgency) -> List<Event> {
 }
 
 fn Case.call_deputies(edit self, situation: Situation) -> List<Event> {
+  claim every desk: Desk {
+    @deputies_called.has(desk)
+      == ((old @deputies_called).has(desk) or @is_late(desk, situation.now))
+  }
+
   overdue = Desk.all.filter(desk => @running_deadline(desk) is some(due) and situation.now > due)
   @deputies_called += overdue
   overdue.map(desk => Event.deputy_called(DeputyCall {
@@ -128,6 +188,8 @@ fn Case.running_deadline(self, desk: Desk) -> Moment? {
 }
 
 fn Case.reassess(edit self, situation: Situation) -> List<Event> {
+  proved require @plan is not none
+
   concerns = review.concerns(situation, @proposal.burn)
   is_same = @has_same_concerns(concerns, situation.now)
   found = verdict(concerns)
@@ -146,6 +208,8 @@ fn Case.reassess(edit self, situation: Situation) -> List<Event> {
 }
 
 fn Case.start_over(edit self, status: Status) {
+  proved require @plan is not none and status is :in_review | :blocked | :canceled
+
   @status = status
   @signatures = []
   @deputies_called = []
@@ -169,6 +233,24 @@ pub fn Case.wakes_at(self) -> Moment? {
 
 // Signs for the desk that this person sits at. The director's signature authorizes the burn.
 pub fn Case.approve(edit self, situation: Situation, name: Str, approval: Approval) -> List<Event> {
+  claim if succeeds { @is_sound(situation) and approval.round == @round }
+  claim if succeeds {
+    @signatures.last() is some(last)
+      and last.by == name
+      and @may_act(situation.satellite, last.desk, name)
+  }
+
+  claim if succeeds and @status is :authorized { not situation.has_pending_burn }
+
+  // Even in an emergency, no approach ends up inside the limit unless the director named it.
+  claim if succeeds and @status is :authorized {
+    every known in situation.warnings {
+      if ends_too_close(situation, @proposal.burn, known) {
+        any id in approval.accepts { id == known.id }
+      }
+    }
+  }
+
   var events = @update(situation)
   desk = @desk_of(situation.satellite, name)
   if @status is not :in_review { fail Refusal.wrong_status }
@@ -220,6 +302,13 @@ fn Case.desk_of(self, satellite: Satellite, name: Str) -> Desk {
 // Gives an operator the go-ahead to send the command now. It's asked for first, and not reported
 // afterward, or a case could expire or be reopened while its command was already on board.
 pub fn Case.send(edit self, situation: Situation, contact_id: Str) -> List<Event> {
+  claim if succeeds { old @status is :authorized and @is_reviewed(situation) }
+  claim if succeeds {
+    any known in situation.contacts {
+      known.id == contact_id and delivers(situation, known, @proposal.burn.at, situation.now)
+    }
+  }
+
   var events = @update(situation)
   if @status is not :authorized { fail Refusal.wrong_status }
   if not schedule.can_send(situation, contact_id, @proposal.burn.at) { fail Refusal.cannot_send }
@@ -242,6 +331,36 @@ pub fn Case.withdraw(edit self) -> List<Event> {
 }
 
 fn Case.close(edit self, status: Status) {
+  proved require status is not :in_review | :authorized | :blocked
+  proved require if status is :sent | :fired | :not_fired { @signatures.size == 3 }
+
   @status = status
   @plan = none
+}
+
+// What has to be true of a case that people can sign or act on.
+spec fn Case.is_sound(self, situation: Situation) -> Bool {
+  @is_reviewed(situation) and @plan is some(plan) and is_in_time(plan, situation, @proposal.burn.at)
+}
+
+// Each approach that ends up too close is among its concerns, and normal review allows none.
+spec fn Case.is_reviewed(self, situation: Situation) -> Bool {
+  every known in situation.warnings {
+    if ends_too_close(situation, @proposal.burn, known) {
+      @proposal.emergency is not none
+        and any found in @concerns { found.warning == known.id and found.ends_inside() }
+    }
+  }
+}
+
+spec fn Case.is_late(self, desk: Desk, now: Moment) -> Bool {
+  @status is :in_review
+    and @plan is some(plan)
+    and plan.deadlines.of(desk) < now
+    and every signature in @signatures { signature.desk != desk }
+}
+
+spec fn Case.may_act(self, satellite: Satellite, desk: Desk, name: Str) -> Bool {
+  name == satellite.seat(desk).primary
+    or (name == satellite.seat(desk).deputy and @deputies_called.has(desk))
 }

@@ -78,7 +78,9 @@ pub EntryIndexes is store.Indexes<Text, Entry> {
 }
 
 pub type State {
-  // by member id
+  // By member id.
+  pub people: store.Table<Text, Person, store.InMemory, PersonIndexes> = store.Table(),
+
   pub satellites: store.Table<Text, Satellite> = store.Table(),
 
   // By satellite and id.
@@ -88,7 +90,6 @@ pub type State {
   // By ids that rise with time.
   pub cases: store.Table<Text, Case, store.InMemory, CaseIndexes> = store.Table(),
   pub history: store.Table<Text, Entry, store.InMemory, EntryIndexes> = store.Table(),
-  pub people: store.Table<Text, Person, store.InMemory, PersonIndexes> = store.Table(),
 }
 
 pub State is store.Tables
