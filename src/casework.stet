@@ -8,10 +8,16 @@ import ./state { Entry, Role, State }
 
 // Call this in each change to a satellite's settings, warnings, contacts or fired burns.
 pub fn update_satellite(edit state: State, edit tx: Tx, name: Str) {
+  claim adds_no_pending(old state, state)
+
   ids = state.cases.all_with_key(it => it.watched, name).keys()
   if ids.is_empty() { return }
   situation = situation_of(state, tx, name)
-  for id in ids { update(edit state, edit tx, id, situation) }
+  for id in ids {
+    invariant adds_no_pending(old state, state)
+
+    update(edit state, edit tx, id, situation)
+  }
 }
 
 // The step for a case whose `wakes_at` has come.
@@ -21,6 +27,8 @@ pub fn wake(edit state: State, edit tx: Tx, id: Str) {
 }
 
 fn update(edit state: State, edit tx: Tx, id: Str, situation: Situation) {
+  claim adds_no_pending(old state, state)
+
   stored = state.cases.get(id) else panic("a case is never removed")
   var case = copy stored
   events = case.update(situation)
@@ -63,4 +71,14 @@ fn involved_in(state: State, case: Case) -> Set<Text> {
   }
 
   names
+}
+
+spec fn adds_no_pending(before: State, after: State) -> Bool {
+  every id: Text {
+    if after.cases.row(id) is some(case) and case.status.is_pending() {
+      before.cases.row(id) is some(was)
+        and was.status.is_pending()
+        and was.satellite == case.satellite
+    }
+  }
 }

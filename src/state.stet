@@ -3,10 +3,12 @@
 import json { Json }
 import server/saved_state { Tx }
 import server/store
-import ./burn_case { Case }
+import ./burn_case { Case, Status }
 import ./drift { Warning }
 import ./event { Event }
+import ./review
 import ./satellite { Satellite }
+import ./schedule
 import ./situation { Contact, KnownContact, KnownWarning, Situation }
 
 pub type Role = admin | operator | analyst | approver
@@ -112,12 +114,59 @@ pub fn State.situation(self, name: Str, now: Moment) -> Situation? {
   Situation { now, satellite, warnings, contacts, fired, has_pending_burn }
 }
 
+// Whether the satellite's authorized case, if it has one, reflects all that's stored.
+fn State.is_up_to_date(self, name: Str, now: Moment) -> Bool {
+  authorized = @cases.all_with_key(it => it.listed, (name, Status.authorized.name)).values()
+  authorized.all(case => {
+    situation = @situation(name, now) else return false
+    burn = case.proposal.burn
+    case.concerns == review.concerns(situation, burn)
+      and case.plan == schedule.plan(situation, burn.at)
+  })
+}
+
 pub State is saved_state.Stored {
   keeps_members = true
 
   fn rules(before: State, after: State, edit tx: Tx) {
     // A new table won't compile until it's listed here. Give it a rule, or write `name: _`.
-    State { people, satellites: _, warnings, contacts, cases, history } = after
+    State { people, satellites, warnings, contacts, cases, history } = after
+
+    one_pending = cases.all_changes(before.cases, (_, earlier, later) => {
+      case = later else return true
+      was_pending =
+        earlier is some(was) and was.status.is_pending() and was.satellite == case.satellite
+      was_pending
+        or not case.status.is_pending()
+        or cases.count_by(it => it.pending, case.satellite) <= 1
+    })
+
+    kept_one_pending = tx.keeps_rule("a satellite has at most one burn pending", one_pending)
+    proved require kept_one_pending
+
+    // This catches a change that forgets `casework.update_satellite`.
+    up_to_date = satellites.all_changes(
+      before.satellites,
+      (name, _, _) => after.is_up_to_date(name, tx.now),
+    )
+      and warnings.all_changes(
+        before.warnings,
+        ((name, _), _, _) => after.is_up_to_date(name, tx.now),
+      )
+      and contacts.all_changes(
+        before.contacts,
+        ((name, _), _, _) => after.is_up_to_date(name, tx.now),
+      )
+    tx.guard_rule("an authorized burn reflects the latest warnings and contacts", up_to_date)
+
+    is_operator = people.get(tx.user_id)?.role == :operator
+    sent_stays = cases.all_changes(before.cases, (_, earlier, later) => {
+      earlier?.status != :sent
+        or later?.status == :sent
+        or (is_operator and later?.status is some(:fired | :not_fired))
+    })
+
+    tx.guard_rule("only an operator's report ends a burn that was sent", sent_stays)
 
     tx.guard_rule("history is never rewritten", history.all_old_rows(before.history, _ => false))
 

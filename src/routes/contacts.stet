@@ -4,12 +4,13 @@ import format
 import json { Json }
 import server/http { Request, Response, SignedIn }
 import server/jobs
+import server/saved_state { Tx }
 import server/verbs { Verbs }
 import ../access
 import ../casework
 import ../satellite { Label }
 import ../situation { Contact }
-import ../state { database }
+import ../state { State, database }
 import ./paging { Page, Wanted }
 
 pub fn add_routes(edit router: http.Router<Text>) {
@@ -20,11 +21,7 @@ pub fn add_routes(edit router: http.Router<Text>) {
   router.write("PUT /satellites/:name/contacts/:id", book)
 
   router.background(
-    () => jobs.when_due(
-      database,
-      state => state.contacts.times(it => it.forgotten),
-      (state, _, key) => state.contacts.remove(key),
-    )
+    () => jobs.when_due(database, state => state.contacts.times(it => it.forgotten), forget)
   )
 }
 
@@ -68,4 +65,9 @@ fn remove(caller: SignedIn<Text>, request: Request, name: Label, id: Label) -> R
     casework.update_satellite(edit state, edit tx, name)
     http.empty(204)
   })
+}
+
+fn forget(edit state: State, edit tx: Tx, key: (Text, Text)) {
+  state.contacts.remove(key)
+  casework.update_satellite(edit state, edit tx, key.0)
 }

@@ -4,12 +4,13 @@ import format
 import json { Json }
 import server/http { Request, Response, SignedIn }
 import server/jobs
+import server/saved_state { Tx }
 import server/verbs { Verbs }
 import ../access
 import ../casework
 import ../drift { Warning }
 import ../satellite { Label }
-import ../state { database }
+import ../state { State, database }
 import ./paging { Page, Wanted }
 
 pub fn add_routes(edit router: http.Router<Text>) {
@@ -19,11 +20,7 @@ pub fn add_routes(edit router: http.Router<Text>) {
   router.write("PUT /satellites/:name/warnings/:id", report)
 
   router.background(
-    () => jobs.when_due(
-      database,
-      state => state.warnings.times(it => it.forgotten),
-      (state, _, key) => state.warnings.remove(key),
-    )
+    () => jobs.when_due(database, state => state.warnings.times(it => it.forgotten), forget)
   )
 }
 
@@ -66,4 +63,9 @@ fn report(
     casework.update_satellite(edit state, edit tx, name)
     http.json_of(if earlier is none { 201 } else { 200 }, view(id, warning))
   })
+}
+
+fn forget(edit state: State, edit tx: Tx, key: (Text, Text)) {
+  state.warnings.remove(key)
+  casework.update_satellite(edit state, edit tx, key.0)
 }

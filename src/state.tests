@@ -1,0 +1,83 @@
+// These tests break the rules in `State.rules` on purpose. The routes never do, so nothing else
+// would notice if a rule were weakened or removed.
+import ./burn_case { Approval, Proposal }
+import ./samples { after, approach, facing, kestrel, nudge, pass }
+
+fn is_allowed(before: State, user_id: Str, make_edit: fn(edit State)) -> Bool {
+  var edited = copy before, tx = saved_state.fake_tx(user_id, after(0s))
+  make_edit(edit edited)
+  saved_state.run_rules(before, edited, edit tx)
+  tx.broken_rule is none
+}
+
+// Kestrel has one threat, a contact that's under way, and an authorized case named "first".
+fn with_authorized_case() -> State {
+  var state = State {}
+  state.people.insert("otto", Person { name: "otto", role: :operator })
+  state.people.insert("ana", Person { name: "ana", role: :analyst })
+  state.satellites.insert("kestrel", kestrel())
+  state.warnings.insert(("kestrel", "w0"), approach(-200))
+  state.contacts.insert(("kestrel", "c0"), pass(0s))
+  state.cases.insert("first", authorized_case())
+  state
+}
+
+fn start() -> Situation { facing([approach(-200)], [pass(0s)]) }
+
+fn authorized_case() -> Case {
+  var case = burn_case.open(start(), "kestrel", "ana", Proposal { burn: nudge() }).0
+  for name in ["nina", "pia", "dora"] { _ = case.approve(start(), name, Approval { round: 1 }) }
+  case
+}
+
+test "a satellite has at most one burn pending" {
+  (before, second) = (with_authorized_case(), authorized_case())
+  expect not is_allowed(before, "ana", state => state.cases.insert("second", second))
+}
+
+test "an authorized burn reflects the latest warnings and contacts" {
+  before = with_authorized_case()
+  expect is_allowed(before, "otto", state => state.warnings.put(("kestrel", "b"), approach(9000)))
+  expect not is_allowed(
+    before,
+    "otto",
+    state => state.warnings.put(("kestrel", "b"), approach(2300)),
+  )
+  expect not is_allowed(
+    before,
+    "otto",
+    state => state.contacts.put(("kestrel", "c0"), pass(0s, 1m)),
+  )
+  expect not is_allowed(before, "otto", state => state.contacts.remove(("kestrel", "c0")))
+  expect not is_allowed(before, "otto", state => state.satellites.put("kestrel", Satellite {
+    ..kestrel(),
+    limit_m: 2000,
+  }))
+}
+
+test "only an operator's report ends a burn that was sent" {
+  var before = with_authorized_case(), case = authorized_case()
+  _ = case.send(start(), "c0")
+  before.cases.put("first", case)
+  _ = case.record_outcome(after(0s), has_fired: false)
+  expect is_allowed(before, "otto", state => state.cases.put("first", case))
+  expect not is_allowed(before, "ana", state => state.cases.put("first", case))
+  expect not is_allowed(before, "otto", state => state.cases.remove("first"))
+}
+
+test "history and people are never rewritten" {
+  var before = with_authorized_case()
+  before.history.insert("e", Entry {
+    case_id: "first",
+    at: after(0s),
+    by: none,
+    event: :authorized,
+    told: [],
+  })
+
+  expect not is_allowed(before, "ana", state => state.history.remove("e"))
+  expect not is_allowed(before, "ana", state => state.people.put("ana", Person {
+    name: "ana",
+    role: :approver,
+  }))
+}
