@@ -19,11 +19,16 @@ pub fn add_routes(edit router: http.Router<Text>) {
   router.read("GET /cases", list)
   router.read("GET /cases/:id", show)
   router.read("GET /cases/:id/history", history)
-  router.write("POST /cases/:id/approve", approve)
   router.write("POST /cases/:id/reject", reject)
   router.write("POST /cases/:id/withdraw", withdraw)
   router.write("POST /cases/:id/send", send)
   router.write("POST /cases/:id/outcome", record_outcome)
+
+  // The director may have to name every one of a satellite's warnings.
+  router.with(
+    http.Options { max_body: 1 << 20 },
+    group => group.write("POST /cases/:id/approve", approve),
+  )
 
   // allow(mass-assignment): a Proposal is just the part of a case that the analyst supplies.
   router.write("POST /satellites/:name/cases", propose)

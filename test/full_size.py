@@ -1,0 +1,160 @@
+#!/usr/bin/env python3
+"""Runs the built server with a satellite at every quota, and with every warning a concern.
+
+It checks the miss distances against exact fractions, takes a burn to its go-ahead, and kills the
+server to see that all of it is on the disk.
+"""
+import http.client
+import json
+import math
+import os
+import random
+import subprocess
+import time
+from concurrent.futures import ThreadPoolExecutor
+from datetime import datetime, timezone
+from fractions import Fraction
+
+WARNINGS, CONTACTS, CASES = 5000, 5000, 20
+LIMIT_M = 1_000_000
+NOW = int(time.time())
+BURN_AT, DELTA_V = NOW + 36_000, [7, 40, -13]
+SATELLITE = "/satellites/kestrel"
+tokens = {}
+
+
+def start():
+    env = dict(os.environ, ADMIN_NAME="ada", ADMIN_PASSWORD="password of ada")
+    with open("server.log", "a") as log:
+        server = subprocess.Popen([env["PROGRAM"]], env=env, stdout=subprocess.PIPE, stderr=log)
+    assert server.stdout.readline().startswith(b"ready"), open("server.log").read()
+    return server
+
+
+def call(who, method, path, body=None, expect=200):
+    headers = {"content-type": "application/json"}
+    if who:
+        headers["authorization"] = f"Bearer {tokens[who]}"
+    connection = http.client.HTTPConnection("127.0.0.1", int(os.environ["PORT"]), timeout=60)
+    connection.request(method, path, None if body is None else json.dumps(body), headers)
+    response = connection.getresponse()
+    text = response.read()
+    connection.close()
+    assert response.status == expect, (method, path, response.status, text[:300])
+    return json.loads(text) if text else None
+
+
+def timed(label, *request, **options):
+    began = time.monotonic()
+    reply = call(*request, **options)
+    print(f"{label}: {(time.monotonic() - began) * 1000:.0f} ms")
+    return reply
+
+
+def log_in(name):
+    login = {"name": name, "password": f"password of {name}"}
+    tokens[name] = call(None, "POST", "/login", login)["token"]
+
+
+def stamp(seconds):
+    return datetime.fromtimestamp(seconds, timezone.utc).isoformat()
+
+
+def set_up():
+    log_in("ada")
+    roles = {"otto": "operator", "ana": "analyst"}
+    roles.update({name: "approver" for name in ["nina", "ned", "pia", "paul", "dora", "dan"]})
+    for name, role in roles.items():
+        person = {"name": name, "password": f"password of {name}", "role": role}
+        call("ada", "POST", "/people", person, 201)
+        log_in(name)
+
+    settings = {"limit_m": LIMIT_M, "send_s": 120, "arm_s": 600}
+    seats = [("navigation", "nina", "ned"), ("payload", "pia", "paul"), ("director", "dora", "dan")]
+    for desk, primary, deputy in seats:
+        settings[desk] = {"primary": primary, "deputy": deputy, "reserve_s": 1800}
+    call("ada", "PUT", SATELLITE, settings, 201)
+
+
+def random_warning(rng, revision=1):
+    return {
+        "object": "debris",
+        "revision": revision,
+        "tracked_at": stamp(NOW - 3600),
+        "closest_at": stamp(BURN_AT + rng.randint(1, 600_000)),
+        "miss_m": [rng.randint(-5000, 5000) for _ in range(3)],
+        "drift": [[rng.randint(-3000, 3000) / 1000 for _ in range(3)] for _ in range(3)],
+    }
+
+
+def exact_square(warning):
+    lead = int(datetime.fromisoformat(warning["closest_at"]).timestamp()) - BURN_AT
+    total = 0
+    for miss, row in zip(warning["miss_m"], warning["drift"]):
+        rate = sum(Fraction(str(factor)) * Fraction(push, 1000) for factor, push in zip(row, DELTA_V))
+        total += (miss + rate * lead) ** 2
+    return total
+
+
+def fill(kind, rows):
+    """Saves every row, and sees that one more is refused."""
+    def put(id):
+        call("otto", "PUT", f"{SATELLITE}/{kind}/{id}", rows[id], 201)
+
+    with ThreadPoolExecutor(16) as pool:
+        list(pool.map(put, rows))
+    call("otto", "PUT", f"{SATELLITE}/{kind}/extra", next(iter(rows.values())), 409)
+
+
+def run():
+    """Returns the path of the case that was sent."""
+    set_up()
+    rng = random.Random(1)
+    warnings = {f"{i:080}": random_warning(rng) for i in range(WARNINGS)}
+    fill("warnings", warnings)
+    contacts = {
+        f"c{i}": {"station": "Svalbard", "starts_at": stamp(NOW + i), "ends_at": stamp(NOW + i + 30_000)}
+        for i in range(CONTACTS)
+    }
+    fill("contacts", contacts)
+
+    burn = {"at": stamp(BURN_AT), "delta_v_mm_s": DELTA_V}
+    checked = timed("check", "ana", "POST", f"{SATELLITE}/checks", {"burn": burn})
+    assert len(checked["predictions"]) == WARNINGS
+    for found in checked["predictions"]:
+        millimeters = math.isqrt(math.floor(exact_square(warnings[found["warning"]]) * 10**6))
+        assert (millimeters - 3) // 1000 <= found["after_m"] <= millimeters // 1000, found
+
+    proposal = {"burn": burn, "emergency": "x" * 2000}
+    ids = [call("ana", "POST", f"{SATELLITE}/cases", proposal, 201)["id"] for _ in range(CASES)]
+    call("ana", "POST", f"{SATELLITE}/cases", proposal, 409)
+    case = f"/cases/{ids[0]}"
+
+    first = f"{SATELLITE}/warnings/{0:080}"
+    for revision in range(2, 12):
+        timed("warning that reopens every case", "otto", "PUT", first, random_warning(rng, revision))
+    timed("contact", "otto", "DELETE", f"{SATELLITE}/contacts/c{CONTACTS - 1}", expect=204)
+    for path in ["/cases", "/inbox", f"{case}/history", f"{SATELLITE}/warnings"]:
+        timed(path, "dora", "GET", f"{path}?limit=200")
+
+    shown = call("dora", "GET", case)
+    assert shown["round"] == 11
+    for name in ["nina", "pia"]:
+        call(name, "POST", f"{case}/approve", {"round": 11})
+    accepts = [concern["warning"] for concern in shown["concerns"]]
+    timed("authorization", "dora", "POST", f"{case}/approve", {"round": 11, "accepts": accepts})
+    timed("go-ahead", "otto", "POST", f"{case}/send", {"contact": "c0"})
+    return case
+
+
+server = start()
+try:
+    sent = run()
+    server.kill()
+    server.wait()
+    server = start()
+    assert call("otto", "GET", sent)["status"] == "sent"
+    server.terminate()
+    assert server.wait(30) == 0
+finally:
+    server.kill()
