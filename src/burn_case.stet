@@ -94,7 +94,7 @@ pub fn open(
   plan = schedule.plan(situation, proposal.burn.at) else fail Refusal.no_contact
 
   var case = Case { satellite, proposer, proposal, concerns, plan }
-  var events: List<Event> = [:proposed(Figures { concerns })]
+  var events: List<Event> = [:proposed(Figures.of(concerns))]
   events += escalation(:routine, plan.urgency())
   events += case.call_deputies(situation)
   (case, events)
@@ -157,7 +157,7 @@ fn Case.recheck_sent(edit self, situation: Situation) -> List<Event> {
   concerns = review.concerns(situation, @proposal.burn)
   is_same = @has_same_concerns(concerns, situation.now)
   @concerns = concerns
-  if is_same { [] } else { [:changed_after_sending(Figures { concerns })] }
+  if is_same { [] } else { [:changed_after_sending(Figures.of(concerns))] }
 }
 
 fn escalation(previous: Urgency, urgency: Urgency) -> List<Event> {
@@ -198,13 +198,13 @@ fn Case.reassess(edit self, situation: Situation) -> List<Event> {
     if is_same and @status is :in_review | :authorized { return [] }
     @start_over(:in_review)
     @round += 1
-    return [:reopened(Figures { concerns })]
+    return [:reopened(Figures.of(concerns))]
   }
 
   status: Status = if found is :no_threat or @status is :canceled { :canceled } else { :blocked }
   if status == @status { return [] }
   @start_over(status)
-  if status is :canceled { [:canceled] } else { [:blocked(Figures { concerns })] }
+  if status is :canceled { [:canceled] } else { [:blocked(Figures.of(concerns))] }
 }
 
 fn Case.start_over(edit self, status: Status) {

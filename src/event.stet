@@ -1,14 +1,23 @@
 // What can happen to a case.
 import json { Json }
-import ./review { Prediction }
+import ./review { Prediction, Verdict }
 import ./satellite { Desk }
 import ./schedule { Urgency }
 
 pub type Reason = Text
   where not it.is_blank() and it.size <= 2000, "must have 1 to 2,000 bytes, and not be blank"
 
-// A case keeps only its latest concerns, so its history has the earlier ones.
-pub data Figures { concerns: List<Prediction> }
+// A case keeps only its latest concerns, so its history has a summary of the earlier ones.
+pub data Figures { verdict: Verdict, concern_count: Int, closest: List<Prediction> }
+
+// History is kept for good, and a wide limit can make thousands of warnings into concerns.
+const max_closest = 20
+
+pub fn Figures.of(concerns: [Prediction]) -> Figures {
+  var closest = concerns.sorted_by(each => min(each.before_m, each.after_m))
+  closest.truncate(max_closest)
+  Figures { verdict: review.verdict(concerns), concern_count: concerns.size, closest }
+}
 
 // The contact that a case is now tied to.
 pub data Replanning { contact: Text, send_by: Moment }
