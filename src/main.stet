@@ -20,11 +20,16 @@ import ./state { Person, database }
 
 fn add_routes(edit router: http.Router<Text>) {
   people.add_routes(edit router)
-  satellites.add_routes(edit router)
-  warnings.add_routes(edit router)
-  contacts.add_routes(edit router)
-  checks.add_routes(edit router)
-  cases.add_routes(edit router)
+
+  // A change here can check 20 cases against 5,000 warnings, and mustn't be refused for its cost.
+  router.with(http.Options { cpu: 1s }, group => {
+    satellites.add_routes(edit group)
+    warnings.add_routes(edit group)
+    contacts.add_routes(edit group)
+    checks.add_routes(edit group)
+    cases.add_routes(edit group)
+  })
+
   inbox.add_routes(edit router)
   router.health("/healthz", () => true)
 }
