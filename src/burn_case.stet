@@ -62,6 +62,11 @@ pub type Case {
     every j in 0..i { @signatures[i].by != @signatures[j].by }
   }
 
+  // The burn that's signed for and sent is the one that was proposed.
+  claim every method { @proposal == old @proposal and @satellite == old @satellite }
+
+  claim if @status is :blocked | :canceled { @signatures.is_empty() }
+
   // No burn is authorized or sent without all three.
   claim if @status is :authorized | :sent | :fired | :not_fired { @signatures.size == 3 }
 
@@ -102,7 +107,6 @@ pub fn open(
 
 // Brings the case up to date with the warnings, the contacts and the time.
 pub fn Case.update(edit self, situation: Situation) -> List<Event> {
-  claim @proposal == old @proposal and @satellite == old @satellite
   claim if @status is :in_review | :authorized { @is_sound(situation) }
   claim if @status is :in_review | :authorized {
     @concerns == review.concerns(situation, @proposal.burn)
@@ -332,6 +336,7 @@ pub fn Case.withdraw(edit self) -> List<Event> {
 
 fn Case.close(edit self, status: Status) {
   proved require status is not :in_review | :authorized | :blocked
+  proved require if status is :canceled { @signatures.is_empty() }
   proved require if status is :sent | :fired | :not_fired { @signatures.size == 3 }
 
   @status = status
