@@ -11,6 +11,8 @@
    3 by 3 matrix that's multiplied by the burn and by the time from the burn to the approach.
 4. **How are deputies called in?** Through an inbox in this service. The spec names no pager or mail
    service, so something outside has to poll the inbox to wake a person.
+5. **Do warnings ever assume a burn that's only planned?** We assume that they don't: a warning
+   shows just the burns from before its `tracked_at`. If one did, that burn would be counted twice.
 
 ## Rules that must always hold
 1. A burn that solves one close approach and brings another inside the limit never passes normal
@@ -22,3 +24,36 @@
    stake, everyone signs again.
 6. When a desk misses its deadline, its deputy is called in, and a deputy can't sign before that.
 7. A burn whose command has gone out is never written off until an operator says what became of it.
+
+## Other rules
+- An approach that comes before the burn counts too, so one that's inside the limit keeps the burn
+  out of normal review until it has gone by.
+- A case is reopened when the time or a distance changes for an approach that's inside the limit,
+  with the burn or without it, or when such an approach appears or is withdrawn. News of approaches
+  that are clear both ways leaves the signatures alone, so that it can't cost the last contact.
+- A blocked case can't be moved to emergency review. An analyst proposes the burn again.
+- A change of contacts moves a case's deadlines and keeps its signatures. If no contact is left, the
+  case expires for good, so book a replacement before removing the last one.
+- The command may go through any contact that has time for it, and not just the last.
+- A burn is pending while it's `authorized` or `sent`. Other cases may be reviewed meanwhile, as
+  alternatives whose figures leave it out, but the director can't sign them. They're checked again
+  when it's reported as fired.
+- A burn that was sent is watched until its time. It can be reported as fired from then on, and is
+  taken to have fired exactly as proposed. It can be reported as not fired at any time, as after a
+  failed upload or an abort, and trying again then takes a new case.
+- A primary can still sign after their deadline. A deputy who was called in stays so for the round.
+- Any desk can reject a case, in or out of turn, and any analyst can withdraw one, until it's sent.
+- A case's notices go to its proposer, its three primaries and the deputies who were called in. While
+  its burn is pending, they also go to every operator. They show its 20 closest concerns.
+- Each person has one role, for good, and a satellite's desks need six different approvers. A
+  signature stands even if its signer is later disabled or moved.
+- An admin chooses each person's first password, and so could act as them until they change it.
+  Admins come only from the server's settings.
+- A warning is refused if its revision isn't newer than the stored one, unless it's an exact repeat.
+  Its `tracked_at` can't be in the future, or more than 366 days before `closest_at`.
+- Warnings and contacts are forgotten a week after their time. Cases and history are kept for good.
+- A satellite has at most 5,000 warnings, 5,000 contacts and 20 open cases. A case is open while
+  it's `sent` or has a `plan`, as a canceled one does until its contacts run out.
+- Names and ids have up to 80 bytes. A miss is whole meters, up to 10,000 km on each axis. A burn is
+  whole mm/s, up to 100 m/s on each axis. A drift factor is from -100 to 100, with up to six
+  decimals. A limit is up to 1,000 km, and each of a satellite's timings is up to a week.

@@ -1,4 +1,129 @@
 # Satellite Dodge Approval
 
 An HTTP service that checks a proposed avoidance burn against every known close approach, and
-escalates its approval as the remaining ground contacts run out.
+escalates its approval as the remaining ground contacts run out. It keeps its data on disk.
+[NOTES.md](NOTES.md) has the open questions and the smaller rules.
+
+## Running it
+Build it with `stet build`, and start it with a name and a password for the first admin:
+
+    ADMIN_NAME=ada ADMIN_PASSWORD='password of ada' tmp/main
+
+It listens on `HOST` (127.0.0.1) and `PORT` (8080), and saves in the folder `DATA` (data). `HOSTS`
+lists the names that it answers to once it's deployed.
+
+This takes a burn from its warning to its go-ahead. It needs curl, jq and GNU date.
+
+```sh
+url=127.0.0.1:8080
+at() { date -u -d "$1" +%FT%TZ; }
+as() {  # as NAME METHOD PATH [BODY]
+  token=$(curl -s $url/login --json '{"name":"'$1'","password":"password of '$1'"}' | jq -r .token)
+  curl -s -X $2 $url$3 -H "Authorization: Bearer $token" ${4:+--json "$4"}; echo
+}
+hire() { as ada POST /people '{"name":"'$1'","password":"password of '$1'","role":"'$2'"}'; }
+
+hire otto operator; hire ana analyst
+for name in nina ned pia paul dora dan; do hire $name approver; done
+as ada PUT /satellites/kestrel '{"limit_m":1000, "send_s":120, "arm_s":600,
+  "navigation": {"primary":"nina", "deputy":"ned",  "reserve_s":3600},
+  "payload":    {"primary":"pia",  "deputy":"paul", "reserve_s":2400},
+  "director":   {"primary":"dora", "deputy":"dan",  "reserve_s":1200}}'
+
+as otto PUT /satellites/kestrel/contacts/c1 '{"station":"Svalbard",
+  "starts_at":"'$(at now)'", "ends_at":"'$(at '10 min')'"}'
+as otto PUT /satellites/kestrel/contacts/c2 '{"station":"Troll",
+  "starts_at":"'$(at '8 hours')'", "ends_at":"'$(at '490 min')'"}'
+as otto PUT /satellites/kestrel/warnings/w1 '{"object":"COSMOS 2251 DEB", "revision":1,
+  "tracked_at":"'$(at '-2 hours')'", "closest_at":"'$(at '24 hours')'",
+  "miss_m":[40,-200,0], "drift":[[0,0,0],[0,-3,0],[0,0,0]]}'
+
+id=$(as ana POST /satellites/kestrel/cases \
+  '{"burn":{"at":"'$(at '10 hours')'", "delta_v_mm_s":[0,10,0]}}' | jq -r .id)
+as nina GET /cases/$id | jq                # w1 goes from 203 m to 1,712 m
+for name in nina pia dora; do as $name POST /cases/$id/approve '{"round":1}' | jq .status; done
+as otto POST /cases/$id/send '{"contact":"c1"}' | jq .status    # "sent"
+```
+
+## How it decides
+**Miss distances.** Vectors are radial, along-track and cross-track. A burn moves a warning's miss
+vector by `drift × delta-v × time from the burn to the approach`. The matrix has a row for each axis
+of the miss. Burns that have fired since the warning's `tracked_at` are added in too. An approach is
+inside the limit if it's closer than `limit_m`.
+
+| Verdict | The burn | Passes |
+|-|-|-|
+| `clear` | solves a threat, and leaves no approach inside the limit | any review |
+| `creates_risk` | widens a threat, and brings another approach inside | emergency review |
+| `leaves_risk` | widens a threat, but some approach stays inside | emergency review |
+| `no_help` | widens no threat | no review |
+| `no_threat` | isn't needed | no review |
+
+**Deadlines.** A command takes `send_s` to send, within one contact, and has to be on board `arm_s`
+before its burn. The last moment at which it can start is `send_by`. The director's deadline is that
+desk's `reserve_s` earlier, payload's is its own `reserve_s` before the director's, and navigation's
+is likewise before payload's. The desks sign in the order navigation, payload, director. A case is
+`routine` while three or more contacts can deliver it, `urgent` at two and `last_contact` at one.
+
+| Status | Meaning |
+|-|-|
+| `in_review` | It's waiting for signatures. New figures start a new `round`, with none |
+| `authorized` | All three desks have signed. A warning can still reopen, block or cancel it |
+| `blocked` | The latest warnings don't let it pass its review. It's reopened if they do again |
+| `canceled` | The threat has gone. It's reopened if one returns in time, and the burn passes |
+| `sent` | An operator has the go-ahead. A warning can now only raise an alarm |
+| `fired`, `not_fired`, `rejected`, `withdrawn`, `expired` | It's over |
+
+## Routes
+Send the token from `POST /login` as a bearer token. Everyone who is signed in can read the whole
+fleet. Lists return `items` and `next`, and take `limit` and `from`. Errors have an `error` code and
+a `message`. A write can be repeated safely with the same `idempotency-key` header.
+
+| Route | Who | Body, or notes |
+|-|-|-|
+| `POST /login` | anyone | `name`, `password` |
+| `POST /logout`, `POST /password` | everyone | the second takes `old_password`, `new_password` |
+| `POST /people` | admin | `name`, `password`, `role`: operator, analyst or approver |
+| `POST /people/:name/disable` | admin | |
+| `PUT /satellites/:name` | admin | as above |
+| `PUT /satellites/:name/warnings/:id` | operator | as above. An update has a higher `revision`, and may say `"withdrawn":true` |
+| `PUT`, `DELETE /satellites/:name/contacts/:id` | operator | as above |
+| `POST /satellites/:name/checks` | everyone | `burn`. Returns every prediction, and saves nothing |
+| `POST /satellites/:name/cases` | analyst | `burn`, and for emergency review, a reason in `emergency` |
+| `POST /cases/:id/withdraw` | analyst | |
+| `POST /cases/:id/approve` | a desk | `round`. The director lists in `accepts` each warning that ends up inside the limit |
+| `POST /cases/:id/reject` | a desk | `reason` |
+| `POST /cases/:id/send` | operator | `contact`. Ask this during the contact, **before** sending the command |
+| `POST /cases/:id/outcome` | operator | `fired`: true or false |
+| `GET /inbox` | everyone | your notices, newest first |
+| `GET /cases` | everyone | newest first, by `satellite` and `status` if they're given |
+| `GET /cases/:id`, `/cases/:id/history`, `/people`, `/satellites`, `/satellites/:name`, and its `/warnings` and `/contacts` | everyone | |
+| `GET /healthz` | anyone | |
+
+## What's proved, and what isn't
+Proved for every input, given the satellite's warnings, contacts and fired burns:
+- A miss distance is never more than the drift model's exact answer, and is short of it by less than
+  1.003 m.
+- A burn in normal review is never opened, signed or given the go-ahead if any approach that's still
+  ahead would end up inside the limit. An emergency burn is authorized only if the director named
+  each such approach.
+- A case is opened or signed only with a contact that can still deliver the whole command in time.
+  No contact allows a later start than its `send_by`, and the deadlines are worked back from that as
+  above. The go-ahead is only given for an authorized burn, in a contact that has time for it.
+- No burn is authorized without three signatures from three people, one for each desk. Each comes
+  from the desk's primary, or from a deputy who was called in.
+- When an open case is brought up to date, it keeps its signatures only if the figures are unchanged for
+  each approach ahead that's inside the limit, with the burn or without it. Deputies are called in
+  for just the desks that are late. A burn that was sent stays sent.
+
+It's also proved that no route or job gives a satellite a second pending burn. That relies on the
+library's store.
+
+Checked on every change that's saved: an authorized burn reflects the latest settings, warnings and
+contacts; only an operator's report ends a burn that was sent; history is never rewritten; and the
+quotas hold.
+
+Only tested: gathering a satellite's data from the store, including which fired burns count; waking
+each case on time; looking up a desk's people and its deadline; urgency; when a case is blocked, canceled or reopened, and that a safe one can be
+signed; the inbox; roles; races; and recovery from crashes. test/full_size.py runs the built server
+at its quotas, where the slowest request takes about 0.2 s.
