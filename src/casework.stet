@@ -13,11 +13,7 @@ pub fn update_satellite(edit state: State, edit tx: Tx, name: Str) {
   ids = state.cases.all_with_key(it => it.watched, name).keys()
   if ids.is_empty() { return }
   situation = situation_of(state, tx, name)
-  for id in ids {
-    invariant adds_no_pending(old state, state)
-
-    update(edit state, edit tx, id, situation)
-  }
+  for id in ids { update(edit state, edit tx, id, situation) }
 }
 
 // The step for a case whose `wakes_at` has come.

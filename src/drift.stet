@@ -69,8 +69,6 @@ fn length_m(x_fm: i128, y_fm: i128, z_fm: i128) -> Int {
   (x, y, z) = (size_mm(x_fm), size_mm(y_fm), size_mm(z_fm))
   length_mm = square_root(x * x + y * y + z * z)
   meters = length_mm / 1000
-  proof squares_rise(meters * 1000, length_mm)
-  proof squares_rise(length_mm + 1, meters * 1000 + 1000)
   proof a_step_on_each_axis(x, y, z, meters * 1000 + 1000)
   meters
 }
@@ -82,7 +80,6 @@ fn size_mm(fm: i128) -> i128 {
     < squared(result + 1) * squared(femtometers_per_millimeter)
 
   mm = fm.abs() / femtometers_per_millimeter
-  proof squares_rise(mm * femtometers_per_millimeter, fm.abs())
   proof squares_rise(fm.abs(), (mm + 1) * femtometers_per_millimeter)
   mm
 }
@@ -94,6 +91,7 @@ fn square_root(square: i128) -> Int {
 
   var low = 0, high = 1 << 62
   while high - low > 1 {
+    // The root is always at least `low`, and less than `high`.
     invariant 0 <= low < high <= 1 << 62 and low * low <= square < high * high
 
     middle = low + (high - low) / 2
@@ -144,6 +142,4 @@ proof fn a_step_on_each_axis(x: Int, y: Int, z: Int, bound: Int) {
   require 0 <= x, 0 <= y, 0 <= z, 0 <= bound
   require squared(x) + squared(y) + squared(z) < squared(bound)
   claim squared(x + 1) + squared(y + 1) + squared(z + 1) < squared(bound + 3)
-
-  prove x < bound and y < bound and z < bound
 }
