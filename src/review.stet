@@ -29,6 +29,10 @@ pub fn Prediction.ends_inside(self) -> Bool { @effect is :brought_inside | :stay
 
 // Returns a prediction for each approach that's still ahead.
 pub fn predictions(situation: Situation, burn: Burn) -> List<Prediction> {
+  spec ahead = situation.warnings.filter(known => is_ahead(situation, known))
+  claim result.size == ahead.size
+    and every i, found in result { describes(found, situation, burn, ahead[i]) }
+
   with_burn = situation.fired + [burn]
   situation.warnings
     .filter(known => not known.warning.withdrawn and known.warning.closest_at >= situation.now)
@@ -41,13 +45,17 @@ fn predict(
   without_burn: [Burn],
   with_burn: [Burn],
 ) -> Prediction {
-  claim result.warning == known.id
+  claim result.warning == known.id and result.closest_at == known.warning.closest_at
   claim is_rounded_down(result.before_m, true_square(known.warning, without_burn))
   claim is_rounded_down(result.after_m, true_square(known.warning, with_burn))
   claim result.was_inside() == (result.before_m < limit_m)
   claim result.ends_inside() == (result.after_m < limit_m)
   claim if true_square(known.warning, with_burn) < squared(limit_m * 1_000_000_000_000_000) {
     result.ends_inside()
+  }
+
+  claim if true_square(known.warning, without_burn) < squared(limit_m * 1_000_000_000_000_000) {
+    result.was_inside()
   }
 
   before_m = miss_distance_m(known.warning, without_burn)
@@ -59,6 +67,12 @@ fn predict(
 // Returns the predictions that are inside the limit with the burn or without it. They're what the
 // desks sign for.
 pub fn concerns(situation: Situation, burn: Burn) -> List<Prediction> {
+  claim result == predictions(situation, burn).filter(each => {
+    min(each.before_m, each.after_m) < situation.satellite.limit_m
+  })
+
+  claim shows_all_at_stake(result, situation, burn)
+
   // No approach that really ends up inside the limit is overlooked.
   claim every known in situation.warnings {
     if ends_too_close(situation, burn, known) {
@@ -96,8 +110,39 @@ spec fn helps(found: [Prediction]) -> Bool {
 
 // The harm that review is there to prevent, with no rounding.
 pub spec fn ends_too_close(situation: Situation, burn: Burn, known: KnownWarning) -> Bool {
-  not known.warning.withdrawn
-    and situation.now <= known.warning.closest_at
-    and true_square(known.warning, situation.fired + [burn])
+  is_too_close(situation, situation.fired + [burn], known)
+}
+
+// Whether these figures show each approach that's really inside the limit, with the burn or
+// without it, at its true time and distances.
+pub spec fn shows_all_at_stake(figures: [Prediction], situation: Situation, burn: Burn) -> Bool {
+  every known in situation.warnings {
+    if is_too_close(situation, situation.fired, known) or ends_too_close(situation, burn, known) {
+      any found in figures { describes(found, situation, burn, known) }
+    }
+  }
+}
+
+spec fn is_too_close(situation: Situation, burns: [Burn], known: KnownWarning) -> Bool {
+  is_ahead(situation, known)
+    and true_square(known.warning, burns)
       < squared(situation.satellite.limit_m * 1_000_000_000_000_000)
+}
+
+spec fn is_ahead(situation: Situation, known: KnownWarning) -> Bool {
+  not known.warning.withdrawn and situation.now <= known.warning.closest_at
+}
+
+spec fn describes(
+  found: Prediction,
+  situation: Situation,
+  burn: Burn,
+  known: KnownWarning,
+) -> Bool {
+  found.warning == known.id
+    and found.closest_at == known.warning.closest_at
+    and is_rounded_down(found.before_m, true_square(known.warning, situation.fired))
+    and is_rounded_down(found.after_m, true_square(known.warning, situation.fired + [burn]))
+    and found.was_inside() == (found.before_m < situation.satellite.limit_m)
+    and found.ends_inside() == (found.after_m < situation.satellite.limit_m)
 }

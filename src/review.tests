@@ -20,6 +20,11 @@ expect verdict_on([-1000]) == :no_threat
 expect verdict_on([-999, 2500]) == :clear
 expect verdict_on([-999, 2499]) == :creates_risk
 
+test "a threat that's solved stays a concern, however far the burn moves it" {
+  found = concerns(facing([approach(-200), approach(9000)]), nudge(100_000))
+  expect found is [Prediction { before_m: 200, after_m: 15_000_200, effect: :solved, .. }]
+}
+
 test "an approach that's past or withdrawn doesn't count" {
   past = Warning { ..approach(0), closest_at: after(-1ms) }
   withdrawn = Warning { ..approach(1600), withdrawn: true }
