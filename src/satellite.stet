@@ -30,6 +30,8 @@ pub data Satellite {
 pub Satellite is Json
 
 pub fn Satellite.seat(self, desk: Desk) -> Seat {
+  claim result == [@navigation, @payload, @director][Int(desk)]
+
   match desk {
     :navigation => @navigation
     :payload => @payload

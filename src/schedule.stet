@@ -6,6 +6,8 @@ import ./situation { KnownContact, Situation }
 pub data Deadlines { navigation: Moment, payload: Moment, director: Moment }
 
 pub fn Deadlines.of(self, desk: Desk) -> Moment {
+  claim result == [@navigation, @payload, @director][Int(desk)]
+
   match desk {
     :navigation => @navigation
     :payload => @payload
@@ -21,10 +23,13 @@ pub data Plan {
   send_by: Moment,        // The last moment at which the command can start to go out.
   deadlines: Deadlines,
   contacts_left: Int,  // How many can still deliver it, including that one.
-  next_loss: Moment,   // After this, there's one fewer.
+  next_loss: Moment,   // After this, there are fewer.
 }
 
 pub fn Plan.urgency(self) -> Urgency {
+  claim (result is :last_contact) == (@contacts_left == 1)
+  claim (result is :urgent) == (@contacts_left == 2)
+
   match @contacts_left {
     1 => :last_contact
     2 => :urgent
@@ -54,6 +59,21 @@ pub fn plan(situation: Situation, burn_at: Moment) -> Plan? {
     found.send_by - due.director == satellite.director.reserve_s * 1s
       and due.director - due.payload == satellite.payload.reserve_s * 1s
       and due.payload - due.navigation == satellite.navigation.reserve_s * 1s
+  }
+
+  claim if result is some(found) {
+    found.contacts_left == contacts_left_at(situation.now, situation, burn_at)
+      and found.contacts_left >= 1
+  }
+
+  // The count holds up to `next_loss`, and not a moment longer.
+  claim if result is some(found) {
+    situation.now <= found.next_loss <= found.send_by and every later: Moment {
+      if situation.now <= later {
+        (contacts_left_at(later, situation, burn_at) == found.contacts_left)
+          == (later <= found.next_loss)
+      }
+    }
   }
 
   satellite = situation.satellite
@@ -110,6 +130,13 @@ pub spec fn delivers(
     and known.contact.starts_at <= start
     and finish <= known.contact.ends_at.micros()
     and finish + situation.satellite.arm_s * 1_000_000 <= burn_at.micros()
+}
+
+// How many contacts could deliver the command, if it weren't ready until `time`.
+pub spec fn contacts_left_at(time: Moment, situation: Situation, burn_at: Moment) -> Int {
+  situation.contacts.count(known => {
+    delivers(situation, known, burn_at, max(time, known.contact.starts_at))
+  })
 }
 
 pub spec fn is_in_time(found: Plan, situation: Situation, burn_at: Moment) -> Bool {

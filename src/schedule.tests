@@ -31,6 +31,13 @@ expect plan_at(8h + 8m, usual_passes())?.contact.id == "c2"
 expect plan_at(8h + 8m + 1ms, usual_passes()) is none
 expect plan_at(0s, []) is none
 
+// Contacts that end together are counted apart, and lost together.
+test "two stations that see the satellite at once are two contacts" {
+  contacts = [pass(2h), pass(2h), pass(8h)]
+  expect plan_at(2h + 8m, contacts)?.urgency() == :routine
+  expect plan_at(2h + 8m + 1us, contacts)?.urgency() == :last_contact
+}
+
 expect plan_at(2h, usual_passes())?.urgency() == :routine
 expect plan_at(3h, usual_passes())?.urgency() == :urgent
 expect plan_at(6h, usual_passes())?.urgency() == :last_contact
