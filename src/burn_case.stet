@@ -255,10 +255,12 @@ pub fn Case.approve(edit self, situation: Situation, name: Str, approval: Approv
     }
   }
 
+  // If this update starts a new round, nobody can have seen that round's figures yet.
+  shown_round = @round
   var events = @update(situation)
   desk = @desk_of(situation.satellite, name)
   if @status is not :in_review { fail Refusal.wrong_status }
-  if approval.round != @round { fail Refusal.old_round }
+  if approval.round != shown_round or @round != shown_round { fail Refusal.old_round }
   if @signatures.any(each => each.desk == desk or each.by == name) { fail Refusal.already_signed }
   if Int(desk) != @signatures.size { fail Refusal.out_of_turn }
   if not @is_accepted(desk, approval.accepts) { fail Refusal.risk_not_accepted }

@@ -77,3 +77,15 @@ test "a case can be signed just while it's safe and in time, and wakes just when
     expect at_time(case, situation, wakes_at).wakes_at() != wakes_at
   }
 }
+
+// Time alone can reopen a case, and a signature can arrive before the job that saves that.
+test "nobody signs for a round that has yet to be shown" {
+  clear = facing([approach(-200)])
+  blocked = facing([approach(-200), Warning { ..approach(500), closest_at: after(1h) }])
+  var case = open(clear, "kestrel", "ana", Proposal { burn: nudge() }).0
+  _ = case.update(blocked)
+  expect case.status is :blocked and case.round == 1
+
+  gone_by = Situation { ..blocked, now: after(1h + 1us) }
+  expect case.approve(gone_by, "nina", Approval { round: 2 }) fails :old_round
+}
