@@ -21,6 +21,18 @@ test "navigation, payload and the director sign in turn" {
   })
 }
 
+test "a desk that signs out of turn adds no signature, whoever has signed so far" {
+  with_threat(crew => {
+    case = crew.open_case()
+    expect refused(sign(crew.pia, case)) == "409 out_of_turn"
+    expect sign(crew.nina, case).status() == 200
+    expect refused(sign(crew.dora, case)) == "409 out_of_turn"
+
+    shown = crew.ana.get(case)
+    expect shown.text_at("status") == "in_review" and shown.int_at("signatures.size") == 1
+  })
+}
+
 test "someone who is moved to another desk doesn't sign twice" {
   with_threat(crew => {
     case = crew.open_case()

@@ -65,6 +65,12 @@ pub type Case {
   // The burn that's signed for and sent is the one that was proposed.
   claim every method { @proposal == old @proposal and @satellite == old @satellite }
 
+  // Only `approve` adds or alters a signature, or authorizes a burn.
+  claim every method except [approve] {
+    (@signatures == old @signatures or @signatures.is_empty())
+      and (@status is not :authorized or old @status is :authorized)
+  }
+
   claim if @status is :blocked | :canceled { @signatures.is_empty() }
 
   // No burn is authorized or sent without all three.
@@ -238,11 +244,18 @@ pub fn Case.wakes_at(self) -> Moment? {
 // Signs for the desk that this person sits at. The director's signature authorizes the burn.
 pub fn Case.approve(edit self, situation: Situation, name: Str, approval: Approval) -> List<Event> {
   claim if succeeds { @is_sound(situation) and approval.round == @round }
+
+  // It adds this person's signature and no other, and leaves the earlier ones as they were.
   claim if succeeds {
     @signatures.last() is some(last)
       and last.by == name
+      and last.at == situation.now
       and @may_act(situation.satellite, last.desk, name)
+      and @signatures == old @signatures + [last]
   }
+
+  claim if fails { @signatures == old @signatures or @signatures.is_empty() }
+  claim if succeeds { (@status is :authorized) == (@signatures.size == 3) }
 
   claim if succeeds and @status is :authorized { not situation.has_pending_burn }
 
@@ -293,6 +306,8 @@ pub fn Case.reject(edit self, situation: Situation, name: Str, reason: Reason) -
 }
 
 fn Case.desk_of(self, satellite: Satellite, name: Str) -> Desk {
+  claim if succeeds { @may_act(satellite, result, name) }
+
   for desk in Desk.all {
     seat = satellite.seat(desk)
     if seat.primary == name { return desk }
