@@ -7,7 +7,7 @@ import ./event {
   Approved, DeputyCall, Escalation, Event, Figures, Reason, Rejected, Replanning, Uplink,
 }
 import ./refusal { Refusal }
-import ./review { Prediction, ends_too_close, passes, verdict }
+import ./review { Prediction, ends_too_close, passes, shows_all_at_stake, verdict }
 import ./satellite { Desk, Label, Satellite }
 import ./schedule { Plan, Urgency, delivers, is_in_time }
 import ./situation { Situation }
@@ -71,6 +71,15 @@ pub type Case {
       and (@status is not :authorized or old @status is :authorized)
   }
 
+  // A round's number is never used again, and while it can be signed, it gains no new figures.
+  claim every method {
+    @round >= old @round
+      and if @round == old @round and @status is :in_review | :authorized {
+        old @status is :in_review | :authorized
+          and every concern in @concerns { (old @concerns).has(concern) }
+      }
+  }
+
   claim if @status is :blocked | :canceled { @signatures.is_empty() }
 
   // No burn is authorized or sent without all three.
@@ -97,6 +106,11 @@ pub fn open(
 
   claim if succeeds {
     result.0.proposal == proposal and result.0.signatures.is_empty()
+  }
+
+  claim if succeeds {
+    result.0.satellite == satellite
+      and result.0.concerns == review.concerns(situation, proposal.burn)
   }
 
   concerns = review.concerns(situation, proposal.burn)
@@ -128,6 +142,18 @@ pub fn Case.update(edit self, situation: Situation) -> List<Event> {
       @signatures == old @signatures
     } else {
       @signatures.is_empty() and @round > old @round
+    }
+  }
+
+  // So whatever is at stake now was in front of everyone who signed in this round.
+  claim if @status is :in_review | :authorized and @round == old @round {
+    shows_all_at_stake(old @concerns, situation, @proposal.burn)
+  }
+
+  // Other news costs no signatures, so it can't cost the last contact.
+  claim if old @status is :in_review | :authorized and @status is :in_review | :authorized {
+    if @concerns == (old @concerns).filter(each => situation.now <= each.closest_at) {
+      @round == old @round and @status == old @status
     }
   }
 
@@ -163,6 +189,8 @@ pub fn Case.update(edit self, situation: Situation) -> List<Event> {
 
 // A command can't be called back from here, so all that news can do is raise an alarm.
 fn Case.recheck_sent(edit self, situation: Situation) -> List<Event> {
+  proved require @status is :sent
+
   if situation.now > @proposal.burn.at { return [] }
   concerns = review.concerns(situation, @proposal.burn)
   is_same = @has_same_concerns(concerns, situation.now)
@@ -207,7 +235,6 @@ fn Case.reassess(edit self, situation: Situation) -> List<Event> {
   if passes(found, @proposal.is_emergency()) {
     if is_same and @status is :in_review | :authorized { return [] }
     @start_over(:in_review)
-    @round += 1
     return [:reopened(Figures.of(concerns))]
   }
 
@@ -223,6 +250,7 @@ fn Case.start_over(edit self, status: Status) {
   @status = status
   @signatures = []
   @deputies_called = []
+  if status is :in_review { @round += 1 }
 }
 
 // An approach that has simply gone by isn't news.
@@ -244,6 +272,11 @@ pub fn Case.wakes_at(self) -> Moment? {
 // Signs for the desk that this person sits at. The director's signature authorizes the burn.
 pub fn Case.approve(edit self, situation: Situation, name: Str, approval: Approval) -> List<Event> {
   claim if succeeds { @is_sound(situation) and approval.round == @round }
+
+  // The signature is for the figures that the case already showed, and they're still true.
+  claim if succeeds {
+    approval.round == old @round and shows_all_at_stake(old @concerns, situation, @proposal.burn)
+  }
 
   // It adds this person's signature and no other, and leaves the earlier ones as they were.
   claim if succeeds {
@@ -324,6 +357,10 @@ fn Case.desk_of(self, satellite: Satellite, name: Str) -> Desk {
 // afterward, or a case could expire or be reopened while its command was already on board.
 pub fn Case.send(edit self, situation: Situation, contact_id: Str) -> List<Event> {
   claim if succeeds { old @status is :authorized and @is_reviewed(situation) }
+  claim if succeeds {
+    @signatures == old @signatures and shows_all_at_stake(old @concerns, situation, @proposal.burn)
+  }
+
   claim if succeeds {
     any known in situation.contacts {
       known.id == contact_id and delivers(situation, known, @proposal.burn.at, situation.now)

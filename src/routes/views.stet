@@ -45,6 +45,11 @@ pub data CaseView {
 pub CaseView is Json { writes_null = true }
 
 pub fn of_case(id: Str, case: Case) -> CaseView {
+  // What a signer is shown for a round is all of what they sign for.
+  claim result.round == case.round
+    and result.burn == case.proposal.burn
+    and result.concerns == case.concerns
+
   CaseView {
     id,
     satellite: case.satellite,
