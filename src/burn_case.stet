@@ -80,6 +80,12 @@ pub type Case {
       }
   }
 
+  // Deputies are called in only by bringing the case up to date, as `approve`, `reject` and `send`
+  // do first.
+  claim every method except [update, call_deputies, approve, reject, send] {
+    @deputies_called == old @deputies_called or @deputies_called.is_empty()
+  }
+
   claim if @status is :blocked | :canceled { @signatures.is_empty() }
 
   // No burn is authorized or sent without all three.
@@ -111,6 +117,15 @@ pub fn open(
   claim if succeeds {
     result.0.satellite == satellite
       and result.0.concerns == review.concerns(situation, proposal.burn)
+  }
+
+  // It starts with the deputies of just the desks that are late already, and announces each.
+  claim if succeeds {
+    (case, events) = result
+    every desk: Desk {
+      case.deputies_called.has(desk) == case.is_late(desk, situation.now)
+        and calls_deputy(events, situation.satellite, desk) == case.is_late(desk, situation.now)
+    }
   }
 
   concerns = review.concerns(situation, proposal.burn)
@@ -163,7 +178,18 @@ pub fn Case.update(edit self, situation: Situation) -> List<Event> {
   }
 
   claim every desk in @deputies_called {
-    (old @deputies_called).has(desk) or @is_late(desk, situation.now)
+    @keeps_deputy(old self, desk) or @is_late(desk, situation.now)
+  }
+
+  // They stay for the rest of the round.
+  claim if @status is :in_review | :authorized and @round == old @round {
+    every desk in old @deputies_called { @deputies_called.has(desk) }
+  }
+
+  // Each call is announced, when it's made.
+  claim every desk: Desk {
+    calls_deputy(result, situation.satellite, desk)
+      == (@deputies_called.has(desk) and not @keeps_deputy(old self, desk))
   }
 
   if @status is :sent { return @recheck_sent(situation) }
@@ -206,6 +232,11 @@ fn Case.call_deputies(edit self, situation: Situation) -> List<Event> {
   claim every desk: Desk {
     @deputies_called.has(desk)
       == ((old @deputies_called).has(desk) or @is_late(desk, situation.now))
+  }
+
+  claim every desk: Desk {
+    calls_deputy(result, situation.satellite, desk)
+      == (@deputies_called.has(desk) and not (old @deputies_called).has(desk))
   }
 
   overdue = Desk.all.filter(desk => @running_deadline(desk) is some(due) and situation.now > due)
@@ -287,6 +318,14 @@ pub fn Case.approve(edit self, situation: Situation, name: Str, approval: Approv
       and @signatures == old @signatures + [last]
   }
 
+  // Trying to sign doesn't call in a deputy whose desk isn't late.
+  claim if succeeds {
+    every desk in @deputies_called {
+      (old @deputies_called).has(desk)
+        or (@plan is some(plan) and plan.deadlines.of(desk) < situation.now)
+    }
+  }
+
   claim if fails { @signatures == old @signatures or @signatures.is_empty() }
   claim if succeeds { (@status is :authorized) == (@signatures.size == 3) }
 
@@ -330,6 +369,10 @@ fn Case.is_accepted(self, desk: Desk, accepts: [Label]) -> Bool {
 
 // Any desk can stop a burn, in or out of turn, until its command is sent.
 pub fn Case.reject(edit self, situation: Situation, name: Str, reason: Reason) -> List<Event> {
+  claim if succeeds {
+    any desk: Desk { @may_act(situation.satellite, desk, name) }
+  }
+
   var events = @update(situation)
   desk = @desk_of(situation.satellite, name)
   if @plan is none { fail Refusal.wrong_status }
@@ -417,6 +460,19 @@ spec fn Case.is_late(self, desk: Desk, now: Moment) -> Bool {
     and @plan is some(plan)
     and plan.deadlines.of(desk) < now
     and every signature in @signatures { signature.desk != desk }
+}
+
+// A deputy who was called in for one round isn't carried into the next.
+spec fn Case.keeps_deputy(self, earlier: Case, desk: Desk) -> Bool {
+  @round == earlier.round and earlier.deputies_called.has(desk)
+}
+
+spec fn calls_deputy(events: [Event], satellite: Satellite, desk: Desk) -> Bool {
+  any event in events {
+    event is :deputy_called(call)
+      and call.desk == desk
+      and call.deputy == satellite.seat(desk).deputy
+  }
 }
 
 spec fn Case.may_act(self, satellite: Satellite, desk: Desk, name: Str) -> Bool {
