@@ -117,6 +117,11 @@ pub fn open(
   claim if succeeds {
     result.0.satellite == satellite
       and result.0.concerns == review.concerns(situation, proposal.burn)
+      and result.0.plan == schedule.plan(situation, proposal.burn.at)
+  }
+
+  claim if succeeds {
+    result.0.plan is some(plan) and announces_escalation(result.1, none, plan)
   }
 
   // It starts with the deputies of just the desks that are late already, and announces each.
@@ -145,6 +150,30 @@ pub fn Case.update(edit self, situation: Situation) -> List<Event> {
   claim if @status is :in_review | :authorized { @is_sound(situation) }
   claim if @status is :in_review | :authorized {
     @concerns == review.concerns(situation, @proposal.burn)
+  }
+
+  claim if old @plan is not none { @plan == schedule.plan(situation, @proposal.burn.at) }
+
+  // An open case runs out only with its contacts, and until then can be signed just if it passes.
+  claim if old @plan is not none {
+    found = verdict(review.concerns(situation, @proposal.burn))
+    if @plan is none {
+      @status == if old @status is :canceled { Status.canceled } else { Status.expired }
+    } else if passes(found, @proposal.emergency is not none) {
+      @status is :in_review | :authorized
+    } else if found is :no_threat or old @status is :canceled {
+      @status is :canceled
+    } else {
+      @status is :blocked
+    }
+  }
+
+  // One that's over stays over.
+  claim if old @plan is none { @status == old @status and @plan is none }
+
+  // It escalates as its contacts run out. A canceled case is quiet, so it starts afresh.
+  claim if @status is not :canceled and @plan is some(plan) {
+    announces_escalation(result, if old @status is :canceled { none } else { old @plan }, plan)
   }
 
   // News never authorizes a burn, and never writes off one that was sent.
@@ -291,6 +320,18 @@ fn Case.has_same_concerns(self, latest: [Prediction], now: Moment) -> Bool {
 
 // Returns the next time at which `update` would change the case, if nothing else happens first.
 pub fn Case.wakes_at(self) -> Moment? {
+  // It never sleeps through the loss of a contact, an approach or a missed deadline.
+  claim if @plan is some(plan) {
+    result is some(at)
+      and at <= plan.next_loss + 1ms
+      and (every concern in @concerns { at <= concern.closest_at + 1ms })
+      and every desk: Desk {
+        if @is_waiting_for(desk) and not @deputies_called.has(desk) {
+          at <= plan.deadlines.of(desk) + 1ms
+        }
+      }
+  }
+
   var last_quiet = (try @plan).next_loss
   for concern in @concerns { last_quiet = min(last_quiet, concern.closest_at) }
   for desk in Desk.all {
@@ -456,10 +497,23 @@ spec fn Case.is_reviewed(self, situation: Situation) -> Bool {
 }
 
 spec fn Case.is_late(self, desk: Desk, now: Moment) -> Bool {
-  @status is :in_review
-    and @plan is some(plan)
-    and plan.deadlines.of(desk) < now
-    and every signature in @signatures { signature.desk != desk }
+  @is_waiting_for(desk) and @plan is some(plan) and plan.deadlines.of(desk) < now
+}
+
+spec fn Case.is_waiting_for(self, desk: Desk) -> Bool {
+  @status is :in_review and every signature in @signatures { signature.desk != desk }
+}
+
+// There's a notice just when the contacts left come down to two, or to one.
+spec fn announces_escalation(events: [Event], earlier: Plan?, plan: Plan) -> Bool {
+  (left, were_left) = (plan.contacts_left, earlier?.contacts_left)
+  escalates_to(events, :last_contact) == (left == 1 and were_left is not some(1))
+    and escalates_to(events, :urgent) == (left == 2 and were_left is not some(1 | 2))
+    and not escalates_to(events, :routine)
+}
+
+spec fn escalates_to(events: [Event], urgency: Urgency) -> Bool {
+  any event in events { event is :escalated(raised) and raised.urgency == urgency }
 }
 
 // A deputy who was called in for one round isn't carried into the next.

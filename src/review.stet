@@ -90,6 +90,7 @@ pub fn verdict(found: [Prediction]) -> Verdict {
   // Normal review passes exactly the burns that move a threat away and leave nothing inside.
   claim passes(result, false) == (helps(found) and every each in found { not each.ends_inside() })
   claim passes(result, true) == helps(found)
+  claim (result is :no_threat) == every each in found { not each.was_inside() }
 
   if not found.any(each => each.was_inside()) { return :no_threat }
   if not found.any(each => each.was_inside() and each.after_m > each.before_m) { return :no_help }
