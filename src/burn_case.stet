@@ -359,6 +359,15 @@ pub fn Case.approve(edit self, situation: Situation, name: Str, approval: Approv
       and @signatures == old @signatures + [last]
   }
 
+  // A safe burn isn't held up: whoever may act for the next desk can sign it.
+  claim every desk: Desk {
+    if (old self).is_ready_for(desk, situation, name)
+        and approval.round == old @round
+        and approval.accepts.is_empty() {
+      succeeds
+    }
+  }
+
   // Trying to sign doesn't call in a deputy whose desk isn't late.
   claim if succeeds {
     every desk in @deputies_called {
@@ -424,6 +433,11 @@ pub fn Case.reject(edit self, situation: Situation, name: Str, reason: Reason) -
 
 fn Case.desk_of(self, satellite: Satellite, name: Str) -> Desk {
   claim if succeeds { @may_act(satellite, result, name) }
+  claim every desk: Desk {
+    if @may_act(satellite, desk, name) and sits_only_at(satellite, desk, name) {
+      succeeds and result == desk
+    }
+  }
 
   for desk in Desk.all {
     seat = satellite.seat(desk)
@@ -451,7 +465,26 @@ pub fn Case.send(edit self, situation: Situation, contact_id: Str) -> List<Event
     }
   }
 
+  // A safe burn isn't held up: any contact that has time for it will do.
+  claim if old @status is :authorized and (old self).is_current_and_clear(situation) {
+    every known in situation.contacts {
+      if known.id == contact_id and delivers(situation, known, @proposal.burn.at, situation.now) {
+        succeeds and @status is :sent
+      }
+    }
+  }
+
   var events = @update(situation)
+  prove if (old self).is_current_and_clear(situation) {
+    (old @concerns).filter(each => situation.now <= each.closest_at) == old @concerns
+  }
+
+  prove every known in situation.contacts {
+    if old @status is :authorized and delivers(situation, known, @proposal.burn.at, situation.now) {
+      max(situation.now, known.contact.starts_at) == situation.now and @plan is not none
+    }
+  }
+
   if @status is not :authorized { fail Refusal.wrong_status }
   if not schedule.can_send(situation, contact_id, @proposal.burn.at) { fail Refusal.cannot_send }
   @close(:sent)
@@ -493,6 +526,29 @@ spec fn Case.is_reviewed(self, situation: Situation) -> Bool {
       @proposal.emergency is not none
         and any found in @concerns { found.warning == known.id and found.ends_inside() }
     }
+  }
+}
+
+spec fn Case.is_current_and_clear(self, situation: Situation) -> Bool {
+  @concerns == review.concerns(situation, @proposal.burn) and verdict(@concerns) is :clear
+}
+
+// Nothing stands in the way of this person's signature for this desk.
+spec fn Case.is_ready_for(self, desk: Desk, situation: Situation, name: Str) -> Bool {
+  @status is :in_review
+    and @is_current_and_clear(situation)
+    and schedule.plan(situation, @proposal.burn.at) is not none
+    and Int(desk) == @signatures.size
+    and @may_act(situation.satellite, desk, name)
+    and sits_only_at(situation.satellite, desk, name)
+    and (every signature in @signatures { signature.by != name })
+    and not (desk is :director and situation.has_pending_burn)
+}
+
+spec fn sits_only_at(satellite: Satellite, desk: Desk, name: Str) -> Bool {
+  satellite.seat(desk).primary != satellite.seat(desk).deputy and every other: Desk {
+    other == desk
+      or (name != satellite.seat(other).primary and name != satellite.seat(other).deputy)
   }
 }
 

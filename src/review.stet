@@ -71,6 +71,7 @@ pub fn concerns(situation: Situation, burn: Burn) -> List<Prediction> {
     min(each.before_m, each.after_m) < situation.satellite.limit_m
   })
 
+  claim every found in result { situation.now <= found.closest_at }
   claim shows_all_at_stake(result, situation, burn)
 
   // No approach that really ends up inside the limit is overlooked.
