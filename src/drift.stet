@@ -132,6 +132,34 @@ spec fn true_shift(warning: Warning, burn: Burn, axis: Axis) -> Int {
   }
 }
 
+// Neither the order of the burns matters, nor those that the orbit data already shows.
+pub proof fn older_burns_add_nothing(warning: Warning, all: [Burn], since: Moment, recent: [Burn]) {
+  require since <= warning.tracked_at, is_permutation(recent, all.filter(burn => since <= burn.at))
+  claim true_square(warning, recent) == true_square(warning, all)
+  claim every burn: Burn {
+    true_square(warning, recent + [burn]) == true_square(warning, all + [burn])
+  }
+
+  same_shift(warning, all, since, recent, 0)
+  same_shift(warning, all, since, recent, 1)
+  same_shift(warning, all, since, recent, 2)
+}
+
+proof fn same_shift(warning: Warning, all: [Burn], since: Moment, recent: [Burn], axis: Axis) {
+  require since <= warning.tracked_at, is_permutation(recent, all.filter(burn => since <= burn.at))
+  claim true_miss(warning, recent, axis) == true_miss(warning, all, axis)
+  claim every burn: Burn {
+    true_miss(warning, recent + [burn], axis) == true_miss(warning, all + [burn], axis)
+  }
+
+  permutation_sum(
+    recent,
+    all.filter(burn => since <= burn.at),
+    burn => true_shift(warning, burn, axis),
+  )
+  filter_sum(all, burn => since <= burn.at, burn => true_shift(warning, burn, axis))
+}
+
 pub proof fn squares_rise(low: Int, high: Int) {
   require 0 <= low <= high
   claim squared(low) <= squared(high)

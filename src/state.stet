@@ -1,10 +1,12 @@
 // The stored data, and the rules that every change to it has to pass. Everyone who can sign in
 // works on the same fleet, and may read all of it.
+part gathering
+
 import json { Json }
 import server/saved_state { Tx }
 import server/store
 import ./burn_case { Case, Status }
-import ./drift { Warning }
+import ./drift { Burn, Warning, true_square }
 import ./event { Event }
 import ./review
 import ./satellite { Satellite }
@@ -97,22 +99,6 @@ pub type State {
 pub State is store.Tables
 
 pub const database = saved_state.Database<State>.new()
-
-// Returns none if there's no such satellite.
-pub fn State.situation(self, name: Str, now: Moment) -> Situation? {
-  satellite = try @satellites.get(name)
-  warnings =
-    @warnings.all().under(name).to_list().map((((_, id), warning)) => KnownWarning { id, warning })
-  contacts =
-    @contacts.all().under(name).to_list().map((((_, id), contact)) => KnownContact { id, contact })
-
-  // Every warning already shows the burns from before the oldest orbit data.
-  oldest = warnings.map(known => known.warning.tracked_at).min() else now
-  fired_since = @cases.all_by(it => it.fired).under(name).from((name, oldest))
-  fired = fired_since.values().map(case => case.proposal.burn)
-  has_pending_burn = @cases.count_by(it => it.pending, name) > 0
-  Situation { now, satellite, warnings, contacts, fired, has_pending_burn }
-}
 
 // Whether the satellite's authorized case, if it has one, reflects all that's stored.
 fn State.is_up_to_date(self, name: Str, now: Moment) -> Bool {

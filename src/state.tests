@@ -24,8 +24,8 @@ fn with_authorized_case() -> State {
 
 fn start() -> Situation { facing([approach(-200)], [pass(0s)]) }
 
-fn authorized_case() -> Case {
-  var case = burn_case.open(start(), "kestrel", "ana", Proposal { burn: nudge() }).0
+fn authorized_case(satellite: Str = "kestrel", burn: Burn = nudge()) -> Case {
+  var case = burn_case.open(start(), satellite, "ana", Proposal { burn }).0
   for name in ["nina", "pia", "dora"] { _ = case.approve(start(), name, Approval { round: 1 }) }
   case
 }
@@ -80,4 +80,36 @@ test "history and people are never rewritten" {
     name: "ana",
     role: :approver,
   }))
+}
+
+fn fired_case(satellite: Str, burn: Burn) -> Case {
+  var case = authorized_case(satellite, burn)
+  _ = case.send(start(), "c0")
+  _ = case.record_outcome(burn.at, has_fired: true)
+  case
+}
+
+// The proofs take the store's word for what a walk gives, so this tries the ends of each range.
+test "a situation has its own satellite's rows, and the burns since its oldest orbit data" {
+  var state = State {}
+  for name in ["kestre", "kestrel", "kestrel2"] {
+    state.satellites.insert(name, kestrel())
+    state.contacts.insert((name, "c-{name}"), pass(0s))
+    for hours in [10, 12] {
+      state.warnings.insert((name, "w{hours}"), Warning {
+        ..approach(0),
+        tracked_at: after(hours * 1h),
+      })
+    }
+
+    state.cases.insert("{name}-shown", fired_case(name, Burn { ..nudge(), at: after(10h - 1us) }))
+    for id in ["{name}-a", "{name}-b"] { state.cases.insert(id, fired_case(name, nudge())) }
+  }
+
+  state.cases.insert("pending", authorized_case("kestrel2"))
+  found = state.situation("kestrel", after(13h)) else panic("kestrel is there")
+  expect found.warnings.map(known => known.id) == ["w10", "w12"]
+  expect found.contacts.map(known => known.id) == ["c-kestrel"]
+  expect found.fired == [nudge(), nudge()] and not found.has_pending_burn
+  expect state.situation("kestrel2", after(13h))?.has_pending_burn == true
 }

@@ -1,0 +1,165 @@
+// Gathers a satellite's Situation from the tables. The claims are about the rows, so they check
+// the indexes too.
+part of state
+
+// Returns none if there's no such satellite.
+pub fn State.situation(self, name: Str, now: Moment) -> Situation? {
+  claim result?.satellite == @satellites.row(name)
+  claim if result is some(found) {
+    found.now == now
+      and @has_just_warnings(name, found.warnings)
+      and @has_just_contacts(name, found.contacts)
+      and found.has_pending_burn == any id: Text { @is_pending_for(id, name) }
+  }
+
+  // The burns that it leaves out make no difference to any miss, with or without one more.
+  claim if result is some(found) {
+    every known in found.warnings {
+      true_square(known.warning, found.fired) == true_square(known.warning, @burns_fired(name))
+        and every burn: Burn {
+          true_square(known.warning, found.fired + [burn])
+            == true_square(known.warning, @burns_fired(name) + [burn])
+        }
+    }
+  }
+
+  satellite = try @satellites.get(name)
+  warnings = @warnings_of(name)
+
+  // Every warning already shows the burns from before the oldest orbit data.
+  oldest = warnings.map(known => known.warning.tracked_at).min() else now
+  fired = @fired_since(name, oldest)
+  prove every known in warnings {
+    true_square(known.warning, fired) == true_square(known.warning, @burns_fired(name))
+      and every burn: Burn {
+        true_square(known.warning, fired + [burn])
+          == true_square(known.warning, @burns_fired(name) + [burn])
+      }
+  } by {
+    drift.older_burns_add_nothing(known.warning, @burns_fired(name), oldest, fired)
+  }
+
+  Situation {
+    now,
+    satellite,
+    warnings,
+    contacts: @contacts_of(name),
+    fired,
+    has_pending_burn: @has_pending_burn(name),
+  }
+}
+
+fn State.warnings_of(self, name: Str) -> List<KnownWarning> {
+  claim @has_just_warnings(name, result)
+
+  @warnings.all().under(name).to_list().map((((_, id), warning)) => KnownWarning { id, warning })
+}
+
+fn State.contacts_of(self, name: Str) -> List<KnownContact> {
+  claim @has_just_contacts(name, result)
+
+  @contacts.all().under(name).to_list().map((((_, id), contact)) => KnownContact { id, contact })
+}
+
+fn State.has_pending_burn(self, name: Str) -> Bool {
+  claim result == any id: Text { @is_pending_for(id, name) }
+
+  @cases.count_by(it => it.pending, name) > 0
+}
+
+fn State.fired_since(self, name: Str, since: Moment) -> List<Burn> {
+  claim is_permutation(result, @burns_fired(name).filter(burn => since <= burn.at))
+
+  ids = @ids_fired_since(name, since)
+  spec all = @cases.entries().map(row => row.0)
+  spec wanted = all.filter(id => @has_fired(id, name)).filter(id => since <= @burn_of(id).at)
+  prove all.all_distinct(id => id)
+  prove all.filter(id => @has_fired(id, name)).all_distinct(id => id)
+  prove wanted.all_distinct(id => id)
+  prove every id in ids { all.has(id) }
+  proof same_ids_once(ids, wanted)
+  proof permutation_map(ids, wanted, id => @burn_of(id))
+  prove wanted.map(id => @burn_of(id)) == @burns_fired(name).filter(burn => since <= burn.at)
+  burns = ids.map(id => (@cases.get(id) else panic("an indexed case is there")).proposal.burn)
+  prove burns == ids.map(id => @burn_of(id))
+  burns
+}
+
+fn State.ids_fired_since(self, name: Str, since: Moment) -> List<Text> {
+  claim result.all_distinct(id => id)
+  claim every id in result { @has_fired(id, name) and since <= @burn_of(id).at }
+  claim every id: Text {
+    if @has_fired(id, name) and since <= @burn_of(id).at { result.has(id) }
+  }
+
+  ids = @cases.all_by(it => it.fired).from((name, since)).through(name).keys()
+  prove every id in ids {
+    @cases.row(id) is some(case)
+      and case.status is :fired
+      and case.satellite == name
+      and since <= case.proposal.burn.at
+  }
+
+  prove every id: Text {
+    if @cases.row(id) is some(case)
+        and case.status is :fired
+        and case.satellite == name
+        and since <= case.proposal.burn.at {
+      ids.has(id)
+    }
+  }
+
+  // A walk gives a row once for each key that it has, and a burn mustn't be counted twice.
+  Set.of(ids).keys()
+}
+
+// Each of the satellite's stored warnings is there once, and there are no others.
+spec fn State.has_just_warnings(self, name: Str, found: [KnownWarning]) -> Bool {
+  found.all_distinct(known => known.id)
+    and (every known in found { @warnings.row((name, known.id)) == known.warning })
+    and every id: Text {
+      if @warnings.row((name, id)) is some(warning) { found.has(KnownWarning { id, warning }) }
+    }
+}
+
+spec fn State.has_just_contacts(self, name: Str, found: [KnownContact]) -> Bool {
+  found.all_distinct(known => known.id)
+    and (every known in found { @contacts.row((name, known.id)) == known.contact })
+    and every id: Text {
+      if @contacts.row((name, id)) is some(contact) { found.has(KnownContact { id, contact }) }
+    }
+}
+
+// Every burn that the satellite has ever fired.
+spec fn State.burns_fired(self, name: Str) -> [Burn] {
+  @cases.entries().map(row => row.0).filter(id => @has_fired(id, name)).map(id => @burn_of(id))
+}
+
+spec fn State.has_fired(self, id: Text, name: Str) -> Bool {
+  @cases.row(id) is some(case) and case.satellite == name and case.status is :fired
+}
+
+spec fn State.is_pending_for(self, id: Text, name: Str) -> Bool {
+  @cases.row(id) is some(case) and case.satellite == name and case.status is :authorized | :sent
+}
+
+// The default is never used, since this is only asked of cases that are there.
+spec fn State.burn_of(self, id: Text) -> Burn {
+  @cases.row(id)?.proposal.burn else Burn { at: Moment.epoch(), delta_v_mm_s: [0, 0, 0] }
+}
+
+proof fn same_ids_once(a: [Text], b: [Text]) {
+  require a.all_distinct(id => id), b.all_distinct(id => id)
+  require every id in a { b.has(id) }, every id in b { a.has(id) }
+  claim is_permutation(a, b)
+
+  prove every id in a + b { a.count_of(id) == 1 and b.count_of(id) == 1 } by {
+    counted_once(a, id)
+    counted_once(b, id)
+  }
+}
+
+proof fn counted_once(ids: [Text], id: Text) {
+  require ids.all_distinct(each => each)
+  claim ids.count_of(id) == Int(ids.has(id))
+}
