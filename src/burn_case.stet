@@ -377,6 +377,10 @@ pub fn Case.approve(edit self, situation: Situation, name: Str, approval: Approv
   }
 
   claim if fails { @signatures == old @signatures or @signatures.is_empty() }
+  claim if succeeds {
+    old @status is :in_review and @status is :in_review | :authorized
+  }
+
   claim if succeeds { (@status is :authorized) == (@signatures.size == 3) }
 
   claim if succeeds and @status is :authorized { not situation.has_pending_burn }

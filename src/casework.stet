@@ -8,7 +8,7 @@ import ./state { Entry, Role, State }
 
 // Call this in each change to a satellite's settings, warnings, contacts or fired burns.
 pub fn update_satellite(edit state: State, edit tx: Tx, name: Str) {
-  claim adds_no_pending(old state, state)
+  claim is_only_news(old state, state)
 
   ids = state.cases.all_with_key(it => it.watched, name).keys()
   if ids.is_empty() { return }
@@ -23,7 +23,7 @@ pub fn wake(edit state: State, edit tx: Tx, id: Str) {
 }
 
 fn update(edit state: State, edit tx: Tx, id: Str, situation: Situation) {
-  claim adds_no_pending(old state, state)
+  claim is_only_news(old state, state)
 
   stored = state.cases.get(id) else panic("a case is never removed")
   var case = copy stored
@@ -69,12 +69,21 @@ fn involved_in(state: State, case: Case) -> Set<Text> {
   names
 }
 
-spec fn adds_no_pending(before: State, after: State) -> Bool {
+// News adds no case and no signature, authorizes nothing, and leaves a sent or fired burn so.
+spec fn is_only_news(before: State, after: State) -> Bool {
   every id: Text {
-    if after.cases.row(id) is some(case) and case.status.is_pending() {
-      before.cases.row(id) is some(was)
-        and was.status.is_pending()
-        and was.satellite == case.satellite
+    match (before.cases.row(id), after.cases.row(id)) {
+      (some(was), some(case)) => is_only_updated(was, case)
+      (none, none) => true
+      else => false
     }
   }
+}
+
+spec fn is_only_updated(was: Case, case: Case) -> Bool {
+  case.satellite == was.satellite
+    and case.proposal == was.proposal
+    and (case.signatures.is_empty()
+      or (case.signatures == was.signatures and case.round == was.round))
+    and if case.status.is_pending() or was.status is :sent | :fired { case.status == was.status }
 }

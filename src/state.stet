@@ -111,6 +111,24 @@ fn State.is_up_to_date(self, name: Str, now: Moment) -> Bool {
   })
 }
 
+// Whether the case has the signatures that it had, for the same burn and round, and at most one
+// more, which is this user's own for a desk that they may act for.
+fn State.keeps_or_signs(self, was: Case, case: Case, user_id: Str) -> Bool {
+  if case.satellite != was.satellite or case.proposal != was.proposal or case.round != was.round {
+    return false
+  }
+
+  if case.signatures == was.signatures { return true }
+  added = case.signatures.last() else return false
+  signer = @people.get(user_id) else return false
+  seat = (@satellites.get(case.satellite) else return false).seat(added.desk)
+  case.signatures[..case.signatures.size - 1] == was.signatures
+    and added.by == signer.name
+    and signer.role is :approver
+    and (added.by == seat.primary
+      or (added.by == seat.deputy and case.deputies_called.has(added.desk)))
+}
+
 pub State is saved_state.Stored {
   keeps_members = true
 
@@ -152,7 +170,18 @@ pub State is saved_state.Stored {
         or (is_operator and later?.status is some(:fired | :not_fired))
     })
 
-    tx.guard_rule("only an operator's report ends a burn that was sent", sent_stays)
+    kept_sent_stays =
+      tx.keeps_rule("only an operator's report ends a burn that was sent", sent_stays)
+    proved require kept_sent_stays
+
+    signed_in_person = cases.all_changes(before.cases, (_, earlier, later) => {
+      case = later else return true
+      case.signatures.is_empty()
+        or (earlier is some(was) and before.keeps_or_signs(was, case, tx.user_id))
+    })
+
+    kept_signed_in_person = tx.keeps_rule("only its signer adds a signature", signed_in_person)
+    proved require kept_signed_in_person
 
     tx.guard_rule("history is never rewritten", history.all_old_rows(before.history, _ => false))
 

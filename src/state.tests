@@ -31,8 +31,16 @@ fn authorized_case(satellite: Str = "kestrel", burn: Burn = nudge()) -> Case {
 }
 
 test "a satellite has at most one burn pending" {
-  (before, second) = (with_authorized_case(), authorized_case())
-  expect not is_allowed(before, "ana", state => state.cases.insert("second", second))
+  var before = with_authorized_case()
+  before.people.insert("dora", Person { name: "dora", role: :approver })
+  var second = burn_case.open(start(), "kestrel", "ana", Proposal { burn: nudge() }).0
+  for name in ["nina", "pia"] { _ = second.approve(start(), name, Approval { round: 1 }) }
+  before.cases.insert("second", second)
+
+  _ = second.approve(start(), "dora", Approval { round: 1 })
+  expect not is_allowed(before, "dora", state => state.cases.put("second", second))
+  before.cases.remove("first")
+  expect is_allowed(before, "dora", state => state.cases.put("second", second))
 }
 
 test "an authorized burn reflects the latest warnings and contacts" {
@@ -63,6 +71,33 @@ test "only an operator's report ends a burn that was sent" {
   expect is_allowed(before, "otto", state => state.cases.put("first", case))
   expect not is_allowed(before, "ana", state => state.cases.put("first", case))
   expect not is_allowed(before, "otto", state => state.cases.remove("first"))
+}
+
+test "only its signer adds a signature" {
+  var before = with_authorized_case()
+  before.people.insert("nina", Person { name: "nina", role: :approver })
+  before.people.insert("pia", Person { name: "pia", role: :approver })
+  early = facing([approach(-200)])  // No desk is late, so no deputy has been called in.
+  var case = burn_case.open(early, "kestrel", "ana", Proposal { burn: nudge() }).0
+  before.cases.put("first", case)
+
+  _ = case.approve(early, "nina", Approval { round: 1 })
+  expect is_allowed(before, "nina", state => state.cases.put("first", case))
+  expect not is_allowed(before, "pia", state => state.cases.put("first", case))
+  expect not is_allowed(before, "nina", state => state.cases.insert("second", case))
+
+  var moved = copy before, swapped = kestrel()
+  swap(edit swapped.navigation.primary, edit swapped.navigation.deputy)
+  moved.satellites.put("kestrel", swapped)
+  expect not is_allowed(moved, "nina", state => state.cases.put("first", case))
+
+  _ = case.approve(early, "pia", Approval { round: 1 })
+  expect not is_allowed(before, "pia", state => state.cases.put("first", case))
+}
+
+test "signatures aren't carried over to another burn" {
+  other = authorized_case("kestrel", nudge(12))
+  expect not is_allowed(with_authorized_case(), "ana", state => state.cases.put("first", other))
 }
 
 test "history and people are never rewritten" {

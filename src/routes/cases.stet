@@ -3,15 +3,16 @@ import error
 import json { Json }
 import server/http { Created, Reply, Request, Response, SignedIn }
 import server/jobs
+import server/saved_state { Tx }
 import server/verbs { Verbs }
-import ../access { Action }
+import ../access
 import ../burn_case { Approval, Case, Proposal, Status }
 import ../casework
 import ../event { Event, Reason }
 import ../refusal { Refusal }
 import ../satellite { Label }
 import ../situation { Situation }
-import ../state { database }
+import ../state { State, database }
 import ./paging { Page, Wanted }
 import ./views { CaseView, EntryView }
 
@@ -74,75 +75,74 @@ fn propose(caller: SignedIn<Text>, request: Request, name: Label, proposal: Prop
     }
 
     id = tx.new_id()
+    if state.cases.has(id) { panic("a new id isn't in use") }
     casework.save(edit state, edit tx, id, case, events)
     Created(views.of_case(id, case)).respond()
   })
 }
 
 fn approve(caller: SignedIn<Text>, request: Request, id: Str, approval: Approval) -> Response {
-  act(
-    caller,
-    request,
-    id,
-    :sign,
-    (case, situation, name) => case.approve(situation, name, approval),
-  )
+  database.write(request, caller, (state, tx) => {
+    name = access.permit(state, tx, :sign)
+    act(edit state, edit tx, id, (case, situation) => case.approve(situation, name, approval))
+  })
 }
 
 data Rejection is Json { reason: Reason }
 
-fn reject(caller: SignedIn<Text>, request: Request, id: Str, rejection: Rejection) -> Response {
-  act(
-    caller,
-    request,
-    id,
-    :sign,
-    (case, situation, name) => case.reject(situation, name, rejection.reason),
-  )
+fn reject(caller: SignedIn<Text>, request: Request, id: Str, asked: Rejection) -> Response {
+  database.write(request, caller, (state, tx) => {
+    name = access.permit(state, tx, :sign)
+    act(edit state, edit tx, id, (case, situation) => case.reject(situation, name, asked.reason))
+  })
 }
 
 fn withdraw(caller: SignedIn<Text>, request: Request, id: Str) -> Response {
-  act(caller, request, id, :propose, (case, _, _) => case.withdraw())
+  database.write(request, caller, (state, tx) => {
+    _ = access.permit(state, tx, :propose)
+    act(edit state, edit tx, id, (case, _) => case.withdraw())
+  })
 }
 
 data Sending is Json { contact: Label }
 
 fn send(caller: SignedIn<Text>, request: Request, id: Str, asked: Sending) -> Response {
-  act(caller, request, id, :operate, (case, situation, _) => case.send(situation, asked.contact))
+  database.write(request, caller, (state, tx) => {
+    _ = access.permit(state, tx, :operate)
+    act(edit state, edit tx, id, (case, situation) => case.send(situation, asked.contact))
+  })
 }
 
 data Outcome is Json { fired: Bool }
 
 fn record_outcome(caller: SignedIn<Text>, request: Request, id: Str, outcome: Outcome) -> Response {
-  act(
-    caller,
-    request,
-    id,
-    :operate,
-    (case, situation, _) => case.record_outcome(situation.now, outcome.fired),
-  )
+  database.write(request, caller, (state, tx) => {
+    _ = access.permit(state, tx, :operate)
+    act(
+      edit state,
+      edit tx,
+      id,
+      (case, situation) => case.record_outcome(situation.now, outcome.fired),
+    )
+  })
 }
 
-// Takes one step of a case, and responds with the case. `step` is also given the caller's name.
+// Takes one step of a case, and responds with the case.
 fn act(
-  caller: SignedIn<Text>,
-  request: Request,
+  edit state: State,
+  edit tx: Tx,
   id: Str,
-  action: Action,
-  step: pure fn(edit Case, Situation, Str) -> List<Event> fails Refusal,
+  step: pure fn(edit Case, Situation) -> List<Event> fails Refusal,
 ) -> Response {
-  database.write(request, caller, (state, tx) => {
-    name = access.permit(state, tx, action)
-    var case = error.found(state.cases.get(id))
-    situation = casework.situation_of(state, tx, case.satellite)
-    events = step(edit case, situation, name) catch e { fail e.to_error() }
-    casework.save(edit state, edit tx, id, case, events)
+  var case = error.found(state.cases.get(id))
+  situation = casework.situation_of(state, tx, case.satellite)
+  events = step(edit case, situation) catch e { fail e.to_error() }
+  casework.save(edit state, edit tx, id, case, events)
 
-    // The satellite is on a new path, which its other cases have to be checked against.
-    if case.status is :fired {
-      casework.update_satellite(edit state, edit tx, case.satellite)
-    }
+  // The satellite is on a new path, which its other cases have to be checked against.
+  if case.status is :fired {
+    casework.update_satellite(edit state, edit tx, case.satellite)
+  }
 
-    http.json_of(200, views.of_case(id, case))
-  })
+  http.json_of(200, views.of_case(id, case))
 }
