@@ -519,12 +519,12 @@ fn Case.close(edit self, status: Status) {
 }
 
 // What has to be true of a case that people can sign or act on.
-spec fn Case.is_sound(self, situation: Situation) -> Bool {
+pub spec fn Case.is_sound(self, situation: Situation) -> Bool {
   @is_reviewed(situation) and @plan is some(plan) and is_in_time(plan, situation, @proposal.burn.at)
 }
 
 // Each approach that ends up too close is among its concerns, and normal review allows none.
-spec fn Case.is_reviewed(self, situation: Situation) -> Bool {
+pub spec fn Case.is_reviewed(self, situation: Situation) -> Bool {
   every known in situation.warnings {
     if ends_too_close(situation, @proposal.burn, known) {
       @proposal.emergency is not none

@@ -32,6 +32,8 @@ fn update(edit state: State, edit tx: Tx, id: Str, situation: Situation) {
 }
 
 pub fn situation_of(state: State, tx: Tx, name: Str) -> Situation {
+  claim result.now == tx.now and state.is_gathered_as(name, result)
+
   state.situation(name, tx.now) else panic("a satellite is never removed")
 }
 

@@ -116,6 +116,13 @@ pub spec fn is_rounded_down(meters: Int, square_fm: Int) -> Bool {
       < squared((meters * 1000 + 1003) * 1_000_000_000_000)
 }
 
+// Both lists of burns give the same miss, by themselves and with any one more.
+pub spec fn moves_alike(warning: Warning, these: [Burn], those: [Burn]) -> Bool {
+  true_square(warning, these) == true_square(warning, those) and every burn: Burn {
+    true_square(warning, these + [burn]) == true_square(warning, those + [burn])
+  }
+}
+
 pub spec fn squared(n: Int) -> Int { n * n }
 
 spec fn true_miss(warning: Warning, burns: [Burn], axis: Axis) -> Int {
@@ -135,10 +142,7 @@ spec fn true_shift(warning: Warning, burn: Burn, axis: Axis) -> Int {
 // Neither the order of the burns matters, nor those that the orbit data already shows.
 pub proof fn older_burns_add_nothing(warning: Warning, all: [Burn], since: Moment, recent: [Burn]) {
   require since <= warning.tracked_at, is_permutation(recent, all.filter(burn => since <= burn.at))
-  claim true_square(warning, recent) == true_square(warning, all)
-  claim every burn: Burn {
-    true_square(warning, recent + [burn]) == true_square(warning, all + [burn])
-  }
+  claim moves_alike(warning, recent, all)
 
   same_shift(warning, all, since, recent, 0)
   same_shift(warning, all, since, recent, 1)

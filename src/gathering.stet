@@ -4,24 +4,8 @@ part of state
 
 // Returns none if there's no such satellite.
 pub fn State.situation(self, name: Str, now: Moment) -> Situation? {
-  claim result?.satellite == @satellites.row(name)
-  claim if result is some(found) {
-    found.now == now
-      and @has_just_warnings(name, found.warnings)
-      and @has_just_contacts(name, found.contacts)
-      and found.has_pending_burn == any id: Text { @is_pending_for(id, name) }
-  }
-
-  // The burns that it leaves out make no difference to any miss, with or without one more.
-  claim if result is some(found) {
-    every known in found.warnings {
-      true_square(known.warning, found.fired) == true_square(known.warning, @burns_fired(name))
-        and every burn: Burn {
-          true_square(known.warning, found.fired + [burn])
-            == true_square(known.warning, @burns_fired(name) + [burn])
-        }
-    }
-  }
+  claim (result is none) == (@satellites.row(name) is none)
+  claim if result is some(found) { found.now == now and @is_gathered_as(name, found) }
 
   satellite = try @satellites.get(name)
   warnings = @warnings_of(name)
@@ -29,13 +13,7 @@ pub fn State.situation(self, name: Str, now: Moment) -> Situation? {
   // Every warning already shows the burns from before the oldest orbit data.
   oldest = warnings.map(known => known.warning.tracked_at).min() else now
   fired = @fired_since(name, oldest)
-  prove every known in warnings {
-    true_square(known.warning, fired) == true_square(known.warning, @burns_fired(name))
-      and every burn: Burn {
-        true_square(known.warning, fired + [burn])
-          == true_square(known.warning, @burns_fired(name) + [burn])
-      }
-  } by {
+  prove every known in warnings { moves_alike(known.warning, fired, @burns_fired(name)) } by {
     drift.older_burns_add_nothing(known.warning, @burns_fired(name), oldest, fired)
   }
 
@@ -111,6 +89,16 @@ fn State.ids_fired_since(self, name: Str, since: Moment) -> List<Text> {
 
   // A walk gives a row once for each key that it has, and a burn mustn't be counted twice.
   Set.of(ids).keys()
+}
+
+pub spec fn State.is_gathered_as(self, name: Str, found: Situation) -> Bool {
+  @satellites.row(name) == found.satellite
+    and @has_just_warnings(name, found.warnings)
+    and @has_just_contacts(name, found.contacts)
+    and found.has_pending_burn == (any id: Text { @is_pending_for(id, name) })
+    and every known in found.warnings {
+      moves_alike(known.warning, found.fired, @burns_fired(name))
+    }
 }
 
 // Each of the satellite's stored warnings is there once, and there are no others.

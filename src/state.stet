@@ -1,12 +1,12 @@
 // The stored data, and the rules that every change to it has to pass. Everyone who can sign in
 // works on the same fleet, and may read all of it.
-part gathering
+part gathering, safety
 
 import json { Json }
 import server/saved_state { Tx }
 import server/store
 import ./burn_case { Case, Status }
-import ./drift { Burn, Warning, true_square }
+import ./drift { Burn, Warning, moves_alike, squared, true_square }
 import ./event { Event }
 import ./review
 import ./satellite { Satellite }
@@ -147,6 +147,18 @@ pub State is saved_state.Stored {
 
     kept_one_pending = tx.keeps_rule("a satellite has at most one burn pending", one_pending)
     proved require kept_one_pending
+
+    // A burn is safe to fire and can be delivered, whenever it's authorized or gets the go-ahead.
+    // This is only for the proof, and never runs.
+    if not tx.skips_proof {
+      proved require every id: Text {
+        if cases.row(id) is some(case)
+            and case.status is :authorized | :sent
+            and before.cases.row(id)?.status != case.status {
+          before.is_clear_or_emergency(case, tx.now) and before.can_deliver(case, tx.now)
+        }
+      }
+    }
 
     // This catches a change that forgets `casework.update_satellite`.
     up_to_date = satellites.all_changes(

@@ -12,7 +12,7 @@ import ../event { Event, Reason }
 import ../refusal { Refusal }
 import ../satellite { Label }
 import ../situation { Situation }
-import ../state { State, database }
+import ../state { State, database, holds_of_rows }
 import ./paging { Page, Wanted }
 import ./views { CaseView, EntryView }
 
@@ -137,6 +137,7 @@ fn act(
   var case = error.found(state.cases.get(id))
   situation = casework.situation_of(state, tx, case.satellite)
   events = step(edit case, situation) catch e { fail e.to_error() }
+  proof holds_of_rows(state, situation, case)
   casework.save(edit state, edit tx, id, case, events)
 
   // The satellite is on a new path, which its other cases have to be checked against.
