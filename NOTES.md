@@ -41,7 +41,8 @@
 - A burn that was sent is watched until its time. It can be reported as fired from then on, and is
   taken to have fired exactly as proposed. It can be reported as not fired at any time, as after a
   failed upload or an abort, and trying again then takes a new case.
-- A primary can still sign after their deadline. A deputy who was called in stays so for the round.
+- A primary can still sign after their deadline. A deputy who was called in stays so for the round. If
+  their seat is given to someone else while the case waits for that desk, that person is called in.
 - Any desk can reject a case, in or out of turn, and any analyst can withdraw one, until it's sent.
 - A case's notices go to its proposer, its three primaries and the deputies who were called in. While
   its burn is pending, they also go to every operator. They show its 20 closest concerns.

@@ -270,10 +270,28 @@ fn Case.call_deputies(edit self, situation: Situation) -> List<Event> {
 
   overdue = Desk.all.filter(desk => @running_deadline(desk) is some(due) and situation.now > due)
   @deputies_called += overdue
-  overdue.map(desk => Event.deputy_called(DeputyCall {
-    desk,
-    deputy: situation.satellite.seat(desk).deputy,
-  }))
+  overdue.map(desk => call_to(situation.satellite, desk))
+}
+
+// A call is to a seat, so if the case is still waiting, whoever takes that seat has to be told.
+pub fn Case.calls_to_new_deputies(self, earlier: Satellite, satellite: Satellite) -> List<Event> {
+  claim every desk: Desk {
+    calls_deputy(result, satellite, desk)
+      == (@is_waiting_for(desk)
+        and @deputies_called.has(desk)
+        and satellite.seat(desk).deputy != earlier.seat(desk).deputy)
+  }
+
+  if @status is not :in_review { return [] }
+  @deputies_called
+    .filter(desk => {
+      Int(desk) >= @signatures.size and satellite.seat(desk).deputy != earlier.seat(desk).deputy
+    })
+    .map(desk => call_to(satellite, desk))
+}
+
+fn call_to(satellite: Satellite, desk: Desk) -> Event {
+  :deputy_called(DeputyCall { desk, deputy: satellite.seat(desk).deputy })
 }
 
 // Returns none unless the case is waiting for this desk, and has yet to call in its deputy.

@@ -2,7 +2,7 @@
 import server/saved_state { Tx }
 import ./burn_case { Case }
 import ./event { Event }
-import ./satellite { Desk }
+import ./satellite { Desk, Satellite }
 import ./situation { Situation }
 import ./state { Entry, Role, State }
 
@@ -14,6 +14,18 @@ pub fn update_satellite(edit state: State, edit tx: Tx, name: Str) {
   if ids.is_empty() { return }
   situation = situation_of(state, tx, name)
   for id in ids { update(edit state, edit tx, id, situation) }
+}
+
+// Call this once a satellite's new settings are saved, with those that they replaced.
+pub fn call_new_deputies(edit state: State, edit tx: Tx, name: Str, earlier: Satellite) {
+  claim is_only_news(old state, state)
+
+  satellite = state.satellites.get(name) else panic("a satellite is never removed")
+  for id in state.cases.all_with_key(it => it.watched, name).keys() {
+    case = state.cases.get(id) else panic("a case is never removed")
+    events = case.calls_to_new_deputies(earlier, satellite)
+    if not events.is_empty() { save(edit state, edit tx, id, case, events) }
+  }
 }
 
 // The step for a case whose `wakes_at` has come.

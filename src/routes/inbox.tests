@@ -1,6 +1,7 @@
+import json
 import server/scenarios { wait }
-import ../samples { approach }
-import ../scenes { events_in, with_threat }
+import ../samples { approach, kestrel }
+import ../scenes { events_in, hire, refused, sign, with_threat }
 
 with scenarios
 
@@ -18,6 +19,30 @@ test "the desks hear of a case at once, and a deputy when they're called in" {
       and "/cases/{called.text_at("items.0.case")}" == case
     expect called.json_at("items.0.by") == "null"
     expect events_in(crew.paul.get("/inbox")) == "" and events_in(crew.otto.get("/inbox")) == ""
+  })
+}
+
+test "someone who replaces a deputy who was called in is called in too" {
+  with_threat(crew => {
+    case = crew.open_case()
+    (noor, pete) = (hire(crew.ada, "noor", "approver"), hire(crew.ada, "pete", "approver"))
+    wait(6h + 9m)
+
+    // Only navigation is late. Saving the same seats again calls nobody.
+    settings = json.encode(kestrel()).replace("ned", "noor").replace("paul", "pete")
+    for _ in 0..2 {
+      expect crew.ada.put("/satellites/kestrel", settings).status() == 200
+    }
+
+    called = noor.get("/inbox")
+    expect events_in(called) == "deputy_called" and called.text_at("items.0.event.deputy") == "noor"
+    expect events_in(pete.get("/inbox")) == ""
+    expect refused(sign(crew.ned, case)) == "403 not_at_a_desk"
+    expect sign(noor, case).status() == 200
+
+    // The desk has signed now, so there's nothing to call its next deputy in for.
+    expect crew.ada.put("/satellites/kestrel", json.encode(kestrel())).status() == 200
+    expect crew.history(case).ends_with("deputy_called deputy_called approved")
   })
 }
 

@@ -40,10 +40,14 @@ fn set_up(caller: SignedIn<Text>, request: Request, name: Label, settings: Satel
   database.write(request, caller, (state, tx) => {
     _ = access.permit(state, tx, :set_up_satellite)
     check_approvers(state, tx, settings.approvers())
-    status: u16 = if state.satellites.has(name) { 200 } else { 201 }
+    earlier = state.satellites.get(name)
     state.satellites.put(name, settings)
+    if earlier is some(replaced) {
+      casework.call_new_deputies(edit state, edit tx, name, replaced)
+    }
+
     casework.update_satellite(edit state, edit tx, name)
-    http.json_of(status, view(name, settings))
+    http.json_of(if earlier is none { 201 } else { 200 }, view(name, settings))
   })
 }
 
