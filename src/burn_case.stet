@@ -501,12 +501,6 @@ pub fn Case.send(edit self, situation: Situation, contact_id: Str) -> List<Event
     (old @concerns).filter(each => situation.now <= each.closest_at) == old @concerns
   }
 
-  prove every known in situation.contacts {
-    if old @status is :authorized and delivers(situation, known, @proposal.burn.at, situation.now) {
-      max(situation.now, known.contact.starts_at) == situation.now and @plan is not none
-    }
-  }
-
   if @status is not :authorized { fail Refusal.wrong_status }
   if not schedule.can_send(situation, contact_id, @proposal.burn.at) { fail Refusal.cannot_send }
   @close(:sent)

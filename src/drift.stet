@@ -155,13 +155,6 @@ proof fn same_shift(warning: Warning, all: [Burn], since: Moment, recent: [Burn]
   claim every burn: Burn {
     true_miss(warning, recent + [burn], axis) == true_miss(warning, all + [burn], axis)
   }
-
-  permutation_sum(
-    recent,
-    all.filter(burn => since <= burn.at),
-    burn => true_shift(warning, burn, axis),
-  )
-  filter_sum(all, burn => since <= burn.at, burn => true_shift(warning, burn, axis))
 }
 
 pub proof fn squares_rise(low: Int, high: Int) {

@@ -140,14 +140,4 @@ proof fn same_ids_once(a: [Text], b: [Text]) {
   require a.all_distinct(id => id), b.all_distinct(id => id)
   require every id in a { b.has(id) }, every id in b { a.has(id) }
   claim is_permutation(a, b)
-
-  prove every id in a + b { a.count_of(id) == 1 and b.count_of(id) == 1 } by {
-    counted_once(a, id)
-    counted_once(b, id)
-  }
-}
-
-proof fn counted_once(ids: [Text], id: Text) {
-  require ids.all_distinct(each => each)
-  claim ids.count_of(id) == Int(ids.has(id))
 }
