@@ -7,7 +7,7 @@ import ./event {
   Approved, DeputyCall, Escalation, Event, Figures, Reason, Rejected, Replanning, Uplink,
 }
 import ./refusal { Refusal }
-import ./review { Prediction, ends_too_close, passes, shows_all_at_stake, verdict }
+import ./review { Prediction, Verdict, ends_too_close, passes, shows_all_at_stake, verdict }
 import ./satellite { Desk, Label, Satellite }
 import ./schedule { Plan, Urgency, delivers, is_in_time }
 import ./situation { Situation }
@@ -156,15 +156,10 @@ pub fn Case.update(edit self, situation: Situation) -> List<Event> {
 
   // An open case runs out only with its contacts, and until then can be signed just if it passes.
   claim if old @plan is not none {
-    found = verdict(review.concerns(situation, @proposal.burn))
     if @plan is none {
       @status == if old @status is :canceled { Status.canceled } else { Status.expired }
-    } else if passes(found, @proposal.emergency is not none) {
-      @status is :in_review | :authorized
-    } else if found is :no_threat or old @status is :canceled {
-      @status is :canceled
     } else {
-      @status is :blocked
+      @follows_verdict(old @status, verdict(review.concerns(situation, @proposal.burn)))
     }
   }
 
@@ -305,6 +300,7 @@ fn Case.running_deadline(self, desk: Desk) -> Moment? {
 
 fn Case.reassess(edit self, situation: Situation) -> List<Event> {
   proved require @plan is not none
+  claim @follows_verdict(old @status, verdict(review.concerns(situation, @proposal.burn)))
 
   concerns = review.concerns(situation, @proposal.burn)
   is_same = @has_same_concerns(concerns, situation.now)
@@ -386,7 +382,11 @@ pub fn Case.approve(edit self, situation: Situation, name: Str, approval: Approv
     }
   }
 
-  // Trying to sign doesn't call in a deputy whose desk isn't late.
+  // Signing sends no deputy away, and calls in none whose desk isn't late.
+  claim if succeeds {
+    every desk in old @deputies_called { @deputies_called.has(desk) }
+  }
+
   claim if succeeds {
     every desk in @deputies_called {
       (old @deputies_called).has(desk)
@@ -501,6 +501,13 @@ pub fn Case.send(edit self, situation: Situation, contact_id: Str) -> List<Event
     (old @concerns).filter(each => situation.now <= each.closest_at) == old @concerns
   }
 
+  // A contact that has time right now keeps the case from expiring.
+  prove every known in situation.contacts {
+    if old @status is :authorized and delivers(situation, known, @proposal.burn.at, situation.now) {
+      max(situation.now, known.contact.starts_at) == situation.now and @plan is not none
+    }
+  }
+
   if @status is not :authorized { fail Refusal.wrong_status }
   if not schedule.can_send(situation, contact_id, @proposal.burn.at) { fail Refusal.cannot_send }
   @close(:sent)
@@ -542,6 +549,16 @@ pub spec fn Case.is_reviewed(self, situation: Situation) -> Bool {
       @proposal.emergency is not none
         and any found in @concerns { found.warning == known.id and found.ends_inside() }
     }
+  }
+}
+
+spec fn Case.follows_verdict(self, was: Status, found: Verdict) -> Bool {
+  if passes(found, @proposal.emergency is not none) {
+    @status is :in_review | :authorized
+  } else if found is :no_threat or was is :canceled {
+    @status is :canceled
+  } else {
+    @status is :blocked
   }
 }
 
