@@ -101,29 +101,63 @@ a `message`. A write can be repeated safely with the same `idempotency-key` head
 | `GET /healthz` | anyone | |
 
 ## What's proved, and what isn't
-Proved for every input, given the satellite's warnings, contacts and fired burns:
-- A miss distance is never more than the drift model's exact answer, and is short of it by less than
-  1.003 m.
-- A burn in normal review is never opened, signed or given the go-ahead if any approach that's still
-  ahead would end up inside the limit. An emergency burn is authorized only if the director named
-  each such approach.
-- A case is opened or signed only with a contact that can still deliver the whole command in time.
-  No contact allows a later start than its `send_by`, and the deadlines are worked back from that as
-  above. The go-ahead is only given for an authorized burn, in a contact that has time for it.
-- No burn is authorized without three signatures from three people, one for each desk. Each comes
-  from the desk's primary, or from a deputy who was called in.
-- When an open case is brought up to date, it keeps its signatures only if the figures are unchanged for
-  each approach ahead that's inside the limit, with the burn or without it. Deputies are called in
-  for just the desks that are late. A burn that was sent stays sent.
+The numbers are those of the rules in [NOTES.md](NOTES.md). A proof covers the calls that return, and
+one about stored data takes the library's store on trust.
 
-It's also proved that no route or job gives a satellite a second pending burn. That relies on the
-library's store.
+**Proved for every route and job,** in terms of the stored rows:
+- (1) When a burn in normal review is authorized or gets the go-ahead, it leaves no stored approach
+  that's still ahead inside the limit. That's by the exact drift model, with the burns that have
+  fired.
+- (2) When a burn is authorized, it's tied to a stored contact that can still deliver the whole
+  command in time. When it gets the go-ahead, such a contact is under way.
+- (3) No satellite is given a second pending burn.
+- (4) No burn is authorized without three signatures from three people, one for each desk. A change
+  adds at most one signature to a case, and it's the caller's own. The caller is an approver, and is
+  that desk's primary, or its deputy who was called in. No signature is carried over to another burn
+  or round.
+- (7) A burn that was sent stays so until an operator reports it as fired or not fired.
 
-Checked on every change that's saved: an authorized burn reflects the latest settings, warnings and
-contacts; only an operator's report ends a burn that was sent; history is never rewritten; and the
+**Proved of each decision,** for every input:
+- (1, 2) What's gathered for a decision has each of the satellite's stored warnings and contacts
+  once, and no others. Its fired burns give the same misses as all that the satellite ever fired.
+- (1) A miss distance is never more than the drift model's exact answer, and is short of it by less
+  than 1.003 m. A burn in normal review is never opened or signed if an approach that's ahead would
+  end up inside the limit. An emergency burn is authorized only if the director named each one.
+- (2) A case is opened or signed only with a contact that can still deliver the command. No contact
+  allows a later start than its `send_by`, and the deadlines are worked back from that as above. The
+  go-ahead is only given for an authorized burn, in a contact that has time for it.
+- (5) A case's concerns are just the approaches ahead that are inside the limit, with the burn or
+  without it, each with its time and both distances. If a case is still in review or authorized once
+  it's brought up to date, it keeps its signatures just if its concerns are unchanged, apart from any
+  that have gone by. A signature or a go-ahead is given only if the stored case already showed all
+  that's at stake.
+- (6) When a case is opened or brought up to date, deputies are called in for just the desks that are
+  late, each with an event that names them. News and signatures don't send them away during that
+  round, and they aren't carried into the next.
+- `contacts_left` is the number of contacts that can still deliver the command, and `urgency` follows
+  it as above. Unless a case is canceled, it gets an `escalated` event just when that number comes
+  down to two or to one, or is there already when the case is opened or comes back from `canceled`.
+- A case asks to be woken no later than 1 ms after it next loses a contact, one of its concerns goes
+  by, or a desk whose deputy has yet to be called becomes late.
+- A case that's brought up to date expires only if no contact is left. Until then it's in review or
+  authorized just if it passes its review, and is otherwise blocked or canceled as above.
+- A burn that passes its review can be opened if it has a contact. Suppose that a case has a contact,
+  figures that are up to date and a `clear` verdict. If it's in review, the next desk can sign, unless
+  that person has signed already, or is the director while another burn is pending. If it's
+  authorized, it can be sent in any contact that's under way and has time for it.
+
+**Checked as each change is saved,** and not proved: a change to a satellite's settings, warnings or
+contacts leaves its authorized burn up to date; history, names and roles are never rewritten; and the
 quotas hold.
 
-Only tested: gathering a satellite's data from the store, including which fired burns count; waking
-each case on time; looking up a desk's people and its deadline; urgency; when a case is blocked, canceled or reopened, and that a safe one can be
-signed; the inbox; roles; races; and recovery from crashes. test/full_size.py runs the built server
-at its quotas, where the slowest request takes about 0.2 s.
+**Only tested:**
+- That a case is brought up to date when news comes, and woken when it asks to be. So it's only tested
+  that escalations and calls to deputies happen on time. A signature or a go-ahead doesn't rely on
+  that, since each brings its case up to date first.
+- That events are saved in the history and reach the right inboxes, and that someone who replaces a
+  deputy who was called in is told. src/timeline.tests compares the inboxes with a plain model.
+- That routes store the warnings, contacts and outcomes that they're sent, and accept a valid request.
+- Which refusal a burn gets, that an emergency burn can be signed, and the alarm after sending.
+- Signing in, the other roles, races, and recovery from crashes.
+
+test/full_size.py runs the built server at its quotas, where the slowest request takes about 0.2 s.
