@@ -41,6 +41,9 @@
 - A burn that was sent is watched until its time. It can be reported as fired from then on, and is
   taken to have fired exactly as proposed. It can be reported as not fired at any time, as after a
   failed upload or an abort, and trying again then takes a new case.
+- A go-ahead can be repeated under its idempotency key while its contact has time for the command,
+  no alarm has been raised and no outcome reported. A refused repeat changes nothing, so if the
+  command never went out, an operator still has to report the burn as not fired.
 - A primary can still sign after their deadline. A deputy who was called in stays so for the round. If
   their seat is given to someone else while the case waits for that desk, that person is called in.
 - Any desk can reject a case, in or out of turn, and any analyst can withdraw one, until it's sent.

@@ -77,7 +77,8 @@ is likewise before payload's. The desks sign in the order navigation, payload, d
 ## Routes
 Send the token from `POST /login` as a bearer token. Everyone who is signed in can read the whole
 fleet. Lists return `items` and `next`, and take `limit` and `from`. Errors have an `error` code and
-a `message`. A write can be repeated safely with the same `idempotency-key` header.
+a `message`. A write can be repeated safely with the same `idempotency-key` header. A repeat gets
+the first reply, except that a go-ahead that no longer holds gets 409 `go_ahead_lapsed`.
 
 | Route | Who | Body, or notes |
 |-|-|-|
@@ -156,6 +157,8 @@ quotas hold.
   that, since each brings its case up to date first.
 - That events are saved in the history and reach the right inboxes, and that someone who replaces a
   deputy who was called in is told. src/timeline.tests compares the inboxes with a plain model.
+- That a go-ahead is repeated, under its idempotency key, only while it holds. The proofs above are
+  about the first time that it's given.
 - That routes store the warnings, contacts and outcomes that they're sent, and accept a valid request.
 - Which refusal a burn gets, that an emergency burn can be signed, and the alarm after sending.
 - Signing in, the other roles, races, and recovery from crashes.

@@ -3,6 +3,7 @@ import server/saved_state { Tx }
 import ./burn_case { Case }
 import ./event { Event }
 import ./satellite { Desk, Satellite }
+import ./schedule
 import ./situation { Situation }
 import ./state { Entry, Role, State }
 
@@ -47,6 +48,17 @@ pub fn situation_of(state: State, tx: Tx, name: Str) -> Situation {
   claim result.now == tx.now and state.is_gathered_as(name, result)
 
   state.situation(name, tx.now) else panic("a satellite is never removed")
+}
+
+// Whether a go-ahead that was given earlier can still be acted on.
+pub fn go_ahead_holds(state: State, id: Str, now: Moment) -> Bool {
+  // An alarm or a report of the outcome would come after it in the history.
+  entries = state.history.all_with_key(it => it.case_id, id).reversed().limit(1).values()
+  [Entry { event: :sent(uplink), .. }] = entries else return false
+
+  case = state.cases.get(id) else panic("a case is never removed")
+  situation = state.situation(case.satellite, now) else panic("a satellite is never removed")
+  schedule.can_send(situation, uplink.contact, case.proposal.burn.at)
 }
 
 // Saves a case, adds its events to the history, and tells the people whom they concern.

@@ -17,6 +17,7 @@ pub table Refusal   | status: u16 | message: error.Sentence {
   risk_not_accepted | 409         | "The director, and nobody else, lists in accepts each warning that ends up inside the limit."
   burn_pending      | 409         | "This satellite already has an authorized burn pending."
   cannot_send       | 409         | "That contact isn't under way, or has too little time left for the command."
+  go_ahead_lapsed   | 409         | "The go-ahead was given, but it no longer holds, so don't send the command. Look at the case again."
   not_due           | 409         | "The burn's time hasn't come yet."
 }
 

@@ -107,10 +107,19 @@ fn withdraw(caller: SignedIn<Text>, request: Request, id: Str) -> Response {
 data Sending is Json { contact: Label }
 
 fn send(caller: SignedIn<Text>, request: Request, id: Str, asked: Sending) -> Response {
-  database.write(request, caller, (state, tx) => {
+  response = database.write(request, caller, (state, tx) => {
     _ = access.permit(state, tx, :operate)
     act(edit state, edit tx, id, (case, situation) => case.send(situation, asked.contact))
   })
+
+  // A repeated idempotency key skips the write and gets the first reply, which may be a day old.
+  if response.is_repeat {
+    now = Clock.now()
+    holds = database.read(request, state => casework.go_ahead_holds(state, id, now))
+    if not holds { fail Refusal.go_ahead_lapsed.to_error() }
+  }
+
+  response
 }
 
 data Outcome is Json { fired: Bool }
