@@ -1,4 +1,4 @@
-import server/scenarios { anonymous, as_user }
+import server/scenarios { TestClient, anonymous, as_user, start }
 import ../scenes { hire, signed_in, with_server }
 
 with scenarios
@@ -43,5 +43,20 @@ test "a person can replace the password that the admin gave them" {
       == 401
     expect renewed.post("/logout", "").status() == 204
     expect renewed.get("/people").status() == 401
+  })
+}
+
+// Restarts the server with this admin in its settings.
+fn appoint(name: Str) -> TestClient {
+  start(["ADMIN_NAME={name}", "ADMIN_PASSWORD=password of {name}"])
+  signed_in(name)
+}
+
+test "an admin who has been replaced can be shut out" {
+  with_server(() => {
+    ada = signed_in("ada")
+    expect appoint("bea").post("/people/ada/disable", "").status() == 204
+    eve = `{"name":"eve","password":"password of eve","role":"approver"}`
+    expect ada.post("/people", eve).status() == 401
   })
 }
