@@ -60,3 +60,35 @@ test "an admin who has been replaced can be shut out" {
     expect ada.post("/people", eve).status() == 401
   })
 }
+
+type Admin = bea | cy | di
+
+// A name that's in the settings for a second time adds nobody.
+type Appointments = List<Admin> where it.size <= 5
+
+test "an admin can disable the one before them, and never themselves or a later one" (
+  appointments: Appointments,
+) {
+  set_time_limit(2m)
+  with_server(() => {
+    var names: List<Text> = ["ada"], admins: List<TestClient> = [signed_in("ada")]
+    for appointment in appointments {
+      admin = appoint(appointment.name)
+      if not names.has(appointment.name) {
+        names.push(appointment.name)
+        admins.push(admin)
+      }
+    }
+
+    for i, admin in admins {
+      for name in names[i..] {
+        expect admin.post("/people/{name}/disable", "").status() == 403
+      }
+    }
+
+    for i in 1..admins.size {
+      expect admins[i].post("/people/{names[i - 1]}/disable", "").status() == 204
+      expect admins[i - 1].get("/people").status() == 401
+    }
+  })
+}
