@@ -52,7 +52,7 @@
 - Each person has one role, for good, and a satellite's desks need six different approvers. A
   signature stands even if its signer is later disabled or moved.
 - An admin chooses each person's first password, and so could act as them until they change it.
-  Admins come only from the server's settings.
+  Admins come only from the server's settings, and can be disabled only by a later admin.
 - A warning is refused if its revision isn't newer than the stored one, unless it's an exact repeat.
   Its `tracked_at` can't be in the future, or more than 366 days before `closest_at`.
 - Warnings and contacts are forgotten a week after their time. Cases and history are kept for good.

@@ -12,6 +12,9 @@ Build it with `stet build`, and start it with a name and a password for the firs
 It listens on `HOST` (127.0.0.1) and `PORT` (8080), and saves in the folder `DATA` (data). `HOSTS`
 lists the names that it answers to once it's deployed.
 
+To replace an admin who has left or whose password has leaked, start it with a name that's new, and
+have that admin disable the old one. `ADMIN_PASSWORD` doesn't reset the password of a name in use.
+
 This takes a burn from its warning to its go-ahead. It needs curl, jq and GNU date.
 
 ```sh

@@ -16,7 +16,7 @@ import ./routes/inbox
 import ./routes/people
 import ./routes/satellites
 import ./routes/warnings
-import ./state { Person, database }
+import ./state { Person, Role, database }
 
 fn add_routes(edit router: http.Router<Text>) {
   people.add_routes(edit router)
@@ -38,6 +38,20 @@ fn sign_in(request: http.SignInRequest) -> auth.SignIn<Text> {
   members.identify_caller(request, database.members())
 }
 
+// Each new admin outranks the earlier ones, and so can disable them.
+fn add_admin() {
+  rank = database.state().people.count_by(it => it.role, Role.admin.name) + 1
+  members.add_admin_from_env_with(
+    "ADMIN_NAME",
+    "ADMIN_PASSWORD",
+    database,
+    rank,
+    (draft, admin) => {
+      draft.state.people.insert(admin.id, Person { name: admin.name, role: :admin })
+    },
+  )
+}
+
 pub fn main() {
   system.private_file_modes()
   host = settings.host("HOST") else "127.0.0.1"
@@ -47,10 +61,7 @@ pub fn main() {
   // Check the settings first, since opening the data may upgrade it, and that can't be undone.
   http_config.validate(host)
   with saved_state.Store = database.open() {
-    members.add_admin_from_env_with("ADMIN_NAME", "ADMIN_PASSWORD", database, (draft, admin) => {
-      draft.state.people.insert(admin.id, Person { name: admin.name, role: :admin })
-    })
-
+    add_admin()
     cores.each(config.core_count(port), _ => {
       http.serve(
         host,
