@@ -138,6 +138,9 @@ one about stored data takes the library's store on trust.
 - (6) When a case is opened or brought up to date, deputies are called in for just the desks that are
   late, each with an event that names them. News and signatures don't send them away during that
   round, and they aren't carried into the next.
+- (7) A go-ahead always marks its burn as sent. An outcome is taken just for a burn that was sent, and
+  `fired` only from the burn's time on. A case is rejected or withdrawn only while it has a `plan`.
+  Each of those steps leaves the case in the status that was asked for.
 - `contacts_left` is the number of contacts that can still deliver the command, and `urgency` follows
   it as above. Unless a case is canceled, it gets an `escalated` event just when that number comes
   down to two or to one, or is there already when the case is opened or comes back from `canceled`.

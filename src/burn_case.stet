@@ -441,6 +441,7 @@ fn Case.is_accepted(self, desk: Desk, accepts: [Label]) -> Bool {
 
 // Any desk can stop a burn, in or out of turn, until its command is sent.
 pub fn Case.reject(edit self, situation: Situation, name: Str, reason: Reason) -> List<Event> {
+  claim if succeeds { old @plan is not none and @status is :rejected }
   claim if succeeds {
     any desk: Desk { @may_act(situation.satellite, desk, name) }
   }
@@ -476,7 +477,10 @@ fn Case.desk_of(self, satellite: Satellite, name: Str) -> Desk {
 // Gives an operator the go-ahead to send the command now. It's asked for first, and not reported
 // afterward, or a case could expire or be reopened while its command was already on board.
 pub fn Case.send(edit self, situation: Situation, contact_id: Str) -> List<Event> {
-  claim if succeeds { old @status is :authorized and @is_reviewed(situation) }
+  claim if succeeds {
+    old @status is :authorized and @status is :sent and @is_reviewed(situation)
+  }
+
   claim if succeeds {
     @signatures == old @signatures and shows_all_at_stake(old @concerns, situation, @proposal.burn)
   }
@@ -516,6 +520,11 @@ pub fn Case.send(edit self, situation: Situation, contact_id: Str) -> List<Event
 }
 
 pub fn Case.record_outcome(edit self, now: Moment, has_fired: Bool) -> List<Event> {
+  claim succeeds == (old @status is :sent and (not has_fired or @proposal.burn.at <= now))
+  claim if succeeds {
+    @status == if has_fired { Status.fired } else { Status.not_fired }
+  }
+
   if @status is not :sent { fail Refusal.wrong_status }
   if has_fired and now < @proposal.burn.at { fail Refusal.not_due }
   @close(if has_fired { :fired } else { :not_fired })
@@ -523,6 +532,9 @@ pub fn Case.record_outcome(edit self, now: Moment, has_fired: Bool) -> List<Even
 }
 
 pub fn Case.withdraw(edit self) -> List<Event> {
+  claim succeeds == (old @plan is not none)
+  claim if succeeds { @status is :withdrawn }
+
   if @plan is none { fail Refusal.wrong_status }
   @close(:withdrawn)
   [:withdrawn]
