@@ -24,6 +24,7 @@
    stake, everyone signs again.
 6. When a desk misses its deadline, its deputy is called in, and a deputy can't sign before that.
 7. A burn whose command has gone out is never written off until an operator says what became of it.
+8. Only a burn that was sent can be reported on, and a case that's over stays as it ended.
 
 ## Other rules
 - An approach that comes before the burn counts too, so one that's inside the limit keeps the burn

@@ -120,6 +120,8 @@ one about stored data takes the library's store on trust.
   that desk's primary, or its deputy who was called in. No signature is carried over to another burn
   or round.
 - (7) A burn that was sent stays so until an operator reports it as fired or not fired.
+- (8) Only a burn that was sent becomes `fired` or `not_fired`. A case that's over is never removed,
+  and its status never changes.
 
 **Proved of each decision,** for every input:
 - (1, 2) What's gathered for a decision has each of the satellite's stored warnings and contacts

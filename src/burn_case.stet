@@ -28,6 +28,10 @@ pub Status is Json
 
 pub fn Status.is_pending(self) -> Bool { self is :authorized | :sent }
 
+pub fn Status.is_over(self) -> Bool {
+  self is :fired | :not_fired | :expired | :rejected | :withdrawn
+}
+
 // Giving a reason for an emergency asks for emergency review.
 pub data Proposal { burn: Burn, emergency: Reason? = none }
 pub Proposal is Json

@@ -95,7 +95,7 @@ fn involved_in(state: State, case: Case) -> Set<Text> {
   names
 }
 
-// News adds no case and no signature, authorizes nothing, and leaves a sent or fired burn so.
+// News adds no case and no signature, authorizes nothing, and leaves a case that's sent or over so.
 spec fn is_only_news(before: State, after: State) -> Bool {
   every id: Text {
     match (before.cases.row(id), after.cases.row(id)) {
@@ -111,5 +111,7 @@ spec fn is_only_updated(was: Case, case: Case) -> Bool {
     and case.proposal == was.proposal
     and (case.signatures.is_empty()
       or (case.signatures == was.signatures and case.round == was.round))
-    and if case.status.is_pending() or was.status is :sent | :fired { case.status == was.status }
+    and (case.status == was.status
+      or (was.status is :in_review | :authorized | :blocked | :canceled
+        and case.status is :in_review | :blocked | :canceled | :expired))
 }

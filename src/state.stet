@@ -186,6 +186,17 @@ pub State is saved_state.Stored {
       tx.keeps_rule("only an operator's report ends a burn that was sent", sent_stays)
     proved require kept_sent_stays
 
+    // Later misses are worked out from the burns that have fired, so none may be lost or made up.
+    ends_once = cases.all_changes(before.cases, (_, earlier, later) => {
+      earlier?.status == later?.status
+        or (not (earlier is some(was) and was.status.is_over())
+          and (earlier?.status == :sent or later?.status is not some(:fired | :not_fired)))
+    })
+
+    kept_ends_once =
+      tx.keeps_rule("an ending is final, and only a sent burn has an outcome", ends_once)
+    proved require kept_ends_once
+
     signed_in_person = cases.all_changes(before.cases, (_, earlier, later) => {
       case = later else return true
       case.signatures.is_empty()

@@ -73,6 +73,23 @@ test "only an operator's report ends a burn that was sent" {
   expect not is_allowed(before, "otto", state => state.cases.remove("first"))
 }
 
+test "an ending is final, and only a sent burn has an outcome" {
+  var before = with_authorized_case()
+  fired = fired_case("kestrel", nudge())
+  expect not is_allowed(before, "otto", state => state.cases.put("first", fired))
+
+  var withdrawn = authorized_case()
+  _ = withdrawn.withdraw()
+  expect is_allowed(before, "ana", state => state.cases.put("first", withdrawn))
+
+  before.cases.put("first", fired)
+  expect not is_allowed(before, "ana", state => state.cases.put("first", withdrawn))
+  expect not is_allowed(before, "otto", state => state.cases.remove("first"))
+
+  before.cases.put("first", withdrawn)
+  expect not is_allowed(before, "ana", state => state.cases.put("first", authorized_case()))
+}
+
 test "only its signer adds a signature" {
   var before = with_authorized_case()
   before.people.insert("nina", Person { name: "nina", role: :approver })
