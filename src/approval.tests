@@ -76,6 +76,7 @@ test "in emergency review, the director names each approach that ends up inside 
 
     expect crew.dora.post("{case}/approve", `{"round":1,"accepts":["c","b"]}`).text_at("status")
       == "authorized"
+    expect crew.ana.get("{case}/history").json_at("items.3.event.accepts") == `["c","b"]`
   })
 }
 

@@ -35,6 +35,15 @@ test "a new approach in the burn's path blocks the case until it's withdrawn" {
   })
 }
 
+test "news reaches every one of a satellite's open cases" {
+  with_threat(crew => {
+    cases = List.filled_by(4, _ => crew.open_case())
+    crew.authorize(cases[1])
+    _ = crew.warn("b", approach(2300))
+    for case in cases { expect crew.status(case) == "blocked" }
+  })
+}
+
 test "a case is canceled when its threat goes, and reopened if that returns in time" {
   with_threat(crew => {
     case = crew.open_case()

@@ -57,6 +57,9 @@ test "a warning that comes after the command has gone raises an alarm" {
     _ = crew.warn("b", approach(2300))
     expect crew.status(case) == "sent" and crew.ana.get(case).text_at("verdict") == "creates_risk"
     expect crew.history(case).ends_with("sent changed_after_sending")
+    for person in [crew.otto, crew.dora] {
+      expect person.get("/inbox").text_at("items.0.event.type") == "changed_after_sending"
+    }
   })
 }
 
