@@ -13,6 +13,23 @@
    service, so something outside has to poll the inbox to wake a person.
 5. **Do warnings ever assume a burn that's only planned?** We assume that they don't: a warning
    shows just the burns from before its `tracked_at`. If one did, that burn would be counted twice.
+6. **Should a threat raise an alarm when no case is watching it?** None does. That includes one that
+   our own burn causes, if the warning comes after the burn's time with orbit data from before it:
+   the warning may say 2,570 m when the miss is 9 m. Only `checks` shows that, and only once the burn
+   is reported as fired, which nobody is reminded to do. It also includes a threat that returns to a
+   canceled case whose burn no longer passes. We could tell the operators and analysts of each.
+7. **Is an admin trusted to authorize a burn alone?** One can, by hiring three approvers, seating
+   them and signing as each. An admin can also lower a limit, and no history records either. Ruling
+   that out would take a second admin's consent, or accounts from an outside sign-in service.
+8. **Should `not_fired` need a second person, or be open to correction?** One operator's report frees
+   the satellite for another burn at once, even before the first burn's time. If it was wrong, two
+   commands may be on board, and the burn that fired can't be recorded.
+9. **Are contacts that overlap one chance, or several?** We count each. So a case whose last three
+   contacts end together goes from `routine` to `expired` without escalating, though its deputies
+   are still called in. We could count overlapping contacts once.
+10. **Who should hear when a seat changes?** Someone who replaces a primary isn't told of the cases
+    that wait for them until the next event. A deputy who was disabled keeps their seat, so a call to
+    them reaches nobody. We could tell the first at once, and an admin of the second.
 
 ## Rules that must always hold
 1. A burn that solves one close approach and brings another inside the limit never passes normal
