@@ -55,3 +55,8 @@ pub fn facing(warnings: [Warning], contacts: [Contact] = usual_passes()) -> Situ
     has_pending_burn: false,
   }
 }
+
+// README.md's warning, with any miss. It's closest a day into a scene.
+pub fn passing(miss_m: [Meters; 3], revision: Size = 1) -> Warning {
+  Warning { ..approach(0, revision), closest_at: after(24h), miss_m }
+}

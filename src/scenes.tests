@@ -5,6 +5,7 @@ import ./burn_case { Proposal }
 import ./drift { Burn, Warning }
 import ./main
 import ./samples
+import ./satellite { Satellite }
 import ./situation { Contact }
 
 pub fn with_server(scene: fn()) {
@@ -114,4 +115,16 @@ pub fn Crew.send(self, case: Str, contact: Str) -> Reply {
 
 pub fn Crew.report(self, case: Str, fired: Bool) -> Reply {
   @otto.post("{case}/outcome", json.object().put("fired", fired).finish())
+}
+
+pub fn Crew.set_up(self, settings: Satellite) {
+  expect @ada.put("/satellites/kestrel", json.encode(settings)).status() == 200
+}
+
+// Returns this person's notices of one type, as JSON, with the newest first.
+pub fn notices(person: TestClient, kind: Str) -> List<Text> {
+  page = person.get("/inbox?limit=200")
+  List.filled_by(page.int_at("items.size"), i => i)
+    .filter(i => page.text_at("items.{i}.event.type") == kind)
+    .map(i => page.json_at("items.{i}.event"))
 }
