@@ -1,6 +1,6 @@
-// What can happen to a case.
+// What can happen to a case, or to a satellite.
 import json { Json }
-import ./review { Prediction, Verdict }
+import ./review { Prediction, Threat, Verdict }
 import ./satellite { Desk }
 import ./schedule { Urgency }
 
@@ -18,6 +18,9 @@ pub fn Figures.of(concerns: [Prediction]) -> Figures {
   closest.truncate(max_closest)
   Figures { verdict: review.verdict(concerns), concern_count: concerns.size, closest }
 }
+
+// The new threats that one change made.
+pub data Threats { satellite: Text, count: Int, closest: List<Threat> }
 
 // The contact that a case is now tied to.
 pub data Replanning { contact: Text, send_by: Moment }
@@ -48,5 +51,6 @@ pub type Event =
   | rejected(Rejected)
   | expired
   | withdrawn
+  | threats(Threats)  // It belongs to no case.
 
 pub Event is Json { tag = :member("type") }

@@ -9,14 +9,7 @@ pub fn State.situation(self, name: Str, now: Moment) -> Situation? {
 
   satellite = try @satellites.get(name)
   warnings = @warnings_of(name)
-
-  // Every warning already shows the burns from before the oldest orbit data.
-  oldest = warnings.map(known => known.warning.tracked_at).min() else now
-  fired = @fired_since(name, oldest)
-  prove every known in warnings { moves_alike(known.warning, fired, @burns_fired(name)) } by {
-    drift.older_burns_add_nothing(known.warning, @burns_fired(name), oldest, fired)
-  }
-
+  fired = @fired_for(name, warnings, now)
   Situation {
     now,
     satellite,
@@ -43,6 +36,20 @@ fn State.has_pending_burn(self, name: Str) -> Bool {
   claim result == any id: Text { @is_pending_for(id, name) }
 
   @cases.count_by(it => it.pending, name) > 0
+}
+
+// Returns the satellite's fired burns that any of these warnings may have yet to show.
+fn State.fired_for(self, name: Str, warnings: [KnownWarning], now: Moment) -> List<Burn> {
+  claim every known in warnings { moves_alike(known.warning, result, @burns_fired(name)) }
+
+  // Every warning already shows the burns from before the oldest orbit data.
+  oldest = warnings.map(known => known.warning.tracked_at).min() else now
+  fired = @fired_since(name, oldest)
+  prove every known in warnings { moves_alike(known.warning, fired, @burns_fired(name)) } by {
+    drift.older_burns_add_nothing(known.warning, @burns_fired(name), oldest, fired)
+  }
+
+  fired
 }
 
 fn State.fired_since(self, name: Str, since: Moment) -> List<Burn> {

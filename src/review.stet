@@ -84,6 +84,29 @@ pub fn concerns(situation: Situation, burn: Burn) -> List<Prediction> {
   predictions(situation, burn).filter(each => each.effect is not :stays_clear)
 }
 
+// An approach that's inside the limit if no further burn is made.
+pub data Threat { warning: Text, closest_at: Moment, distance_m: Int }
+
+// Returns none unless the warning is a threat. Its distance is a prediction's `before_m`.
+pub fn threat(known: KnownWarning, limit_m: LimitMeters, fired: [Burn], now: Moment) -> Threat? {
+  spec warning = known.warning
+  spec square = true_square(warning, fired)
+  spec is_coming = not warning.withdrawn and now <= warning.closest_at
+  claim if is_coming and square < squared(limit_m * 1_000_000_000_000_000) { result is not none }
+  claim if result is some(found) {
+    is_coming
+      and found.warning == known.id
+      and found.closest_at == warning.closest_at
+      and is_rounded_down(found.distance_m, square)
+      and found.distance_m < limit_m
+  }
+
+  if known.warning.withdrawn or known.warning.closest_at < now { return none }
+  distance_m = miss_distance_m(known.warning, fired)
+  if distance_m >= limit_m { return none }
+  Threat { warning: known.id, closest_at: known.warning.closest_at, distance_m }
+}
+
 pub type Verdict = no_threat | no_help | creates_risk | leaves_risk | clear
 pub Verdict is Json
 

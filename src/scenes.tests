@@ -124,7 +124,8 @@ pub fn Crew.set_up(self, settings: Satellite) {
 // Returns this person's notices of one type, as JSON, with the newest first.
 pub fn notices(person: TestClient, kind: Str) -> List<Text> {
   page = person.get("/inbox?limit=200")
-  List.filled_by(page.int_at("items.size"), i => i)
+  List
+    .filled_by(page.int_at("items.size"), i => i)
     .filter(i => page.text_at("items.{i}.event.type") == kind)
     .map(i => page.json_at("items.{i}.event"))
 }

@@ -1,14 +1,14 @@
 // The stored data, and the rules that every change to it has to pass. Everyone who can sign in
 // works on the same fleet, and may read all of it.
-part gathering, safety
+part gathering, safety, threats
 
 import json { Json }
 import server/saved_state { Tx }
 import server/store
 import ./burn_case { Case, Status }
-import ./drift { Burn, Warning, moves_alike, squared, true_square }
+import ./drift { Burn, Warning, is_rounded_down, moves_alike, squared, true_square }
 import ./event { Event }
-import ./review
+import ./review { Threat }
 import ./satellite { Satellite }
 import ./schedule
 import ./situation { Contact, KnownContact, KnownWarning, Situation }
@@ -174,6 +174,20 @@ pub State is saved_state.Stored {
         ((name, _), _, _) => after.is_up_to_date(name, tx.now),
       )
     tx.guard_rule("an authorized burn reflects the latest warnings and contacts", up_to_date)
+
+    // This catches a change that forgets to announce a threat, whatever made it.
+    announces_all = satellites.all_changes(before.satellites, (name, _, _) => {
+      after.announces_threats(before, name, after.warning_ids(name), tx.now)
+    })
+      and warnings.all_changes(before.warnings, ((name, id), _, _) => {
+        after.announces_threats(before, name, [id], tx.now)
+      })
+      and cases.all_changes(before.cases, (_, _, later) => {
+        some(Case { status: :fired, satellite, .. }) = later else return true
+        after.announces_threats(before, satellite, after.warning_ids(satellite), tx.now)
+      })
+
+    tx.guard_rule("every operator and analyst is told of a new threat", announces_all)
 
     is_operator = people.get(tx.user_id)?.role == :operator
     sent_stays = cases.all_changes(before.cases, (_, earlier, later) => {

@@ -63,6 +63,38 @@ test "an authorized burn reflects the latest warnings and contacts" {
   }))
 }
 
+test "every operator and analyst is told of a new threat" {
+  var before = with_authorized_case(), sent = authorized_case()
+  _ = sent.send(start(), "c0")
+  before.cases.put("first", sent)
+  before.warnings.insert(("kestrel", "w1"), approach(1200))  // The burn would bring it to 300 m.
+
+  cause = each("warning", "limit", "burn")
+  (satellite, count, told, is_enough) = each(
+    ("kestrel", 1, "ana otto", true),
+    ("kestrel", 1, "ana", false),
+    ("kestrel", 1, "otto", false),
+    ("kestrel", 0, "ana otto", false),
+    ("osprey", 1, "ana otto", false),
+  )
+
+  expect is_enough == is_allowed(before, "otto", state => {
+    match cause {
+      "warning" => state.warnings.put(("kestrel", "w1"), approach(999))
+      "limit" => state.satellites.put("kestrel", Satellite { ..kestrel(), limit_m: 1201 })
+      else => state.cases.put("first", fired_case("kestrel", nudge()))
+    }
+
+    state.history.insert("e", Entry {
+      case_id: "first",
+      at: after(0s),
+      by: none,
+      event: :threats(event.Threats { satellite, count, closest: [] }),
+      told: told.words().map(name => name),
+    })
+  })
+}
+
 test "only an operator's report ends a burn that was sent" {
   var before = with_authorized_case(), case = authorized_case()
   _ = case.send(start(), "c0")
