@@ -42,6 +42,7 @@
 6. When a desk misses its deadline, its deputy is called in, and a deputy can't sign before that.
 7. A burn whose command has gone out is never written off until an operator says what became of it.
 8. Only a burn that was sent can be reported on, and a case that's over stays as it ended.
+9. No warning becomes a threat without every operator and analyst being told.
 
 ## Other rules
 - An approach that comes before the burn counts too, so one that's inside the limit keeps the burn
@@ -67,13 +68,17 @@
 - Any desk can reject a case, in or out of turn, and any analyst can withdraw one, until it's sent.
 - A case's notices go to its proposer, its three primaries and the deputies who were called in. While
   its burn is pending, they also go to every operator. They show its 20 closest concerns.
+- A notice of threats comes before the events that the same change causes in open cases, apart from
+  `fired`. Someone who is hired later isn't sent it. Threats that were stored before there were such
+  notices get none.
 - Each person has one role, for good, and a satellite's desks need six different approvers. A
   signature stands even if its signer is later disabled or moved.
 - An admin chooses each person's first password, and so could act as them until they change it.
   Admins come only from the server's settings, and can be disabled only by a later admin.
 - A warning is refused if its revision isn't newer than the stored one, unless it's an exact repeat.
   Its `tracked_at` can't be in the future, or more than 366 days before `closest_at`.
-- Warnings and contacts are forgotten a week after their time. Cases and history are kept for good.
+- Warnings and contacts are forgotten a week after their time. Cases, history and notices are kept
+  for good.
 - A satellite has at most 5,000 warnings, 5,000 contacts and 20 open cases. A case is open while
   it's `sent` or has a `plan`, as a canceled one does until its contacts run out.
 - Names and ids have up to 80 bytes. A miss is whole meters, up to 10,000 km on each axis. A burn is

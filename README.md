@@ -54,6 +54,12 @@ vector by `drift × delta-v × time from the burn to the approach`. The matrix h
 of the miss. Burns that have fired since the warning's `tracked_at` are added in too. An approach is
 inside the limit if it's closer than `limit_m`.
 
+**Threats.** A threat is a warning that's still ahead, isn't withdrawn, and is inside the limit with
+the burns that have fired. When a warning, a raised limit or a burn that's reported as fired makes new
+threats, every operator and analyst gets one `threats` notice, whose `case` is null. Its event has the
+`satellite`, their `count`, and in `closest` the 20 closest, in order of distance and then of id. A
+threat is announced again only if it stops being one and returns.
+
 | Verdict | The burn | Passes |
 |-|-|-|
 | `clear` | solves a threat, and leaves no approach inside the limit | any review |

@@ -1,7 +1,7 @@
-// Keeps the stored cases up to date, and saves what happens to them.
+// Keeps the stored cases up to date, saves what happens to them, and tells people.
 import server/saved_state { Tx }
 import ./burn_case { Case }
-import ./event { Event }
+import ./event { Event, Threats }
 import ./satellite { Desk, Satellite }
 import ./schedule
 import ./situation { Situation }
@@ -15,6 +15,15 @@ pub fn update_satellite(edit state: State, edit tx: Tx, name: Str) {
   if ids.is_empty() { return }
   situation = situation_of(state, tx, name)
   for id in ids { update(edit state, edit tx, id, situation) }
+}
+
+// Call this in each change to a satellite's settings, warnings or fired burns, with the state from
+// before it, and the ids of the warnings that it may have made into threats.
+pub fn announce_threats(edit state: State, edit tx: Tx, before: State, name: Str, ids: [Text]) {
+  threats = state.new_threats(before, name, ids, tx.now)
+  if threats.is_empty() { return }
+  told = names_of(state, :operator) + names_of(state, :analyst)
+  record(edit state, edit tx, none, :threats(Threats.of(name, threats)), told)
 }
 
 // Call this once a satellite's new settings are saved, with those that they replaced.
@@ -63,22 +72,17 @@ pub fn go_ahead_holds(state: State, id: Str, now: Moment) -> Bool {
 
 // Saves a case, adds its events to the history, and tells the people whom they concern.
 pub fn save(edit state: State, edit tx: Tx, id: Str, case: Case, events: [Event]) {
-  by = state.people.get(tx.user_id)?.name
-
   // Those who were involved until now are told too, as when an authorization is undone.
   var told = involved_in(state, case)
   if state.cases.get(id) is some(earlier) { told.add_all(involved_in(state, earlier)) }
 
   state.cases.put(id, case)
-  for event in events {
-    state.history.insert(tx.new_id(), Entry {
-      case_id: id,
-      at: tx.now,
-      by,
-      event,
-      told: told.keys(),
-    })
-  }
+  for event in events { record(edit state, edit tx, id, event, told.keys()) }
+}
+
+fn record(edit state: State, edit tx: Tx, case_id: Str?, event: Event, take told: List<Text>) {
+  by = state.people.get(tx.user_id)?.name
+  state.history.insert(tx.new_id(), Entry { case_id, at: tx.now, by, event, told })
 }
 
 fn involved_in(state: State, case: Case) -> Set<Text> {
@@ -86,13 +90,12 @@ fn involved_in(state: State, case: Case) -> Set<Text> {
   var names = Set.of([case.proposer])
   for desk in Desk.all { names.add(satellite.seat(desk).primary) }
   for desk in case.deputies_called { names.add(satellite.seat(desk).deputy) }
-  if case.status.is_pending() {
-    for operator in state.people.all_with_key(it => it.role, Role.operator.name).values() {
-      names.add(operator.name)
-    }
-  }
-
+  if case.status.is_pending() { names.extend(names_of(state, :operator)) }
   names
+}
+
+fn names_of(state: State, role: Role) -> List<Text> {
+  state.people.all_with_key(it => it.role, role.name).values().map(person => person.name)
 }
 
 // News adds no case and no signature, authorizes nothing, and leaves a case that's sent or over so.

@@ -22,6 +22,12 @@ pub fn Figures.of(concerns: [Prediction]) -> Figures {
 // The new threats that one change made.
 pub data Threats { satellite: Text, count: Int, closest: List<Threat> }
 
+pub fn Threats.of(satellite: Str, threats: [Threat]) -> Threats {
+  var closest = threats.sorted_by(each => (each.distance_m, each.warning[..]))
+  closest.truncate(max_closest)
+  Threats { satellite, count: threats.size, closest }
+}
+
 // The contact that a case is now tied to.
 pub data Replanning { contact: Text, send_by: Moment }
 

@@ -5,7 +5,7 @@ import server/request_search
 import server/scenarios { move_clock, power_loss, start, wait }
 import ./burn_case { Proposal }
 import ./samples { approach, kestrel, nudge, pass }
-import ./scenes { hire, sign, signed_in, with_server, with_threat }
+import ./scenes { hire, notices, sign, signed_in, with_crew, with_server, with_threat }
 
 with scenarios
 
@@ -92,6 +92,17 @@ test "whatever fails, a warning and the undoing of an authorization are saved to
     is_saved = crew.ana.get("/satellites/kestrel/warnings").int_at("items.size") == 2
     if reply.end is :status(201) { expect is_saved }
     expect crew.status(case) == if is_saved { "blocked" } else { "authorized" }
+  })
+}
+
+test "whatever fails, a threat and its notice are saved together" {
+  set_time_limit(2m)
+  with_crew(crew => {
+    reply = simulate(() => crew.warn("a", approach(-200)))
+
+    saved = crew.ana.get("/satellites/kestrel/warnings").int_at("items.size")
+    if reply.end is :status(201) { expect saved == 1 }
+    expect notices(crew.ana, "threats").size == saved
   })
 }
 

@@ -68,15 +68,15 @@ pub CaseIndexes is store.Indexes<Text, Case> {
   }
 }
 
-// One event in a case's history. `by` is none if the passing of time caused it. It's in the
-// inbox of each person in `told`.
-pub data Entry { case_id: Text, at: Moment, by: Text?, event: Event, told: List<Text> }
+// One event, which is in the history of its case if it has one. `by` is none if the passing of
+// time caused it. It's in the inbox of each person in `told`.
+pub data Entry { case_id: Text?, at: Moment, by: Text?, event: Event, told: List<Text> }
 
 pub data EntryIndexes { case_id: store.Index<Text>, told: store.Index<Text> }
 
 pub EntryIndexes is store.Indexes<Text, Entry> {
   fn add_keys(edit self, _id: Text, entry: Entry) {
-    @case_id.add(entry.case_id)
+    if entry.case_id is some(id) { @case_id.add(id) }
     for name in entry.told { @told.add(name) }
   }
 }
@@ -175,7 +175,7 @@ pub State is saved_state.Stored {
       )
     tx.guard_rule("an authorized burn reflects the latest warnings and contacts", up_to_date)
 
-    // This catches a change that forgets to announce a threat, whatever made it.
+    // This catches a change that forgets `casework.announce_threats`.
     announces_all = satellites.all_changes(before.satellites, (name, _, _) => {
       after.announces_threats(before, name, after.warning_ids(name), tx.now)
     })

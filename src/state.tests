@@ -86,7 +86,7 @@ test "every operator and analyst is told of a new threat" {
     }
 
     state.history.insert("e", Entry {
-      case_id: "first",
+      case_id: none,
       at: after(0s),
       by: none,
       event: :threats(event.Threats { satellite, count, closest: [] }),

@@ -1,5 +1,6 @@
 // Operators and analysts hear of each new threat, whether or not a case is watching it.
 import json
+import tasks
 import server/scenarios { kill, move_clock, start, wait }
 import ./drift { Burn, Warning }
 import ./samples { after, approach, kestrel, nudge, pass, passing }
@@ -73,6 +74,19 @@ test "a threat that our own burn makes is announced when the burn is reported as
     }
 
     expect crew.history(case).ends_with("fired")
+  })
+}
+
+test "a warning and a raised limit at the same time announce their threat once" {
+  with_crew(crew => {
+    _ = simulate(
+      only: [],
+      () => tasks.all(
+        () => crew.warn("w1", passing([0, 1500, 0])),
+        () => crew.set_up(Satellite { ..kestrel(), limit_m: 2000 }),
+      ),
+    )
+    expect notices(crew.ana, "threats") == [notice(1, [(1500, "w1", after(24h))])]
   })
 }
 

@@ -147,11 +147,14 @@ fn act(
   situation = casework.situation_of(state, tx, case.satellite)
   events = step(edit case, situation) catch e { fail e.to_error() }
   proof holds_of_rows(state, situation, case)
+  before = copy state
   casework.save(edit state, edit tx, id, case, events)
 
-  // The satellite is on a new path, which its other cases have to be checked against.
+  // The satellite is on a new path, which its warnings and other cases have to be checked against.
   if case.status is :fired {
-    casework.update_satellite(edit state, edit tx, case.satellite)
+    name = case.satellite
+    casework.announce_threats(edit state, edit tx, before, name, state.warning_ids(name))
+    casework.update_satellite(edit state, edit tx, name)
   }
 
   http.json_of(200, views.of_case(id, case))

@@ -10,15 +10,19 @@ test "the desks hear of a case at once, and a deputy when they're called in" {
     case = crew.open_case()
     expect events_in(crew.ned.get("/inbox")) == ""
     wait(6h + 9m)
-    for person in [crew.ana, crew.nina, crew.pia, crew.dora] {
-      expect events_in(person.get("/inbox")) == "deputy_called escalated escalated proposed"
+    heard = "deputy_called escalated escalated proposed"
+    for person in [crew.nina, crew.pia, crew.dora] {
+      expect events_in(person.get("/inbox")) == heard
     }
+
+    expect events_in(crew.ana.get("/inbox")) == "{heard} threats"
 
     called = crew.ned.get("/inbox")
     expect events_in(called) == "deputy_called"
       and "/cases/{called.text_at("items.0.case")}" == case
     expect called.json_at("items.0.by") == "null"
-    expect events_in(crew.paul.get("/inbox")) == "" and events_in(crew.otto.get("/inbox")) == ""
+    expect events_in(crew.paul.get("/inbox")) == ""
+      and events_in(crew.otto.get("/inbox")) == "threats"
   })
 }
 
@@ -50,6 +54,6 @@ test "operators hear when a burn is authorized, and when that's undone" {
   with_threat(crew => {
     crew.authorize(crew.open_case())
     _ = crew.warn("b", approach(2300))
-    expect events_in(crew.otto.get("/inbox")) == "blocked authorized approved"
+    expect events_in(crew.otto.get("/inbox")) == "blocked authorized approved threats"
   })
 }

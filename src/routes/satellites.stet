@@ -41,7 +41,9 @@ fn set_up(caller: SignedIn<Text>, request: Request, name: Label, settings: Satel
     _ = access.permit(state, tx, :set_up_satellite)
     check_approvers(state, tx, settings.approvers())
     earlier = state.satellites.get(name)
+    before = copy state
     state.satellites.put(name, settings)
+    casework.announce_threats(edit state, edit tx, before, name, state.warning_ids(name))
     if earlier is some(replaced) {
       casework.call_new_deputies(edit state, edit tx, name, replaced)
     }

@@ -66,7 +66,7 @@ pub fn of_case(id: Str, case: Case) -> CaseView {
   }
 }
 
-pub data EntryView { case: Text, at: Moment, by: Text?, event: Event }
+pub data EntryView { case: Text?, at: Moment, by: Text?, event: Event }
 pub EntryView is Json { writes_null = true }
 
 pub fn of_entry(entry: Entry) -> EntryView {

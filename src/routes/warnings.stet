@@ -59,7 +59,9 @@ fn report(
       fail error.conflict("Revision {known.revision} is already here.", code: "old_revision")
     }
 
+    before = copy state
     state.warnings.put((name, id), warning)
+    casework.announce_threats(edit state, edit tx, before, name, [id])
     casework.update_satellite(edit state, edit tx, name)
     http.json_of(if earlier is none { 201 } else { 200 }, view(id, warning))
   })
