@@ -2,9 +2,9 @@ import json
 import server/scenarios { wait }
 import ./burn_case { Proposal }
 import ./drift { Warning }
-import ./samples { after, approach, kestrel, nudge, pass }
+import ./samples { after, approach, kestrel, nudge, pass, passing }
 import ./satellite { Satellite }
-import ./scenes { refused, with_threat }
+import ./scenes { notices, refused, with_threat, with_usual_case }
 
 with scenarios
 
@@ -58,6 +58,22 @@ test "a case is canceled when its threat goes, and reopened if that returns in t
     wait(9h)
     _ = crew.warn("a", approach(-300, revision: 6))
     expect crew.history(case) == "proposed canceled reopened canceled"
+  })
+}
+
+test "a canceled case is blocked if its threat returns and its burn no longer passes" {
+  with_usual_case((crew, case) => {
+    _ = crew.warn("w1", passing([40, -5000, 0], revision: 2))
+    _ = crew.warn("w2", passing([0, 1600, 0]))
+    expect crew.status(case) == "canceled"
+
+    _ = crew.warn("w1", passing([40, -200, 0], revision: 3))
+    expect crew.status(case) == "blocked"
+    expect crew.ana.get(case).text_at("verdict") == "creates_risk"
+    for person in [crew.ana, crew.nina] { expect notices(person, "blocked").size == 1 }
+
+    _ = crew.warn("w2", Warning { ..passing([0, 1600, 0], revision: 2), withdrawn: true })
+    expect crew.status(case) == "in_review" and crew.ana.get(case).int_at("round") == 2
   })
 }
 

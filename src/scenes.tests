@@ -86,6 +86,16 @@ pub fn Crew.open_case(self, burn: Burn = samples.nudge()) -> Text {
   "/cases/{@propose(Proposal { burn }).text_at("id")}"
 }
 
+// README.md's case, just proposed, with its contacts c1 and c2 and its warning w1.
+pub fn with_usual_case(scene: fn(Crew, Str)) {
+  with_crew(crew => {
+    expect crew.book("c1", samples.pass(0s)).status() == 201
+    expect crew.book("c2", samples.pass(8h)).status() == 201
+    expect crew.warn("w1", samples.passing([40, -200, 0])).status() == 201
+    scene(crew, crew.open_case())
+  })
+}
+
 // Returns the types of the events in a history or an inbox, with spaces between them.
 pub fn events_in(page: Reply) -> Text {
   List.filled_by(page.int_at("items.size"), i => page.text_at("items.{i}.event.type")).join(" ")
