@@ -7,7 +7,9 @@ import ./event {
   Approved, DeputyCall, Escalation, Event, Figures, Reason, Rejected, Replanning, Uplink,
 }
 import ./refusal { Refusal }
-import ./review { Prediction, Verdict, ends_too_close, passes, shows_all_at_stake, verdict }
+import ./review {
+  Prediction, Verdict, ends_too_close, is_too_close, passes, shows_all_at_stake, verdict,
+}
 import ./satellite { Desk, Label, Satellite }
 import ./schedule { Plan, Urgency, delivers, is_in_time }
 import ./situation { Situation }
@@ -165,6 +167,16 @@ pub fn Case.update(edit self, situation: Situation) -> List<Event> {
     } else {
       @follows_verdict(old @status, verdict(review.concerns(situation, @proposal.burn)))
     }
+  }
+
+  // Nobody is led to think that the danger has passed while an approach is really inside the limit.
+  claim if @status is :canceled and @plan is not none {
+    every known in situation.warnings { not is_too_close(situation, situation.fired, known) }
+  }
+
+  // The case's people hear when it's blocked, whatever it was before.
+  claim if @status is :blocked and old @status is not :blocked {
+    any event in result { event is :blocked(_) }
   }
 
   // One that's over stays over.

@@ -43,10 +43,17 @@ fn at_time(case: Case, situation: Situation, now: Moment) -> Case {
 
 // The burn is at 10h, and moves each later approach by -1,500 m.
 fn should_be_signable(situation: Situation) -> Bool {
-  ahead =
-    situation.warnings.map(known => known.warning).filter(each => each.closest_at >= situation.now)
-  ahead.any(each => each.miss_m[1].abs() < 1000)
-    and ahead.all(each => each.closest_at > after(10h) and (each.miss_m[1] - 1500).abs() >= 1000)
+  has_threat(situation)
+    and ahead(situation)
+      .all(each => each.closest_at > after(10h) and (each.miss_m[1] - 1500).abs() >= 1000)
+}
+
+fn has_threat(situation: Situation) -> Bool {
+  ahead(situation).any(each => each.miss_m[1].abs() < 1000)
+}
+
+fn ahead(situation: Situation) -> List<Warning> {
+  situation.warnings.map(known => known.warning).filter(each => each.closest_at >= situation.now)
 }
 
 fn has_contact(situation: Situation) -> Bool {
@@ -69,6 +76,7 @@ test "a case can be signed just while it's safe and in time, and wakes just when
     }
 
     expect (case.status is :in_review | :authorized) == should_be_signable(situation)
+    expect (case.status is :canceled) == not has_threat(situation)
     if step is :sign_all and should_be_signable(situation) { expect case.status is :authorized }
 
     wakes_at = case.wakes_at() else panic("an open case has a time to wake")

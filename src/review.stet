@@ -148,7 +148,7 @@ pub spec fn shows_all_at_stake(figures: [Prediction], situation: Situation, burn
   }
 }
 
-spec fn is_too_close(situation: Situation, burns: [Burn], known: KnownWarning) -> Bool {
+pub spec fn is_too_close(situation: Situation, burns: [Burn], known: KnownWarning) -> Bool {
   is_ahead(situation, known)
     and true_square(known.warning, burns)
       < squared(situation.satellite.limit_m * 1_000_000_000_000_000)
