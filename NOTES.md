@@ -43,6 +43,7 @@
 7. A burn whose command has gone out is never written off until an operator says what became of it.
 8. Only a burn that was sent can be reported on, and a case that's over stays as it ended.
 9. No warning becomes a threat without every operator and analyst being told.
+10. A case that still has a contact is never left `canceled` once a threat has returned.
 
 ## Other rules
 - An approach that comes before the burn counts too, so one that's inside the limit keeps the burn
@@ -52,7 +53,8 @@
   that are clear both ways leaves the signatures alone, so that it can't cost the last contact.
 - A blocked case can't be moved to emergency review. An analyst proposes the burn again.
 - A change of contacts moves a case's deadlines and keeps its signatures. If no contact is left, the
-  case expires for good, so book a replacement before removing the last one.
+  case expires for good, so book a replacement before removing the last one. A canceled case whose
+  contacts run out likewise stays `canceled` for good, even if another is booked.
 - The command may go through any contact that has time for it, and not just the last.
 - A burn is pending while it's `authorized` or `sent`. Other cases may be reviewed meanwhile, as
   alternatives whose figures leave it out, but the director can't sign them. They're checked again

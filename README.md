@@ -79,7 +79,7 @@ is likewise before payload's. The desks sign in the order navigation, payload, d
 | `in_review` | It's waiting for signatures. New figures start a new `round`, with none |
 | `authorized` | All three desks have signed. A warning can still reopen, block or cancel it |
 | `blocked` | The latest warnings don't let it pass its review. It's reopened if they do again |
-| `canceled` | The threat has gone. It's reopened if one returns in time, and the burn passes |
+| `canceled` | The threat has gone. If one returns in time, it's reopened if the burn passes, and blocked if not |
 | `sent` | An operator has the go-ahead. A warning can now only raise an alarm |
 | `fired`, `not_fired`, `rejected`, `withdrawn`, `expired` | It's over |
 

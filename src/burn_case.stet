@@ -21,7 +21,7 @@ pub type Status =
   | fired
   | not_fired
   | blocked   // The latest warnings don't let it pass its review.
-  | canceled  // No threat is left. It's reopened if one returns that the burn would deal with.
+  | canceled  // No threat is left. It's reopened or blocked if one returns in time.
   | expired   // No contact can deliver its command any more.
   | rejected
   | withdrawn
@@ -165,7 +165,7 @@ pub fn Case.update(edit self, situation: Situation) -> List<Event> {
     if @plan is none {
       @status == if old @status is :canceled { Status.canceled } else { Status.expired }
     } else {
-      @follows_verdict(old @status, verdict(review.concerns(situation, @proposal.burn)))
+      @follows_verdict(verdict(review.concerns(situation, @proposal.burn)))
     }
   }
 
@@ -316,7 +316,7 @@ fn Case.running_deadline(self, desk: Desk) -> Moment? {
 
 fn Case.reassess(edit self, situation: Situation) -> List<Event> {
   proved require @plan is not none
-  claim @follows_verdict(old @status, verdict(review.concerns(situation, @proposal.burn)))
+  claim @follows_verdict(verdict(review.concerns(situation, @proposal.burn)))
 
   concerns = review.concerns(situation, @proposal.burn)
   is_same = @has_same_concerns(concerns, situation.now)
@@ -328,7 +328,7 @@ fn Case.reassess(edit self, situation: Situation) -> List<Event> {
     return [:reopened(Figures.of(concerns))]
   }
 
-  status: Status = if found is :no_threat or @status is :canceled { :canceled } else { :blocked }
+  status: Status = if found is :no_threat { :canceled } else { :blocked }
   if status == @status { return [] }
   @start_over(status)
   if status is :canceled { [:canceled] } else { [:blocked(Figures.of(concerns))] }
@@ -580,10 +580,10 @@ pub spec fn Case.is_reviewed(self, situation: Situation) -> Bool {
   }
 }
 
-spec fn Case.follows_verdict(self, was: Status, found: Verdict) -> Bool {
+spec fn Case.follows_verdict(self, found: Verdict) -> Bool {
   if passes(found, @proposal.emergency is not none) {
     @status is :in_review | :authorized
-  } else if found is :no_threat or was is :canceled {
+  } else if found is :no_threat {
     @status is :canceled
   } else {
     @status is :blocked

@@ -50,14 +50,14 @@ test "a case is canceled when its threat goes, and reopened if that returns in t
     _ = crew.warn("a", approach(-3000, revision: 2))
     expect crew.status(case) == "canceled"
     _ = crew.warn("a", approach(900, revision: 3))  // The burn would make this one worse.
-    expect crew.status(case) == "canceled"
+    expect crew.status(case) == "blocked"
     _ = crew.warn("a", approach(-300, revision: 4))
     expect crew.status(case) == "in_review"
 
     _ = crew.warn("a", approach(-3000, revision: 5))
     wait(9h)
     _ = crew.warn("a", approach(-300, revision: 6))
-    expect crew.history(case) == "proposed canceled reopened canceled"
+    expect crew.history(case) == "proposed canceled blocked reopened canceled"
   })
 }
 
@@ -74,6 +74,17 @@ test "a canceled case is blocked if its threat returns and its burn no longer pa
 
     _ = crew.warn("w2", Warning { ..passing([0, 1600, 0], revision: 2), withdrawn: true })
     expect crew.status(case) == "in_review" and crew.ana.get(case).int_at("round") == 2
+  })
+}
+
+test "a case that's blocked after being canceled escalates and expires like any other" {
+  with_threat(crew => {
+    case = crew.open_case()
+    _ = crew.warn("a", approach(-3000, revision: 2))
+    wait(3h)
+    _ = crew.warn("a", approach(900, revision: 3))
+    wait(6h)
+    expect crew.history(case) == "proposed canceled blocked escalated escalated expired"
   })
 }
 
