@@ -1,6 +1,6 @@
 import server/scenarios { kill, move_clock, start, wait }
-import ./samples { approach, pass }
-import ./scenes { refused, sign, with_threat }
+import ./samples { approach, pass, passing }
+import ./scenes { refused, sign, with_crew, with_threat }
 
 with scenarios
 
@@ -69,5 +69,19 @@ test "a deadline that passes while the server is down is acted on when it starts
     start([])
     wait(5s)
     expect crew.history(case) == "proposed escalated deputy_called deputy_called"
+  })
+}
+
+test "contacts that overlap aren't separate chances" {
+  (apart, left, urgency) = each((0m, 1, "last_contact"), (5m, 2, "urgent"))
+  with_crew(crew => {
+    for i in 0..3 { _ = crew.book("c{i + 1}", pass(8h + apart * i)) }
+    _ = crew.warn("w1", passing([40, -200, 0]))
+    case = crew.open_case()
+
+    shown = crew.ana.get(case)
+    expect shown.int_at("plan.contacts_left") == left and shown.text_at("plan.urgency") == urgency
+    expect crew.history(case) == "proposed escalated"
+    if apart > 0m { expect shown.text_at("plan.contact.id") == "c3" }
   })
 }
