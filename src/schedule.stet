@@ -61,16 +61,24 @@ pub fn plan(situation: Situation, burn_at: Moment) -> Plan? {
       and due.payload - due.navigation == satellite.navigation.reserve_s * 1s
   }
 
+  // There really are that many separate chances, and no choice of contacts gives more.
   claim if result is some(found) {
-    found.contacts_left == contacts_left_at(situation.now, situation, burn_at)
-      and found.contacts_left >= 1
+    found.contacts_left >= 1 and any chosen: List<KnownContact> {
+      are_chances(chosen, situation, burn_at) and chosen.size == found.contacts_left
+    }
   }
 
-  // The count holds up to `next_loss`, and not a moment longer.
+  claim if result is some(found) {
+    every chosen: List<KnownContact> {
+      if are_chances(chosen, situation, burn_at) { chosen.size <= found.contacts_left }
+    }
+  }
+
+  // No contact is lost up to `next_loss`, and one is a moment later.
   claim if result is some(found) {
     situation.now <= found.next_loss <= found.send_by and every later: Moment {
       if situation.now <= later {
-        (contacts_left_at(later, situation, burn_at) == found.contacts_left)
+        (usable_at(later, situation, burn_at) == usable_at(situation.now, situation, burn_at))
           == (later <= found.next_loss)
       }
     }
@@ -133,10 +141,27 @@ pub spec fn delivers(
 }
 
 // How many contacts could deliver the command, if it weren't ready until `time`.
-pub spec fn contacts_left_at(time: Moment, situation: Situation, burn_at: Moment) -> Int {
+spec fn usable_at(time: Moment, situation: Situation, burn_at: Moment) -> Int {
   situation.contacts.count(known => {
     delivers(situation, known, burn_at, max(time, known.contact.starts_at))
   })
+}
+
+// Each of these contacts can still deliver the command, and no two overlap.
+spec fn are_chances(chosen: [KnownContact], situation: Situation, burn_at: Moment) -> Bool {
+  are_apart(chosen) and every known in chosen {
+    situation.contacts.has(known)
+      and delivers(situation, known, burn_at, max(situation.now, known.contact.starts_at))
+  }
+}
+
+spec fn are_apart(chosen: [KnownContact]) -> Bool {
+  every i in 0..chosen.size {
+    every j in 0..i {
+      (one, other) = (chosen[i].contact, chosen[j].contact)
+      one.ends_at <= other.starts_at or other.ends_at <= one.starts_at
+    }
+  }
 }
 
 pub spec fn is_in_time(found: Plan, situation: Situation, burn_at: Moment) -> Bool {

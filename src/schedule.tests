@@ -41,3 +41,22 @@ test "two stations that see the satellite at once are two contacts" {
 expect plan_at(2h, usual_passes())?.urgency() == :routine
 expect plan_at(3h, usual_passes())?.urgency() == :urgent
 expect plan_at(6h, usual_passes())?.urgency() == :last_contact
+
+type Minutes = Int where 0 <= it <= 20
+type Bookings = List<(Minutes, Minutes)> where it.size <= 7
+
+// Contacts are a start and a length in minutes, counted from 9h 35m. Each is tried in and left out.
+fn most_chances(bookings: [(Int, Int)], now: Int) -> Int {
+  (start, length) = bookings.first() else return 0
+  without = most_chances(bookings[1..], now)
+  if max(start, now) + 2 > min(start + length, 15) { return without }
+  apart = bookings[1..].filter(other => other.0 >= start + length or other.0 + other.1 <= start)
+  max(without, 1 + most_chances(apart, now))
+}
+
+test "the contacts left are the most that any choice gives" (drawn: Bookings, now: Minutes) {
+  bookings: List<(Int, Int)> = drawn.map(((start, length)) => (start, length + 1))
+  contacts = bookings.map(((start, length)) => pass(9h + 35m + start * 1m, length * 1m))
+  left = plan_at(9h + 35m + now * 1m, contacts)?.contacts_left else 0
+  expect left == most_chances(bookings, now)
+}

@@ -28,8 +28,10 @@ type Model {
 
 fn Model.settle(edit self) {
   if @is_expired { return }
-  last_starts = @starts
-    .filter_map(start => start)
+
+  // Contacts overlap just if they start together, and then they're one chance.
+  last_starts = Set.of(@starts.filter_map(start => start))
+    .keys()
     .filter(start => start <= 588)
     .map(start => min(start + 8, 588))
     .filter(last => last > @minute)
@@ -127,6 +129,7 @@ test "the server escalates and calls in deputies just when a plain timeline does
 
 test "a timeline with every kind of step, in which two rounds run late" {
   follow([
+    :book(3, 10),
     :wait(240),
     :unbook(2),
     :sign,
