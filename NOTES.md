@@ -44,6 +44,7 @@
 8. Only a burn that was sent can be reported on, and a case that's over stays as it ended.
 9. No warning becomes a threat without every operator and analyst being told.
 10. A case that still has a contact is never left `canceled` once a threat has returned.
+11. Two contacts that overlap never count as two chances.
 
 ## Other rules
 - An approach that comes before the burn counts too, so one that's inside the limit keeps the burn

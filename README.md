@@ -71,8 +71,10 @@ threat is announced again only if it stops being one and returns.
 **Deadlines.** A command takes `send_s` to send, within one contact, and has to be on board `arm_s`
 before its burn. The last moment at which it can start is `send_by`. The director's deadline is that
 desk's `reserve_s` earlier, payload's is its own `reserve_s` before the director's, and navigation's
-is likewise before payload's. The desks sign in the order navigation, payload, director. A case is
-`routine` while three or more contacts can deliver it, `urgent` at two and `last_contact` at one.
+is likewise before payload's. The desks sign in the order navigation, payload, director. A case's
+`contacts_left` is the largest number of contacts that can still deliver it, of which no two overlap.
+Overlap goes by their whole booked times, and one that starts just as another ends doesn't overlap it.
+The case is `routine` at three or more, `urgent` at two and `last_contact` at one.
 
 | Status | Meaning |
 |-|-|

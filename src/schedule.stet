@@ -22,8 +22,8 @@ pub data Plan {
   contact: KnownContact,  // The last one that can deliver the command.
   send_by: Moment,        // The last moment at which the command can start to go out.
   deadlines: Deadlines,
-  contacts_left: Int,  // How many can still deliver it, including that one.
-  next_loss: Moment,   // After this, there are fewer.
+  contacts_left: Int,  // The most that can still deliver it, of which no two overlap.
+  next_loss: Moment,   // After this, one more contact is too late for it.
 }
 
 pub fn Plan.urgency(self) -> Urgency {
@@ -92,13 +92,75 @@ pub fn plan(situation: Situation, burn_at: Moment) -> Plan? {
   first = try usable.min_by(known => latest_start(satellite, known, burn_at))
   last = try usable.max_by(known => latest_start(satellite, known, burn_at))
   send_by = latest_start(satellite, last, burn_at)
+  chances = most_apart(usable)
+  prove are_chances(chances, situation, burn_at)
   Plan {
     contact: last,
     send_by,
     deadlines: work_back(satellite, send_by),
-    contacts_left: usable.size,
+    contacts_left: chances.size,
     next_loss: latest_start(satellite, first, burn_at),
   }
+}
+
+// Returns as many of these contacts as can be chosen with no two overlapping.
+fn most_apart(contacts: [KnownContact]) -> List<KnownContact> {
+  claim are_apart(result) and every known in result { contacts.has(known) }
+  claim result.is_empty() == contacts.is_empty()
+  claim every chosen: List<KnownContact> {
+    if are_apart(chosen) and (every known in chosen { contacts.has(known) }) {
+      chosen.size <= result.size
+    }
+  }
+
+  // Whichever ends first leaves the most room for others.
+  by_end = contacts.sorted_by(known => known.contact.ends_at)
+  var taken = List<KnownContact>()
+  for at, known in by_end {
+    invariant every each in taken { by_end[..at].has(each) }
+    invariant every i in 0..taken.size {
+      every j in 0..i { taken[j].contact.ends_at <= taken[i].contact.starts_at }
+    }
+
+    invariant every passed in by_end[..at] {
+      any each in taken { covers_end(passed, each) }
+    }
+
+    if taken.last() is some(last) and known.contact.starts_at < last.contact.ends_at { continue }
+    taken.push(known)
+  }
+
+  prove every chosen: List<KnownContact> {
+    if are_apart(chosen) and (every known in chosen { contacts.has(known) }) {
+      chosen.size <= taken.size
+    }
+  } by {
+    one_for_each_end(chosen, taken)
+  }
+
+  taken
+}
+
+// Whether `known` is under way just before `other` ends.
+spec fn covers_end(known: KnownContact, other: KnownContact) -> Bool {
+  known.contact.starts_at < other.contact.ends_at <= known.contact.ends_at
+}
+
+// Two contacts that cover the same end would overlap.
+proof fn one_for_each_end(chosen: [KnownContact], taken: [KnownContact]) {
+  require are_apart(chosen)
+  require every known in chosen {
+    any each in taken { covers_end(known, each) }
+  }
+
+  claim chosen.size <= taken.size
+
+  pigeonhole_in_range(
+    chosen,
+    known => taken.find_where(each => covers_end(known, each)) else 0,
+    0,
+    taken.size,
+  )
 }
 
 // Whether the command can start to go out through this contact right now.

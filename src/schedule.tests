@@ -31,12 +31,18 @@ expect plan_at(8h + 8m, usual_passes())?.contact.id == "c2"
 expect plan_at(8h + 8m + 1ms, usual_passes()) is none
 expect plan_at(0s, []) is none
 
-// Contacts that end together are counted apart, and lost together.
-test "two stations that see the satellite at once are two contacts" {
+test "two stations that see the satellite at once are one chance" {
   contacts = [pass(2h), pass(2h), pass(8h)]
-  expect plan_at(2h + 8m, contacts)?.urgency() == :routine
+  expect plan_at(2h + 8m, contacts)?.urgency() == :urgent
   expect plan_at(2h + 8m + 1us, contacts)?.urgency() == :last_contact
 }
+
+// One that starts just as another ends doesn't overlap it.
+expect plan_at(0s, [pass(2h), pass(2h + 10m)])?.contacts_left == 2
+expect plan_at(0s, [pass(2h), pass(2h + 10m - 1us)])?.contacts_left == 1
+
+// A long contact doesn't hide the short ones within it.
+expect plan_at(0s, [pass(1h, 8h), pass(2h), pass(5h), pass(8h)])?.contacts_left == 3
 
 expect plan_at(2h, usual_passes())?.urgency() == :routine
 expect plan_at(3h, usual_passes())?.urgency() == :urgent
