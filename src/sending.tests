@@ -1,10 +1,10 @@
 import json
 import tasks
-import server/scenarios { move_clock, wait }
+import server/scenarios { kill, move_clock, start, wait }
 import ./burn_case { Proposal }
 import ./drift { Burn, Warning }
 import ./samples { after, approach, nudge }
-import ./scenes { Crew, refused, sign, with_threat }
+import ./scenes { Crew, notices, refused, sign, with_threat }
 
 with scenarios
 
@@ -94,5 +94,22 @@ test "of a go-ahead and a rejection at the same time, only one goes through" {
     )
     expect [sent.status(), rejected.status()].sorted() == [200, 409]
     expect crew.status(case) == if sent.status() == 200 { "sent" } else { "rejected" }
+  })
+}
+
+test "operators are reminded once, at a sent burn's time, to report its outcome" {
+  with_threat(crew => {
+    case = send_nudge(crew)
+    wait(after(10h - 1s) - Clock.now())
+    expect notices(crew.otto, "outcome_due").is_empty()
+    wait(3s)
+    for person in [crew.otto, crew.ana, crew.dora] {
+      expect notices(person, "outcome_due") == [`{"type":"outcome_due"}`]
+    }
+
+    kill()
+    start([])
+    wait(1h)
+    expect crew.history(case).ends_with("sent outcome_due") and crew.status(case) == "sent"
   })
 }
