@@ -113,3 +113,39 @@ test "operators are reminded once, at a sent burn's time, to report its outcome"
     expect crew.history(case).ends_with("sent outcome_due") and crew.status(case) == "sent"
   })
 }
+
+type Hours = Int where 1 <= it <= 8
+type Step = wait(Hours) | stay_down(Hours) | warn | report
+type Steps = List<Step> where it.size <= 6
+
+test "there's one reminder just if the burn's time came with no report" (steps: Steps) {
+  set_time_limit(5m)
+  with_threat(crew => {
+    case = send_nudge(crew)
+    var hour = 2, is_reported = false, reminders = 0
+    for i, step in steps {
+      match step {
+        :wait(hours) => {
+          move_clock(hours * 1h)
+          hour += hours
+        }
+        :stay_down(hours) => {
+          kill()
+          move_clock(hours * 1h)
+          start([])
+          hour += hours
+        }
+        :warn => expect crew.warn("a", approach(-201 - i, revision: i + 2)).status() == 200
+        :report => if not is_reported {
+          expect crew.report(case, fired: hour >= 10).status() == 200
+          is_reported = true
+        }
+      }
+
+      wait(5s)
+      if hour >= 10 and not is_reported { reminders = 1 }
+      expect notices(crew.otto, "outcome_due").size == reminders
+      expect (crew.status(case) == "sent") == not is_reported
+    }
+  })
+}
