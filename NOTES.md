@@ -62,7 +62,8 @@
   when it's reported as fired.
 - A burn that was sent is watched until its time. It can be reported as fired from then on, and is
   taken to have fired exactly as proposed. It can be reported as not fired at any time, as after a
-  failed upload or an abort, and trying again then takes a new case.
+  failed upload or an abort, and trying again then takes a new case. If its time comes while the
+  server is down, `outcome_due` comes after the restart.
 - A go-ahead can be repeated under its idempotency key while its contact has time for the command,
   no alarm has been raised and no outcome reported. A refused repeat changes nothing, so if the
   command never went out, an operator still has to report the burn as not fired.

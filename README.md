@@ -82,7 +82,7 @@ The case is `routine` at three or more, `urgent` at two and `last_contact` at on
 | `authorized` | All three desks have signed. A warning can still reopen, block or cancel it |
 | `blocked` | The latest warnings don't let it pass its review. It's reopened if they do again |
 | `canceled` | The threat has gone. If one returns in time, it's reopened if the burn passes, and blocked if not |
-| `sent` | An operator has the go-ahead. A warning can now only raise an alarm |
+| `sent` | An operator has the go-ahead. A warning can now only raise an alarm. If the burn's time comes with no report, there's one `outcome_due` event |
 | `fired`, `not_fired`, `rejected`, `withdrawn`, `expired` | It's over |
 
 ## Routes

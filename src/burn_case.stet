@@ -57,6 +57,7 @@ pub type Case {
   pub readonly plan: Plan?,  // It has one for as long as its command may yet be sent.
   pub readonly signatures: List<Signature> = [],  // for this round
   pub readonly deputies_called: List<Desk> = [],  // for this round
+  pub readonly has_reminded: Bool = false,  // that its outcome is due
 }
   // The desks sign in order.
   claim @signatures.size <= 3
@@ -91,6 +92,9 @@ pub type Case {
   claim every method except [update, call_deputies, approve, reject, send] {
     @deputies_called == old @deputies_called or @deputies_called.is_empty()
   }
+
+  // The one reminder isn't used up before the burn is sent.
+  claim if @has_reminded { @status is :sent | :fired | :not_fired }
 
   claim if @status is :blocked | :canceled { @signatures.is_empty() }
 
@@ -232,7 +236,14 @@ pub fn Case.update(edit self, situation: Situation) -> List<Event> {
       == (@deputies_called.has(desk) and not @keeps_deputy(old self, desk))
   }
 
-  if @status is :sent { return @recheck_sent(situation) }
+  // A sent burn whose time has come asks for its outcome, once.
+  claim if @status is :sent {
+    @has_reminded == (old @has_reminded or @proposal.burn.at <= situation.now)
+      and result.count(event => event is :outcome_due)
+        == if @has_reminded and not old @has_reminded { 1 } else { 0 }
+  }
+
+  if @status is :sent { return @recheck_sent(situation) + @remind(situation.now) }
   previous = copy @plan else return []
   was_canceled = @status is :canceled
   plan = schedule.plan(situation, @proposal.burn.at) else {
@@ -262,6 +273,15 @@ fn Case.recheck_sent(edit self, situation: Situation) -> List<Event> {
   is_same = @has_same_concerns(concerns, situation.now)
   @concerns = concerns
   if is_same { [] } else { [:changed_after_sending(Figures.of(concerns))] }
+}
+
+// Every miss leaves the burn out until an operator reports that it fired.
+fn Case.remind(edit self, now: Moment) -> List<Event> {
+  proved require @status is :sent
+
+  if @has_reminded or now < @proposal.burn.at { return [] }
+  @has_reminded = true
+  [:outcome_due]
 }
 
 fn escalation(previous: Urgency, urgency: Urgency) -> List<Event> {
@@ -362,6 +382,10 @@ pub fn Case.wakes_at(self) -> Moment? {
       }
   }
 
+  // Nor through the time of a burn that was sent.
+  claim if @status is :sent and not @has_reminded { result == @proposal.burn.at }
+
+  if @status is :sent and not @has_reminded { return @proposal.burn.at }
   var last_quiet = (try @plan).next_loss
   for concern in @concerns { last_quiet = min(last_quiet, concern.closest_at) }
   for desk in Desk.all {
@@ -558,6 +582,7 @@ pub fn Case.withdraw(edit self) -> List<Event> {
 
 fn Case.close(edit self, status: Status) {
   proved require status is not :in_review | :authorized | :blocked
+  proved require if @has_reminded { status is :fired | :not_fired }
   proved require if status is :canceled { @signatures.is_empty() }
   proved require if status is :sent | :fired | :not_fired { @signatures.size == 3 }
 

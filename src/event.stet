@@ -52,6 +52,7 @@ pub type Event =
   | authorized
   | sent(Uplink)
   | changed_after_sending(Figures)
+  | outcome_due
   | fired
   | not_fired
   | rejected(Rejected)
