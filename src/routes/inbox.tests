@@ -1,7 +1,7 @@
 import json
 import server/scenarios { wait }
 import ../samples { approach, kestrel }
-import ../scenes { events_in, hire, refused, sign, with_threat }
+import ../scenes { events_in, hire, notices, refused, sign, with_threat, with_usual_case }
 
 with scenarios
 
@@ -55,5 +55,37 @@ test "operators hear when a burn is authorized, and when that's undone" {
     crew.authorize(crew.open_case())
     _ = crew.warn("b", approach(2300))
     expect events_in(crew.otto.get("/inbox")) == "blocked authorized approved threats"
+  })
+}
+
+test "a new primary is told of a case that their desk has yet to sign" {
+  with_usual_case((crew, case) => {
+    (zed, zoe) = (hire(crew.ada, "zed", "approver"), hire(crew.ada, "zoe", "approver"))
+    expect sign(crew.nina, case).status() == 200
+    signed = crew.ana.get(case)
+
+    var settings = kestrel()
+    settings.navigation.primary = "zed"
+    crew.set_up(settings)
+    expect events_in(zed.get("/inbox")) == ""
+
+    settings.payload.primary = "zoe"
+    crew.set_up(settings)
+    for person in [zoe, zed, crew.ana] {
+      expect notices(person, "seated") == [`{"type":"seated","desk":"payload","primary":"zoe"}`]
+    }
+
+    expect crew.ana.get(case).body == signed.body
+  })
+}
+
+test "admins hear of a call to a deputy who is disabled, and of nothing else" {
+  with_usual_case((crew, case) => {
+    expect crew.ada.post("/people/ned/disable", "").status() == 204
+    expect crew.otto.delete("/satellites/kestrel/contacts/c2").status() == 204
+    expect crew.ana.get(case).int_at("deputies_called.size") == 3
+
+    expect events_in(crew.ada.get("/inbox")) == "deputy_called"
+    expect crew.ada.get("/inbox").text_at("items.0.event.deputy") == "ned"
   })
 }
