@@ -69,6 +69,9 @@
   command never went out, an operator still has to report the burn as not fired.
 - A primary can still sign after their deadline. A deputy who was called in stays so for the round. If
   their seat is given to someone else while the case waits for that desk, that person is called in.
+- A desk's new primary gets `seated` for each case that's in review without that desk's signature,
+  once the rest of the new settings have been applied to it. It changes no signature or deadline.
+- If a deputy is disabled when they're called in, that one notice also goes to every admin.
 - Any desk can reject a case, in or out of turn, and any analyst can withdraw one, until it's sent.
 - A case's notices go to its proposer, its three primaries and the deputies who were called in. While
   its burn is pending, they also go to every operator. They show its 20 closest concerns.

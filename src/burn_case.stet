@@ -4,7 +4,7 @@ import json { Json }
 import server/store
 import ./drift { Burn }
 import ./event {
-  Approved, DeputyCall, Escalation, Event, Figures, Reason, Rejected, Replanning, Uplink,
+  Approved, DeputyCall, Escalation, Event, Figures, Reason, Rejected, Replanning, Seating, Uplink,
 }
 import ./refusal { Refusal }
 import ./review {
@@ -321,6 +321,21 @@ pub fn Case.calls_to_new_deputies(self, earlier: Satellite, satellite: Satellite
     .map(desk => call_to(satellite, desk))
 }
 
+// Whoever becomes a desk's primary has to be told if the case is waiting for that desk.
+pub fn Case.seatings(self, earlier: Satellite, satellite: Satellite) -> List<Event> {
+  claim every desk: Desk {
+    seats_primary(result, satellite, desk)
+      == (@is_waiting_for(desk) and satellite.seat(desk).primary != earlier.seat(desk).primary)
+  }
+
+  if @status is not :in_review { return [] }
+  Desk.all
+    .filter(desk => {
+      Int(desk) >= @signatures.size and satellite.seat(desk).primary != earlier.seat(desk).primary
+    })
+    .map(desk => Event.seated(Seating { desk, primary: satellite.seat(desk).primary }))
+}
+
 fn call_to(satellite: Satellite, desk: Desk) -> Event {
   :deputy_called(DeputyCall { desk, deputy: satellite.seat(desk).deputy })
 }
@@ -484,6 +499,11 @@ pub fn Case.reject(edit self, situation: Situation, name: Str, reason: Reason) -
   claim if succeeds { old @plan is not none and @status is :rejected }
   claim if succeeds {
     any desk: Desk { @may_act(situation.satellite, desk, name) }
+  }
+
+  // No signature is carried into another round.
+  claim if succeeds and not @signatures.is_empty() {
+    @signatures == old @signatures and @round == old @round
   }
 
   var events = @update(situation)
@@ -668,6 +688,14 @@ spec fn calls_deputy(events: [Event], satellite: Satellite, desk: Desk) -> Bool 
     event is :deputy_called(call)
       and call.desk == desk
       and call.deputy == satellite.seat(desk).deputy
+  }
+}
+
+spec fn seats_primary(events: [Event], satellite: Satellite, desk: Desk) -> Bool {
+  any event in events {
+    event is :seated(seating)
+      and seating.desk == desk
+      and seating.primary == satellite.seat(desk).primary
   }
 }
 

@@ -27,13 +27,22 @@ pub fn announce_threats(edit state: State, edit tx: Tx, before: State, name: Str
 }
 
 // Call this once a satellite's new settings are saved, with those that they replaced.
-pub fn call_new_deputies(edit state: State, edit tx: Tx, name: Str, earlier: Satellite) {
+pub fn apply_settings(edit state: State, edit tx: Tx, name: Str, earlier: Satellite) {
   claim is_only_news(old state, state)
 
+  // The update makes its own calls to deputies, and decides which cases are left waiting.
   satellite = state.satellites.get(name) else panic("a satellite is never removed")
+  add_events(edit state, edit tx, name, case => case.calls_to_new_deputies(earlier, satellite))
+  update_satellite(edit state, edit tx, name)
+  add_events(edit state, edit tx, name, case => case.seatings(earlier, satellite))
+}
+
+fn add_events(edit state: State, edit tx: Tx, name: Str, events_of: pure fn(Case) -> List<Event>) {
+  claim is_only_news(old state, state)
+
   for id in state.cases.all_with_key(it => it.watched, name).keys() {
     case = state.cases.get(id) else panic("a case is never removed")
-    events = case.calls_to_new_deputies(earlier, satellite)
+    events = events_of(case)
     if not events.is_empty() { save(edit state, edit tx, id, case, events) }
   }
 }
@@ -77,7 +86,12 @@ pub fn save(edit state: State, edit tx: Tx, id: Str, case: Case, events: [Event]
   if state.cases.get(id) is some(earlier) { told.add_all(involved_in(state, earlier)) }
 
   state.cases.put(id, case)
-  for event in events { record(edit state, edit tx, id, event, told.keys()) }
+  for event in events {
+    // A disabled deputy can't answer their call, but an admin can fill the seat.
+    needs_admin = event is :deputy_called(call) and not state.is_active_approver(tx, call.deputy)
+    admins = if needs_admin { names_of(state, :admin) } else { [] }
+    record(edit state, edit tx, id, event, told.keys() + admins)
+  }
 }
 
 fn record(edit state: State, edit tx: Tx, case_id: Str?, event: Event, take told: List<Text>) {

@@ -33,6 +33,7 @@ pub data Replanning { contact: Text, send_by: Moment }
 
 pub data Escalation { urgency: Urgency }
 pub data DeputyCall { desk: Desk, deputy: Text }
+pub data Seating { desk: Desk, primary: Text }
 
 pub data Uplink { contact: Text }
 
@@ -48,6 +49,7 @@ pub type Event =
   | replanned(Replanning)
   | escalated(Escalation)
   | deputy_called(DeputyCall)
+  | seated(Seating)
   | approved(Approved)
   | authorized
   | sent(Uplink)

@@ -100,6 +100,11 @@ pub State is store.Tables
 
 pub const database = saved_state.Database<State>.new()
 
+pub fn State.is_active_approver(self, tx: Tx, name: Str) -> Bool {
+  (id, person) = @people.find(it => it.name, name) else return false
+  person.role is :approver and tx.members.get(id) is some(member) and not member.disabled
+}
+
 // Whether the satellite's authorized case, if it has one, reflects all that's stored.
 fn State.is_up_to_date(self, name: Str, now: Moment) -> Bool {
   authorized = @cases.all_with_key(it => it.listed, (name, Status.authorized.name)).values()

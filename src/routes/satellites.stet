@@ -44,11 +44,7 @@ fn set_up(caller: SignedIn<Text>, request: Request, name: Label, settings: Satel
     before = copy state
     state.satellites.put(name, settings)
     casework.announce_threats(edit state, edit tx, before, name, state.warning_ids(name))
-    if earlier is some(replaced) {
-      casework.call_new_deputies(edit state, edit tx, name, replaced)
-    }
-
-    casework.update_satellite(edit state, edit tx, name)
+    if earlier is some(replaced) { casework.apply_settings(edit state, edit tx, name, replaced) }
     http.json_of(if earlier is none { 201 } else { 200 }, view(name, settings))
   })
 }
@@ -58,15 +54,10 @@ fn check_approvers(state: State, tx: Tx, names: [Text]) {
     fail error.bad_request("The desks need six different people.", code: "shared_seat")
   }
 
-  if not names.all(name => is_active_approver(state, tx, name)) {
+  if not names.all(name => state.is_active_approver(tx, name)) {
     fail error.bad_request(
       "Each seat needs an approver who isn't disabled.",
       code: "not_an_approver",
     )
   }
-}
-
-fn is_active_approver(state: State, tx: Tx, name: Str) -> Bool {
-  (id, person) = state.people.find(it => it.name, name) else return false
-  person.role is :approver and tx.members.get(id) is some(member) and not member.disabled
 }
