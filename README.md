@@ -15,6 +15,9 @@ lists the names that it answers to once it's deployed.
 To replace an admin who has left or whose password has leaked, start it with a name that's new, and
 have that admin disable the old one. `ADMIN_PASSWORD` doesn't reset the password of a name in use.
 
+Back up `DATA` before replacing a release that had no `threats` notices. Its open cases are brought up
+to date as the server starts, and that release can't read them afterward.
+
 This takes a burn from its warning to its go-ahead. It needs curl, jq and GNU date.
 
 ```sh

@@ -1,5 +1,6 @@
 // Finds the last ground contact that can deliver a burn's command, and works back to deadlines.
 import json { Json }
+import server/store
 import ./satellite { Desk, Satellite }
 import ./situation { KnownContact, Situation }
 
@@ -25,6 +26,34 @@ pub data Plan {
   contacts_left: Int,  // The most that can still deliver it, of which no two overlap.
   next_loss: Moment,   // After this, one more contact is too late for it.
 }
+
+pub Plan is store.Row {
+  version = 2
+
+  // Its count may be too high, and its case may be canceled despite a threat. So it's marked as
+  // overdue, and its case is brought up to date as soon as the server starts.
+  fn upgrade(take old: PlanV1) -> Plan {
+    _ = old.next_loss
+    Plan {
+      contact: old.contact,
+      send_by: old.send_by,
+      deadlines: old.deadlines,
+      contacts_left: old.contacts_left,
+      next_loss: Moment.epoch(),
+    }
+  }
+}
+
+// A plan as it was saved when contacts that overlap were each counted.
+data PlanV1 {
+  contact: KnownContact,
+  send_by: Moment,
+  deadlines: Deadlines,
+  contacts_left: Int,
+  next_loss: Moment,
+}
+
+pub PlanV1 is store.Row
 
 pub fn Plan.urgency(self) -> Urgency {
   claim (result is :last_contact) == (@contacts_left == 1)

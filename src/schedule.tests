@@ -66,3 +66,11 @@ test "the contacts left are the most that any choice gives" (drawn: Bookings, no
   left = plan_at(9h + 35m + now * 1m, contacts)?.contacts_left else 0
   expect left == most_chances(bookings, now)
 }
+
+test "a plan that was saved with the old count is overdue, and keeps its deadlines" {
+  found = plan_at(0s, [pass(8h), pass(8h), pass(8h)]) else panic("there are contacts")
+  Plan { contact, send_by, deadlines, next_loss, .. } = found
+  read = Plan.upgrade(PlanV1 { contact, send_by, deadlines, contacts_left: 3, next_loss })
+  expect read.next_loss < after(0s)
+  expect Plan { ..read, next_loss } == Plan { ..found, contacts_left: 3 }
+}
