@@ -1,8 +1,8 @@
 #!/usr/bin/env python3
 """Runs the built server with a satellite at every quota, and with every warning a concern.
 
-It checks the miss distances against exact fractions, takes a burn to its go-ahead, and kills the
-server to see that all of it is on the disk.
+It checks the miss distances against exact fractions, makes every warning a new threat at once, takes
+a burn to its go-ahead, and kills the server to see that all of it is on the disk.
 """
 import http.client
 import json
@@ -106,6 +106,21 @@ def fill(kind, rows):
     call("otto", "PUT", f"{SATELLITE}/{kind}/extra", next(iter(rows.values())), 409)
 
 
+def raise_limit(predictions):
+    """Lowers the limit to 1 m and puts it back, with a new primary at each desk."""
+    settings = call("ada", "GET", SATELLITE)
+    del settings["name"]
+    lowered = dict(settings, limit_m=1)
+    lowered.update(navigation=settings["payload"], payload=settings["director"], director=settings["navigation"])
+    timed("lowered limit", "ada", "PUT", SATELLITE, lowered)
+    timed("raised limit and new primaries", "ada", "PUT", SATELLITE, settings)
+
+    notice = call("otto", "GET", "/inbox?limit=1")["items"][0]["event"]
+    closest = sorted((found["before_m"], found["warning"]) for found in predictions)[:20]
+    assert notice["count"] == WARNINGS
+    assert [(threat["distance_m"], threat["warning"]) for threat in notice["closest"]] == closest
+
+
 def run():
     """Returns the path of the case that was sent."""
     set_up()
@@ -129,6 +144,7 @@ def run():
     ids = [call("ana", "POST", f"{SATELLITE}/cases", proposal, 201)["id"] for _ in range(CASES)]
     call("ana", "POST", f"{SATELLITE}/cases", proposal, 409)
     case = f"/cases/{ids[0]}"
+    raise_limit(checked["predictions"])
 
     first = f"{SATELLITE}/warnings/{0:080}"
     for revision in range(2, 12):
@@ -138,11 +154,11 @@ def run():
         timed(path, "dora", "GET", f"{path}?limit=200")
 
     shown = call("dora", "GET", case)
-    assert shown["round"] == 11
+    assert shown["round"] == 12
     for name in ["nina", "pia"]:
-        call(name, "POST", f"{case}/approve", {"round": 11})
+        call(name, "POST", f"{case}/approve", {"round": 12})
     accepts = [concern["warning"] for concern in shown["concerns"]]
-    timed("authorization", "dora", "POST", f"{case}/approve", {"round": 11, "accepts": accepts})
+    timed("authorization", "dora", "POST", f"{case}/approve", {"round": 12, "accepts": accepts})
     timed("go-ahead", "otto", "POST", f"{case}/send", {"contact": "c0"})
     return case
 
