@@ -1,35 +1,12 @@
 # Notes
 
 ## Open questions for the owner
-1. **May normal review pass a burn that leaves an approach inside the limit, if it was inside
-   already?** The spec only rules out bringing one inside. We chose the safer reading: normal review
-   needs every approach that's still ahead to be clear.
-2. **What is the review that isn't "normal"?** We took it to be an emergency review. The analyst
-   gives a reason, all three desks still sign, and the flight director names each approach that
-   stays inside the limit.
-3. **What form does the supplied drift model have?** We took it to come with each warning, as a
-   3 by 3 matrix that's multiplied by the burn and by the time from the burn to the approach.
-4. **How are deputies called in?** Through an inbox in this service. The spec names no pager or mail
-   service, so something outside has to poll the inbox to wake a person.
-5. **Do warnings ever assume a burn that's only planned?** We assume that they don't: a warning
-   shows just the burns from before its `tracked_at`. If one did, that burn would be counted twice.
-6. **Should a threat raise an alarm when no case is watching it?** None does. That includes one that
-   our own burn causes, if the warning comes after the burn's time with orbit data from before it:
-   the warning may say 2,570 m when the miss is 9 m. Only `checks` shows that, and only once the burn
-   is reported as fired, which nobody is reminded to do. It also includes a threat that returns to a
-   canceled case whose burn no longer passes. We could tell the operators and analysts of each.
-7. **Is an admin trusted to authorize a burn alone?** One can, by hiring three approvers, seating
-   them and signing as each. An admin can also lower a limit, and no history records either. Ruling
-   that out would take a second admin's consent, or accounts from an outside sign-in service.
-8. **Should `not_fired` need a second person, or be open to correction?** One operator's report frees
-   the satellite for another burn at once, even before the first burn's time. If it was wrong, two
-   commands may be on board, and the burn that fired can't be recorded.
-9. **Are contacts that overlap one chance, or several?** We count each. So a case whose last three
-   contacts end together goes from `routine` to `expired` without escalating, though its deputies
-   are still called in. We could count overlapping contacts once.
-10. **Who should hear when a seat changes?** Someone who replaces a primary isn't told of the cases
-    that wait for them until the next event. A deputy who was disabled keeps their seat, so a call to
-    them reaches nobody. We could tell the first at once, and an admin of the second.
+1. **Should admins also hear when a deputy is disabled after being called in?** They hear only if the
+   deputy is disabled already when the call is made. So an admin who disables someone has to look at
+   the seats that they hold. We could repeat the call to the admins then.
+2. **Should a new contact revive a canceled case whose contacts had run out?** It doesn't, just as it
+   doesn't revive an expired one. If its threat returns, operators and analysts get `threats`, and an
+   analyst proposes the burn again.
 
 ## Rules that must always hold
 1. A burn that solves one close approach and brings another inside the limit never passes normal
@@ -47,6 +24,15 @@
 11. Two contacts that overlap never count as two chances.
 
 ## Other rules
+- Normal review needs every approach that's still ahead to be clear, even one that was inside the
+  limit already.
+- In emergency review, the analyst gives a reason, all three desks still sign, and the flight director
+  names each approach that stays inside the limit.
+- The drift model comes with each warning, as a 3 by 3 matrix.
+- A warning shows just the burns from before its `tracked_at`. If one assumed a burn that was only
+  planned, that burn would be counted twice.
+- People are told, and deputies called in, only through their inboxes. Something outside has to poll
+  an inbox to wake a person.
 - An approach that comes before the burn counts too, so one that's inside the limit keeps the burn
   out of normal review until it has gone by.
 - A case is reopened when the time or a distance changes for an approach that's inside the limit,

@@ -88,6 +88,13 @@ The case is `routine` at three or more, `urgent` at two and `last_contact` at on
 | `sent` | An operator has the go-ahead. A warning can now only raise an alarm. If the burn's time comes with no report, there's one `outcome_due` event |
 | `fired`, `not_fired`, `rejected`, `withdrawn`, `expired` | It's over |
 
+## Two limits
+- **An admin is trusted.** One can authorize a burn alone, by hiring three approvers, seating them and
+  signing as each. An admin can also lower a limit, and no history records either.
+- **One operator's report of an outcome is enough, and is final.** `not_fired` frees the satellite for
+  another burn at once, even before the first burn's time. If it was wrong, two commands may be on
+  board, and the burn that fired can't be recorded.
+
 ## Routes
 Send the token from `POST /login` as a bearer token. Everyone who is signed in can read the whole
 fleet. Lists return `items` and `next`, and take `limit` and `from`. Errors have an `error` code and
