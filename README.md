@@ -161,9 +161,19 @@ one about stored data takes the library's store on trust.
 - (7) A go-ahead always marks its burn as sent. An outcome is taken just for a burn that was sent, and
   `fired` only from the burn's time on. A case is rejected or withdrawn only while it has a `plan`.
   Each of those steps leaves the case in the status that was asked for.
-- `contacts_left` is the number of contacts that can still deliver the command, and `urgency` follows
-  it as above. Unless a case is canceled, it gets an `escalated` event just when that number comes
-  down to two or to one, or is there already when the case is opened or comes back from `canceled`.
+- (9) The search for new threats finds each warning that it's given whose approach is ahead and really
+  inside the limit, unless it could have counted as a threat before the change. Each one that it finds
+  is a threat, at its true distance rounded down, and wasn't really inside the limit before.
+- (10) A case that's brought up to date and has a contact is never `canceled` while an approach ahead
+  is really inside the limit. Becoming `blocked` always gives a `blocked` event.
+- (11) `contacts_left` is the largest number of contacts that can still deliver the command, of which
+  no two overlap, and `urgency` follows it as above. Unless a case is canceled, it gets an `escalated`
+  event just when that number comes down to two or to one, or is there already when the case is opened
+  or comes back from `canceled`.
+- A sent case asks to be woken at its burn's time. It gets one `outcome_due` the first time that it's
+  brought up to date from then on, and none before or after.
+- Given a satellite's old and new settings, a case has a `seated` event naming a desk's primary just
+  if that primary is new and the case is in review without that desk's signature.
 - A case asks to be woken no later than 1 ms after it next loses a contact, one of its concerns goes
   by, or a desk whose deputy has yet to be called becomes late.
 - A case that's brought up to date expires only if no contact is left. Until then it's in review or
@@ -174,15 +184,19 @@ one about stored data takes the library's store on trust.
   authorized, it can be sent in any contact that's under way and has time for it.
 
 **Checked as each change is saved,** and not proved: a change to a satellite's settings, warnings or
-contacts leaves its authorized burn up to date; history, names and roles are never rewritten; and the
-quotas hold.
+contacts leaves its authorized burn up to date; (9) a change that makes new threats saves a notice of
+them for every operator and analyst; history, names and roles are never rewritten; and the quotas hold.
 
 **Only tested:**
 - That a case is brought up to date when news comes, and woken when it asks to be. So it's only tested
-  that escalations and calls to deputies happen on time. A signature or a go-ahead doesn't rely on
-  that, since each brings its case up to date first.
-- That events are saved in the history and reach the right inboxes, and that someone who replaces a
-  deputy who was called in is told. src/timeline.tests compares the inboxes with a plain model.
+  that escalations, calls to deputies and reminders happen on time, and that a returning threat
+  reaches a canceled case. A signature or a go-ahead doesn't rely on that, since each brings its case
+  up to date first.
+- That events are saved in the history and reach the right inboxes. That includes telling a new
+  primary, someone who replaces a deputy who was called in, and the admins of a call to a disabled
+  deputy. src/timeline.tests and src/seating.tests compare the inboxes with plain models.
+- That a change gives just one notice of its threats, with the right count and list. src/threats.tests
+  compares those with a plain model.
 - That a go-ahead is repeated, under its idempotency key, only while it holds. The proofs above are
   about the first time that it's given.
 - That routes store the warnings, contacts and outcomes that they're sent, and accept a valid request.
