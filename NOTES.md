@@ -1,12 +1,12 @@
 # Notes
 
 ## Open questions for the owner
-1. **Should admins also hear when a deputy is disabled after being called in?** They hear only if the
-   deputy is disabled already when the call is made. So an admin who disables someone has to look at
-   the seats that they hold. We could repeat the call to the admins then.
-2. **Should a new contact revive a canceled case whose contacts had run out?** It doesn't, just as it
-   doesn't revive an expired one. If its threat returns, operators and analysts get `threats`, and an
-   analyst proposes the burn again.
+1. **Should people hear of a threat that both got worse and went by while the server was down?** They
+   do. It's no longer a threat, but rule 12 says that they're told. So if it was left with nobody
+   dealing with it, the `uncovered` notice after the restart counts it, at `no_contact`.
+2. **What should the director's deputy get for accepting a warning that's unknown, or isn't a threat?**
+   They get 403, since they may accept only a threat that's `late` or `no_contact`, and 403 comes
+   first. Only the primary gets 404 or `not_a_threat`.
 
 ## Rules that must always hold
 1. A burn that solves one close approach and brings another inside the limit never passes normal
@@ -22,6 +22,9 @@
 9. No warning becomes a threat without every operator and analyst being told.
 10. A case that still has a contact is never left `canceled` once a threat has returned.
 11. Two contacts that overlap never count as two chances.
+12. A threat that's neither covered nor accepted never reaches a worse stage without people being told.
+13. An acceptance never stands for a miss below its floor.
+14. Accepting a threat never lets a burn pass a review that it would have failed.
 
 ## Other rules
 - Normal review needs every approach that's still ahead to be clear, even one that was inside the
@@ -41,7 +44,8 @@
 - A blocked case can't be moved to emergency review. An analyst proposes the burn again.
 - A change of contacts moves a case's deadlines and keeps its signatures. If no contact is left, the
   case expires for good, so book a replacement before removing the last one. A canceled case whose
-  contacts run out likewise stays `canceled` for good, even if another is booked.
+  contacts run out likewise stays `canceled` for good, even if another is booked. If its threat
+  returns, an analyst proposes the burn again.
 - The command may go through any contact that has time for it, and not just the last.
 - A burn is pending while it's `authorized` or `sent`. Other cases may be reviewed meanwhile, as
   alternatives whose figures leave it out, but the director can't sign them. They're checked again
@@ -57,13 +61,26 @@
   their seat is given to someone else while the case waits for that desk, that person is called in.
 - A desk's new primary gets `seated` for each case that's in review without that desk's signature,
   once the rest of the new settings have been applied to it. It changes no signature or deadline.
-- If a deputy is disabled when they're called in, that one notice also goes to every admin.
+- If a deputy is disabled when they're called in, that one notice also goes to every admin. Admins
+  aren't told of a deputy who is disabled afterward, so one who disables someone has to look at the
+  seats that they hold.
 - Any desk can reject a case, in or out of turn, and any analyst can withdraw one, until it's sent.
 - A case's notices go to its proposer, its three primaries and the deputies who were called in. While
   its burn is pending, they also go to every operator. They show its 20 closest concerns.
 - A notice of threats comes before the events that the same change causes in open cases, apart from
   `fired`. Someone who is hired later isn't sent it. Threats that were stored before there were such
   notices get none.
+- A threat's stage is compared with the one that it last had. So if a new contact makes it better, and
+  it then gets worse again, it's announced again. A change is judged by how it leaves the threat.
+- A threat that's stored already counts as new for `uncovered` at the first start of a release that
+  has that notice.
+- A burn covers a threat just by its own figures, which leave out any other burn that has yet to be
+  reported as fired. A sent burn stops covering a threat whose `tracked_at` moves past the burn's time.
+- A threat can be accepted while a case covers it, and the acceptance can lapse meanwhile. Nobody is
+  told of that until the cover is `none`.
+- The 60 s that an accepted approach may move are counted from the revision that was accepted, and not
+  from the one before. An acceptance stands even if whoever gave it is later disabled or moved.
+- Settings that leave out `lead_s` put it back to 3,600.
 - Each person has one role, for good, and a satellite's desks need six different approvers. A
   signature stands even if its signer is later disabled or moved.
 - An admin chooses each person's first password, and so could act as them until they change it.
