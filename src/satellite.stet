@@ -22,6 +22,7 @@ pub data Satellite {
   limit_m: LimitMeters,     // An approach that's closer than this is inside the limit.
   send_s: PositiveSeconds,  // How long it takes to send a command.
   arm_s: Seconds,           // How long before its burn a command has to be on board.
+  lead_s: Seconds = 3600,   // How long before a threat's approach its last chance to burn is.
   navigation: Seat,
   payload: Seat,
   director: Seat,

@@ -28,3 +28,19 @@ test "the desks need six different approvers" {
     }
   })
 }
+
+test "lead_s is optional, up to a week, and changes no case" {
+  scenes.with_usual_case((crew, case) => {
+    (shown, history) = (crew.ana.get(case).body, crew.history(case))
+    crew.set_up(Satellite { ..kestrel(), lead_s: 604_800 })
+    expect crew.ana.get("/satellites/kestrel").int_at("lead_s") == 604_800
+    expect crew.ana.get(case).body == shown and crew.history(case) == history
+
+    for (given, status) in [(`"lead_s":604801,`, 400), (`"lead_s":-1,`, 400), ("", 200)] {
+      settings = json.encode(kestrel()).replace(`"lead_s":3600,`, given)
+      expect crew.ada.put("/satellites/kestrel", settings).status() == status
+    }
+
+    expect crew.ana.get("/satellites/kestrel").int_at("lead_s") == 3600
+  })
+}
