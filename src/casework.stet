@@ -47,10 +47,14 @@ fn add_events(edit state: State, edit tx: Tx, name: Str, events_of: pure fn(Case
   }
 }
 
-// The step for a case whose `wakes_at` has come.
-pub fn wake(edit state: State, edit tx: Tx, id: Str) {
-  case = state.cases.get(id) else panic("a case that's due is there")
-  update(edit state, edit tx, id, situation_of(state, tx, case.satellite))
+// Updates those of a satellite's cases whose `wakes_at` has come.
+pub fn update_due(edit state: State, edit tx: Tx, name: Str) {
+  claim is_only_news(old state, state)
+
+  ids = state.due_cases(name, tx.now)
+  if ids.is_empty() { return }
+  situation = situation_of(state, tx, name)
+  for id in ids { update(edit state, edit tx, id, situation) }
 }
 
 fn update(edit state: State, edit tx: Tx, id: Str, situation: Situation) {

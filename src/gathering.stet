@@ -38,6 +38,24 @@ fn State.has_pending_burn(self, name: Str) -> Bool {
   @cases.count_by(it => it.pending, name) > 0
 }
 
+// Returns the burns that may cover the satellite's threats, with the oldest case's first.
+pub fn State.open_burns(self, name: Str) -> List<OpenBurn> {
+  var burns = List<OpenBurn>()
+  for row in @cases.all_with_key(it => it.watched, name) {
+    case = row.value()
+    cover: Cover = match case.status {
+      :sent => :sent
+      :authorized => :authorized
+      :in_review => :in_review
+      else => continue
+    }
+
+    burns.push(OpenBurn { case: row.key(), cover, burn: case.proposal.burn })
+  }
+
+  burns
+}
+
 // Returns the satellite's fired burns that any of these warnings may have yet to show.
 fn State.fired_for(self, name: Str, warnings: [KnownWarning], now: Moment) -> List<Burn> {
   claim every known in warnings { moves_alike(known.warning, result, @burns_fired(name)) }

@@ -15,6 +15,7 @@ import ./routes/contacts
 import ./routes/inbox
 import ./routes/people
 import ./routes/satellites
+import ./routes/threats
 import ./routes/warnings
 import ./state { Person, Role, database }
 
@@ -28,6 +29,7 @@ fn add_routes(edit router: http.Router<Text>) {
     contacts.add_routes(edit group)
     checks.add_routes(edit group)
     cases.add_routes(edit group)
+    threats.add_routes(edit group)
   })
 
   inbox.add_routes(edit router)

@@ -139,3 +139,28 @@ pub fn notices(person: TestClient, kind: Str) -> List<Text> {
     .filter(i => page.text_at("items.{i}.event.type") == kind)
     .map(i => page.json_at("items.{i}.event"))
 }
+
+// README.md's c1 and c2, a contact c3 at 12h, and README.md's w1, with no case.
+pub fn with_usual_start(scene: fn(Crew)) {
+  with_crew(crew => {
+    for i, start in [0h, 8h, 12h] {
+      expect crew.book("c{i + 1}", samples.pass(start)).status() == 201
+    }
+
+    expect crew.warn("w1", samples.passing([40, -200, 0])).status() == 201
+    scene(crew)
+  })
+}
+
+// Returns these fields of each item in a list, as in "w1 none, w2 sent".
+pub fn fields_in(page: Reply, fields: Str, list: Str = "items") -> Text {
+  rows = List.filled_by(page.int_at("{list}.size"), i => {
+    fields.words().map(field => page.json_at("{list}.{i}.{field}").replace("\"", "")).join(" ")
+  })
+
+  rows.join(", ")
+}
+
+pub fn Crew.threats(self, fields: Str = "warning cover") -> Text {
+  fields_in(@nina.get("/threats?satellite=kestrel"), fields)
+}

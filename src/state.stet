@@ -12,6 +12,7 @@ import ./review { Threat }
 import ./satellite { Satellite }
 import ./schedule
 import ./situation { Contact, KnownContact, KnownWarning, Situation }
+import ./standing { Cover, OpenBurn, Standing }
 
 pub type Role = admin | operator | analyst | approver
 pub Role is Json
@@ -81,6 +82,28 @@ pub EntryIndexes is store.Indexes<Text, Entry> {
   }
 }
 
+pub data StandingIndexes {
+  listed: store.Index<(Text, Text, Moment)>,  // by satellite, cover and time, where "" is any
+}
+
+pub StandingIndexes is store.Indexes<(Text, Text), Standing> {
+  fn add_keys(edit self, key: (Text, Text), threat: Standing) {
+    @listed.add(("", "", threat.closest_at))
+    @listed.add((key.0, "", threat.closest_at))
+    @listed.add(("", threat.cover.name, threat.closest_at))
+    @listed.add((key.0, threat.cover.name, threat.closest_at))
+  }
+}
+
+// When a satellite's threats have to be looked at again, if no news comes first.
+pub data Watch { wakes_at: Moment? }
+
+pub data WatchIndexes { wakes: store.Due }
+
+pub WatchIndexes is store.Indexes<Text, Watch> {
+  fn add_keys(edit self, _name: Text, watch: Watch) { @wakes.add(watch.wakes_at) }
+}
+
 pub type State {
   // By member id.
   pub people: store.Table<Text, Person, store.InMemory, PersonIndexes> = store.Table(),
@@ -90,6 +113,13 @@ pub type State {
   // By satellite and id.
   pub warnings: store.Table<(Text, Text), Warning, store.InMemory, WarningIndexes> = store.Table(),
   pub contacts: store.Table<(Text, Text), Contact, store.InMemory, ContactIndexes> = store.Table(),
+
+  // By satellite and warning, for just the warnings that are threats.
+  pub standings: store.Table<(Text, Text), Standing, store.InMemory, StandingIndexes> =
+    store.Table(),
+
+  // By satellite.
+  pub watches: store.Table<Text, Watch, store.InMemory, WatchIndexes> = store.Table(),
 
   // By ids that rise with time.
   pub cases: store.Table<Text, Case, store.InMemory, CaseIndexes> = store.Table(),
@@ -103,6 +133,15 @@ pub const database = saved_state.Database<State>.new()
 pub fn State.is_active_approver(self, tx: Tx, name: Str) -> Bool {
   (id, person) = @people.find(it => it.name, name) else return false
   person.role is :approver and tx.members.get(id) is some(member) and not member.disabled
+}
+
+pub fn State.due_cases(self, name: Str, now: Moment) -> List<Text> {
+  var ids = List<Text>()
+  for row in @cases.all_with_key(it => it.watched, name) {
+    if row.value().wakes_at() is some(at) and at <= now { ids.push(row.key()) }
+  }
+
+  ids
 }
 
 // Whether the satellite's authorized case, if it has one, reflects all that's stored.
@@ -139,7 +178,8 @@ pub State is saved_state.Stored {
 
   fn rules(before: State, after: State, edit tx: Tx) {
     // A new table won't compile until it's listed here. Give it a rule, or write `name: _`.
-    State { people, satellites, warnings, contacts, cases, history } = after
+    State { people, satellites, warnings, contacts, standings: _, watches: _, cases, history } =
+      after
 
     one_pending = cases.all_changes(before.cases, (_, earlier, later) => {
       case = later else return true

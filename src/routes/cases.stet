@@ -13,6 +13,7 @@ import ../refusal { Refusal }
 import ../satellite { Label }
 import ../situation { Situation }
 import ../state { State, database, holds_of_rows }
+import ../watch
 import ./paging { Page, Wanted }
 import ./views { CaseView, EntryView }
 
@@ -35,7 +36,7 @@ pub fn add_routes(edit router: http.Router<Text>) {
   router.write("POST /satellites/:name/cases", propose)
 
   router.background(
-    () => jobs.when_due(database, state => state.cases.times(it => it.wakes), casework.wake)
+    () => jobs.when_due(database, state => state.cases.times(it => it.wakes), watch.wake_for_case)
   )
 }
 
@@ -77,6 +78,7 @@ fn propose(caller: SignedIn<Text>, request: Request, name: Label, proposal: Prop
     id = tx.new_id()
     if state.cases.has(id) { panic("a new id isn't in use") }
     casework.save(edit state, edit tx, id, case, events)
+    watch.update(edit state, edit tx, name)
     Created(views.of_case(id, case)).respond()
   })
 }
@@ -157,5 +159,6 @@ fn act(
     casework.update_satellite(edit state, edit tx, name)
   }
 
+  watch.update(edit state, edit tx, case.satellite)
   http.json_of(200, views.of_case(id, case))
 }

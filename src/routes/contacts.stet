@@ -11,6 +11,7 @@ import ../casework
 import ../satellite { Label }
 import ../situation { Contact }
 import ../state { State, database }
+import ../watch
 import ./paging { Page, Wanted }
 
 pub fn add_routes(edit router: http.Router<Text>) {
@@ -53,6 +54,7 @@ fn book(
     status: u16 = if state.contacts.has((name, id)) { 200 } else { 201 }
     state.contacts.put((name, id), contact)
     casework.update_satellite(edit state, edit tx, name)
+    watch.update(edit state, edit tx, name)
     http.json_of(status, view(id, contact))
   })
 }
@@ -63,6 +65,7 @@ fn remove(caller: SignedIn<Text>, request: Request, name: Label, id: Label) -> R
     _ = error.found(state.contacts.get((name, id)))
     state.contacts.remove((name, id))
     casework.update_satellite(edit state, edit tx, name)
+    watch.update(edit state, edit tx, name)
     http.empty(204)
   })
 }
@@ -70,4 +73,5 @@ fn remove(caller: SignedIn<Text>, request: Request, name: Label, id: Label) -> R
 fn forget(edit state: State, edit tx: Tx, key: (Text, Text)) {
   state.contacts.remove(key)
   casework.update_satellite(edit state, edit tx, key.0)
+  watch.update(edit state, edit tx, key.0)
 }

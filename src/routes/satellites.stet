@@ -9,6 +9,7 @@ import ../access
 import ../casework
 import ../satellite { Label, Satellite }
 import ../state { State, database }
+import ../watch
 import ./paging { Page, Wanted }
 
 pub fn add_routes(edit router: http.Router<Text>) {
@@ -45,6 +46,7 @@ fn set_up(caller: SignedIn<Text>, request: Request, name: Label, settings: Satel
     state.satellites.put(name, settings)
     casework.announce_threats(edit state, edit tx, before, name, state.warning_ids(name))
     if earlier is some(replaced) { casework.apply_settings(edit state, edit tx, name, replaced) }
+    watch.update(edit state, edit tx, name)
     http.json_of(if earlier is none { 201 } else { 200 }, view(name, settings))
   })
 }

@@ -17,7 +17,7 @@ pub data PlanView {
   urgency: Urgency,
 }
 
-fn of_plan(plan: Plan) -> PlanView {
+pub fn of_plan(plan: Plan) -> PlanView {
   PlanView {
     contact: contacts.view(plan.contact.id, plan.contact.contact),
     send_by: plan.send_by,

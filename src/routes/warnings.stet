@@ -11,6 +11,7 @@ import ../casework
 import ../drift { Warning }
 import ../satellite { Label }
 import ../state { State, database }
+import ../watch
 import ./paging { Page, Wanted }
 
 pub fn add_routes(edit router: http.Router<Text>) {
@@ -63,11 +64,15 @@ fn report(
     state.warnings.put((name, id), warning)
     casework.announce_threats(edit state, edit tx, before, name, [id])
     casework.update_satellite(edit state, edit tx, name)
+    watch.update(edit state, edit tx, name)
     http.json_of(if earlier is none { 201 } else { 200 }, view(id, warning))
   })
 }
 
 fn forget(edit state: State, edit tx: Tx, key: (Text, Text)) {
-  state.warnings.remove(key)
+  // It went by a week ago, so it's no news to a case. But after a long outage it may still have a
+  // standing, which the watch can only end while the warning is there.
   casework.update_satellite(edit state, edit tx, key.0)
+  watch.update(edit state, edit tx, key.0)
+  state.warnings.remove(key)
 }

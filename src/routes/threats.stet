@@ -1,0 +1,77 @@
+// The fleet's threats, and what's being done about each.
+import json { Json }
+import server/http { Request, SignedIn }
+import server/jobs
+import server/verbs { Verbs }
+import ../satellite { Label }
+import ../situation { Situation }
+import ../stage { Stage }
+import ../standing { Cover, Standing }
+import ../state { State, database }
+import ../watch
+import ./paging { Page, Wanted }
+import ./views { PlanView }
+
+pub fn add_routes(edit router: http.Router<Text>) {
+  router.read("GET /threats", list)
+
+  router.background(
+    () => jobs.when_due(database, state => state.watches.times(it => it.wakes), watch.wake)
+  )
+}
+
+data ThreatView {
+  satellite: Text,
+  warning: Text,
+  revision: Int,
+  object: Text,
+  closest_at: Moment,
+  distance_m: Int,
+  cover: Cover,
+  case: Text?,
+  plan: PlanView?,
+  stage: Stage,
+}
+
+ThreatView is Json { writes_null = true }
+
+fn view(state: State, situation: Situation, key: (Text, Text), threat: Standing) -> ThreatView {
+  warning = state.warnings.get(key) else panic("a threat has a warning")
+  plan = stage.last_chance(situation, threat.closest_at)
+  ThreatView {
+    satellite: key.0,
+    warning: key.1,
+    revision: warning.revision,
+    object: warning.object,
+    closest_at: threat.closest_at,
+    distance_m: threat.distance_m,
+    cover: threat.cover,
+    case: threat.case,
+    plan: plan.map(found => views.of_plan(found)),
+    stage: Stage.of(plan, situation.now),
+  }
+}
+
+data Filter is http.Query { satellite: Label? = none, cover: Cover? = none }
+
+// The soonest come first.
+fn list(_: SignedIn<Text>, request: Request, filter: Filter, wanted: Wanted) -> Page<ThreatView> {
+  now = Clock.now()
+  database.read(request, state => {
+    (satellite, cover) = (filter.satellite else "", filter.cover?.name else "")
+    rows = state.standings.all_by(it => it.listed).under((satellite, cover))
+    page =
+      rows.from((satellite, cover, now)).page(wanted.from, wanted.limit, (key, row) => (key, row))
+
+    var situations = Map<Text, Situation>(), items = List<ThreatView>()
+    for (key, threat) in page.items {
+      situation = situations.get_or_insert_by(key.0, () => {
+        state.situation(key.0, now) else panic("a satellite is never removed")
+      })
+
+      items.push(view(state, situation, key, threat))
+    }
+
+    Page { items, next: page.next }
+  })
+}

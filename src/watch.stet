@@ -1,0 +1,38 @@
+// Keeps the stored standing of each threat up to date.
+import server/saved_state { Tx }
+import ./casework
+import ./stage { Outlook }
+import ./standing
+import ./state { State, Watch }
+
+// Call this last in each change to a satellite's settings, warnings, contacts or cases.
+pub fn update(edit state: State, edit tx: Tx, name: Str) {
+  situation = casework.situation_of(state, tx, name)
+  (outlook, burns) = (Outlook.of(situation), state.open_burns(name))
+  var approaches = List<Moment>()
+  for known in situation.warnings {
+    earlier = state.standings.get((name, known.id))
+    later = standing.assess(situation, outlook, burns, known)
+    if later is some(threat) {
+      approaches.push(threat.closest_at)
+      if later != earlier { state.standings.put((name, known.id), threat) }
+    } else if earlier is not none {
+      state.standings.remove((name, known.id))
+    }
+  }
+
+  wakes_at = stage.quiet_until(situation, approaches).map(last_quiet => last_quiet + 1ms)
+  state.watches.put(name, Watch { wakes_at })
+}
+
+// The step for a satellite whose watch is due. It takes in all that has come due by now.
+pub fn wake(edit state: State, edit tx: Tx, name: Str) {
+  casework.update_due(edit state, edit tx, name)
+  update(edit state, edit tx, name)
+}
+
+// The step for a case whose `wakes_at` has come.
+pub fn wake_for_case(edit state: State, edit tx: Tx, id: Str) {
+  case = state.cases.get(id) else panic("a case that's due is there")
+  wake(edit state, edit tx, case.satellite)
+}
