@@ -22,8 +22,7 @@ pub fn update_satellite(edit state: State, edit tx: Tx, name: Str) {
 pub fn announce_threats(edit state: State, edit tx: Tx, before: State, name: Str, ids: [Text]) {
   threats = state.new_threats(before, name, ids, tx.now)
   if threats.is_empty() { return }
-  told = names_of(state, :operator) + names_of(state, :analyst)
-  record(edit state, edit tx, none, :threats(Threats.of(name, threats)), told)
+  record(edit state, edit tx, none, :threats(Threats.of(name, threats)), threat_handlers(state))
 }
 
 // Call this once a satellite's new settings are saved, with those that they replaced.
@@ -98,7 +97,7 @@ pub fn save(edit state: State, edit tx: Tx, id: Str, case: Case, events: [Event]
   }
 }
 
-fn record(edit state: State, edit tx: Tx, case_id: Str?, event: Event, take told: List<Text>) {
+pub fn record(edit state: State, edit tx: Tx, case_id: Str?, event: Event, take told: List<Text>) {
   by = state.people.get(tx.user_id)?.name
   state.history.insert(tx.new_id(), Entry { case_id, at: tx.now, by, event, told })
 }
@@ -110,6 +109,11 @@ fn involved_in(state: State, case: Case) -> Set<Text> {
   for desk in case.deputies_called { names.add(satellite.seat(desk).deputy) }
   if case.status.is_pending() { names.extend(names_of(state, :operator)) }
   names
+}
+
+// Those who get every notice about threats.
+pub fn threat_handlers(state: State) -> List<Text> {
+  names_of(state, :operator) + names_of(state, :analyst)
 }
 
 fn names_of(state: State, role: Role) -> List<Text> {

@@ -3,6 +3,7 @@ import json { Json }
 import ./review { Prediction, Threat, Verdict }
 import ./satellite { Desk }
 import ./schedule { Urgency }
+import ./stage { Stage }
 
 pub type Reason = Text
   where not it.is_blank() and it.size <= 2000, "must have 1 to 2,000 bytes, and not be blank"
@@ -26,6 +27,17 @@ pub fn Threats.of(satellite: Str, threats: [Threat]) -> Threats {
   var closest = threats.sorted_by(each => (each.distance_m, each.warning[..]))
   closest.truncate(max_closest)
   Threats { satellite, count: threats.size, closest }
+}
+
+pub data StagedThreat { warning: Text, closest_at: Moment, distance_m: Int, stage: Stage }
+
+// The threats that nobody is dealing with, and that one change or moment made worse.
+pub data Uncovered { satellite: Text, count: Int, closest: List<StagedThreat> }
+
+pub fn Uncovered.of(satellite: Str, threats: [StagedThreat]) -> Uncovered {
+  var closest = threats.sorted_by(each => (each.distance_m, each.warning[..]))
+  closest.truncate(max_closest)
+  Uncovered { satellite, count: threats.size, closest }
 }
 
 // The contact that a case is now tied to.
@@ -60,6 +72,8 @@ pub type Event =
   | rejected(Rejected)
   | expired
   | withdrawn
-  | threats(Threats)  // It belongs to no case.
+  // These belong to no case.
+  | threats(Threats)
+  | uncovered(Uncovered)
 
 pub Event is Json { tag = :member("type") }

@@ -164,3 +164,15 @@ pub fn fields_in(page: Reply, fields: Str, list: Str = "items") -> Text {
 pub fn Crew.threats(self, fields: Str = "warning cover") -> Text {
   fields_in(@nina.get("/threats?satellite=kestrel"), fields)
 }
+
+// Returns this person's `uncovered` notices, with the oldest first, as in "w1 urgent, w2 late; w1
+// late".
+pub fn uncovered(person: TestClient) -> Text {
+  page = person.get("/inbox?limit=200")
+  List
+    .filled_by(page.int_at("items.size"), i => i)
+    .filter(i => page.text_at("items.{i}.event.type") == "uncovered")
+    .map(i => fields_in(page, "warning stage", list: "items.{i}.event.closest"))
+    .reversed()
+    .join("; ")
+}

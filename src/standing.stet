@@ -2,6 +2,7 @@
 import json { Json }
 import server/http
 import ./drift { Burn, miss_distance_m }
+import ./event { StagedThreat }
 import ./review
 import ./situation { KnownWarning, Situation }
 import ./stage { Outlook, Stage }
@@ -47,4 +48,33 @@ fn best_cover(situation: Situation, burns: [OpenBurn], known: KnownWarning) -> O
 
 fn miss_with(situation: Situation, open: OpenBurn, known: KnownWarning) -> Int {
   miss_distance_m(known.warning, situation.fired + [open.burn])
+}
+
+// Returns the threat if people have to be told of it, given its stored standing and its new one.
+pub fn to_announce(id: Str, stored: Standing?, later: Standing?, now: Moment) -> StagedThreat? {
+  threat = later else return missed(id, try stored, now)
+  if threat.cover is not :uncovered { return none }
+  is_news = match still_ahead(stored, now) {
+    some(was) => was.cover is not :uncovered or threat.stage.is_worse_than(was.stage)
+    none => threat.stage is not :routine
+  }
+
+  if is_news { threat.staged(id) } else { none }
+}
+
+// A threat that has gone by stopped being one, even if the watch has yet to wake and see that.
+fn still_ahead(stored: Standing?, now: Moment) -> Standing? {
+  if stored is some(was) and now <= was.closest_at { stored } else { none }
+}
+
+// A threat can go by while the server is down. By then it had no contact, and any burn that covered
+// it and wasn't sent had expired.
+fn missed(id: Str, was: Standing, now: Moment) -> StagedThreat? {
+  if now <= was.closest_at or was.cover is :sent { return none }
+  if was.cover is :uncovered and was.stage is :no_contact { return none }
+  Standing { ..was, stage: :no_contact }.staged(id)
+}
+
+fn Standing.staged(self, id: Str) -> StagedThreat {
+  StagedThreat { warning: id, closest_at: @closest_at, distance_m: @distance_m, stage: @stage }
 }

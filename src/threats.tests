@@ -29,7 +29,7 @@ test "a threat is announced with no case, and again only if it goes and returns"
 
     for warning in [passing([40, -200, 0]), passing([40, -201, 0], 2), passing([0, 1000, 0], 3)] {
       expect crew.warn("w1", warning).status() == 200
-      expect events_in(crew.otto.get("/inbox")) == "threats"
+      expect events_in(crew.otto.get("/inbox")) == "uncovered threats"  // It has no contact.
     }
 
     crew.set_up(Satellite { ..kestrel(), limit_m: 1001 })

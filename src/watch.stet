@@ -1,6 +1,9 @@
-// Keeps the stored standing of each threat up to date.
+// Keeps the stored standing of each threat up to date, and escalates those that nobody is dealing
+// with.
 import server/saved_state { Tx }
 import ./casework
+import ./event { StagedThreat, Uncovered }
+import ./satellite { Seat }
 import ./stage { Outlook }
 import ./standing
 import ./state { State, Watch }
@@ -9,10 +12,11 @@ import ./state { State, Watch }
 pub fn update(edit state: State, edit tx: Tx, name: Str) {
   situation = casework.situation_of(state, tx, name)
   (outlook, burns) = (Outlook.of(situation), state.open_burns(name))
-  var approaches = List<Moment>()
+  var approaches = List<Moment>(), announced = List<StagedThreat>()
   for known in situation.warnings {
     earlier = state.standings.get((name, known.id))
     later = standing.assess(situation, outlook, burns, known)
+    if standing.to_announce(known.id, earlier, later, tx.now) is some(news) { announced.push(news) }
     if later is some(threat) {
       approaches.push(threat.closest_at)
       if later != earlier { state.standings.put((name, known.id), threat) }
@@ -23,6 +27,14 @@ pub fn update(edit state: State, edit tx: Tx, name: Str) {
 
   wakes_at = stage.quiet_until(situation, approaches).map(last_quiet => last_quiet + 1ms)
   state.watches.put(name, Watch { wakes_at })
+  announce(edit state, edit tx, name, situation.satellite.director, announced)
+}
+
+fn announce(edit state: State, edit tx: Tx, name: Str, director: Seat, threats: [StagedThreat]) {
+  if threats.is_empty() { return }
+  var told = casework.threat_handlers(state) + [director.primary]
+  if threats.any(threat => threat.stage.needs_deputy()) { told.push(director.deputy) }
+  casework.record(edit state, edit tx, none, :uncovered(Uncovered.of(name, threats)), told)
 }
 
 // The step for a satellite whose watch is due. It takes in all that has come due by now.

@@ -54,7 +54,7 @@ test "operators hear when a burn is authorized, and when that's undone" {
   with_threat(crew => {
     crew.authorize(crew.open_case())
     _ = crew.warn("b", approach(2300))
-    expect events_in(crew.otto.get("/inbox")) == "blocked authorized approved threats"
+    expect events_in(crew.otto.get("/inbox")) == "uncovered blocked authorized approved threats"
   })
 }
 
