@@ -18,6 +18,7 @@ import ./routes/satellites
 import ./routes/threats
 import ./routes/warnings
 import ./state { Person, Role, database }
+import ./watch
 
 fn add_routes(edit router: http.Router<Text>) {
   people.add_routes(edit router)
@@ -64,6 +65,7 @@ pub fn main() {
   http_config.validate(host)
   with saved_state.Store = database.open() {
     add_admin()
+    watch.catch_up()
     cores.each(config.core_count(port), _ => {
       http.serve(
         host,

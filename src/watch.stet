@@ -1,12 +1,13 @@
 // Keeps the stored standing of each threat up to date, and escalates those that nobody is dealing
 // with.
+import server/rules
 import server/saved_state { Tx }
 import ./casework
 import ./event { StagedThreat, Uncovered }
 import ./satellite { Seat }
 import ./stage { Outlook }
 import ./standing
-import ./state { State, Watch }
+import ./state { State, Watch, database }
 
 // Call this last in each change to a satellite's settings, warnings, contacts or cases.
 pub fn update(edit state: State, edit tx: Tx, name: Str) {
@@ -47,4 +48,27 @@ pub fn wake(edit state: State, edit tx: Tx, name: Str) {
 pub fn wake_for_case(edit state: State, edit tx: Tx, id: Str) {
   case = state.cases.get(id) else panic("a case that's due is there")
   wake(edit state, edit tx, case.satellite)
+}
+
+// Call this before serving, so that no request gets ahead of what came due while the server was
+// down.
+pub fn catch_up() {
+  for name in database.state().satellites.all().keys() {
+    if not database.state().watches.has(name) {
+      // An earlier release stored it, and nothing would ever wake it. Its threats count as new.
+      wake_now(name)
+    } else if is_due(database.state(), name, Clock.now()) {
+      // The jobs will try again, so a full disk needn't keep the server from starting.
+      wake_now(name) catch e { Log.line("couldn't catch up with a satellite: {e}") }
+    }
+  }
+}
+
+fn is_due(state: State, name: Str, now: Moment) -> Bool {
+  (state.watches.get(name)?.wakes_at is some(at) and at <= now)
+    or not state.due_cases(name, now).is_empty()
+}
+
+fn wake_now(name: Str) {
+  database.change(rules.no_caller(), (state, tx) => wake(edit state, edit tx, name))
 }

@@ -1,6 +1,7 @@
 // A threat that nobody is dealing with is escalated, whether or not it has a case.
 import server/scenarios { kill, move_clock, start, wait }
 import ./drift { Warning }
+import ./main
 import ./samples { after, kestrel, pass, passing }
 import ./satellite { Satellite, Seat }
 import ./scenes { Crew, events_in, fields_in, notices, uncovered, with_crew, with_usual_start }
@@ -103,7 +104,6 @@ test "what came due while the server was down gives one notice" {
       kill()
       wait(23s)
       start([])
-      wait(1s)
       for person in [crew.dora, crew.dan] { expect uncovered(person) == "w1 no_contact" }
     }
   })
@@ -160,5 +160,55 @@ test "one notice counts every new threat, and calls the deputy for one that it d
     expect events_in(notice) == "uncovered" and notice.int_at("items.0.event.count") == 21
     expect fields_in(notice, "stage", list: "items.0.event.closest")
       == List.filled(20, "urgent").join(", ")
+  })
+}
+
+// Leaves the data as a release that didn't watch threats would have.
+fn forget_watches() {
+  with saved_state.Store = database.open() {
+    database.change(rules.no_caller(), (state, _) => {
+      state.standings.clear()
+      state.watches.clear()
+    })
+  }
+}
+
+fn main_after_old_release() -> u8 {
+  if Env.get("IS_OLD") == "yes" {
+    forget_watches() catch _ { return 1 }
+  }
+
+  main.main()
+}
+
+test "threats that an earlier release stored count as new at the first start, and are watched" {
+  settings = ["ADMIN_NAME=ada", "ADMIN_PASSWORD=password of ada"]
+  scenarios.run(main_after_old_release, settings: settings, () => {
+    crew = scenes.set_up_crew()
+    for i, contact in samples.usual_passes() { _ = crew.book("c{i}", contact) }
+    _ = crew.warn("w1", passing([40, -200, 0]))
+    _ = crew.warn("w2", Warning { ..passing([0, 0, 0]), closest_at: after(1h) })
+
+    start(["IS_OLD=yes"])
+    start(["IS_OLD=no"])
+    expect crew.threats("warning stage") == "w2 no_contact, w1 routine"
+    expect uncovered(crew.ana) == "w2 no_contact; w2 no_contact"
+    expect notices(crew.ana, "threats").size == 2
+
+    wait(6h)
+    expect uncovered(crew.ana) == "w2 no_contact; w2 no_contact; w1 urgent"
+  })
+}
+
+test "a full disk doesn't keep the server from starting, and the notice comes once there's room" {
+  with_brief_contacts(crew => {
+    kill()
+    wait(25s)
+    scenarios.set_disk_fault(:full)
+    start([])
+    expect crew.threats("stage") == "no_contact"
+    scenarios.set_disk_fault(:ok)
+    wait(2m)
+    expect uncovered(crew.dora) == "w1 no_contact"
   })
 }
