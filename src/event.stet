@@ -40,6 +40,10 @@ pub fn Uncovered.of(satellite: Str, threats: [StagedThreat]) -> Uncovered {
   Uncovered { satellite, count: threats.size, closest }
 }
 
+pub type FloorMeters = Int where 0 <= it <= 1_000_000
+
+pub data Accepted { satellite: Text, warning: Text, floor_m: FloorMeters, reason: Reason }
+
 // The contact that a case is now tied to.
 pub data Replanning { contact: Text, send_by: Moment }
 
@@ -75,5 +79,6 @@ pub type Event =
   // These belong to no case.
   | threats(Threats)
   | uncovered(Uncovered)
+  | accepted(Accepted)
 
 pub Event is Json { tag = :member("type") }

@@ -28,6 +28,8 @@ fn set_up_team(name: Str) -> Customer {
   }
 
   _ = operator.put("{satellite}/warnings/a", json.encode(approach(-200)))
+  decision = `{"revision":1,"floor_m":150,"reason":"dust"}`
+  expect approvers[4].post("{satellite}/warnings/a/accept", decision).status() == 200
   proposal = json.encode(Proposal { burn: nudge() })
   _ = analyst.post("{satellite}/checks", proposal)
   cases =
@@ -56,7 +58,7 @@ fn set_up_team(name: Str) -> Customer {
       ),
       (
         operator,
-        "POST PUT DELETE /* except /satellites/:name/warnings/* /satellites/:name/contacts/* /cases/:id/send /cases/:id/outcome /satellites/:name/checks /login /logout /password",
+        "POST PUT DELETE /* except /satellites/:name/warnings/:id /satellites/:name/contacts/* /cases/:id/send /cases/:id/outcome /satellites/:name/checks /login /logout /password",
       ),
       (
         analyst,

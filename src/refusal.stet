@@ -1,4 +1,5 @@
-// Why a step of a case is refused. The name of each is the error code that the client gets.
+// Why a step of a case, or the acceptance of a threat, is refused. The name of each is the error
+// code that the client gets.
 import error
 import ./review { Verdict }
 
@@ -19,6 +20,11 @@ pub table Refusal   | status: u16 | message: error.Sentence {
   cannot_send       | 409         | "That contact isn't under way, or has too little time left for the command."
   go_ahead_lapsed   | 409         | "The go-ahead was given, but it no longer holds, so don't send the command. Look at the case again."
   not_due           | 409         | "The burn's time hasn't come yet."
+  cannot_accept     | 403         | "Only the flight director can accept a threat, or their deputy while it's late or has no contact."
+  not_found         | 404         | "There's no such warning."
+  not_a_threat      | 409         | "That warning isn't a threat."
+  old_revision      | 409         | "That isn't the warning's stored revision. Look at it again."
+  below_floor       | 409         | "The miss is under that floor already, by itself or with the burn that was sent."
 }
 
 pub fn Refusal.of_verdict(verdict: Verdict) -> Refusal {

@@ -176,3 +176,8 @@ pub fn uncovered(person: TestClient) -> Text {
     .reversed()
     .join("; ")
 }
+
+pub fn accept(approver: TestClient, id: Str, floor_m: Int, revision: Int = 1) -> Reply {
+  decision = json.object().put("revision", revision).put("floor_m", floor_m).put("reason", "dust")
+  approver.post("/satellites/kestrel/warnings/{id}/accept", decision.finish())
+}

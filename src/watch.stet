@@ -3,10 +3,11 @@
 import server/rules
 import server/saved_state { Tx }
 import ./casework
-import ./event { StagedThreat, Uncovered }
+import ./event { Accepted, StagedThreat, Uncovered }
 import ./satellite { Seat }
 import ./stage { Outlook }
-import ./standing
+import ./situation { Situation }
+import ./standing { Decision, Standing }
 import ./state { State, Watch, database }
 
 // Call this last in each change to a satellite's settings, warnings, contacts or cases.
@@ -16,7 +17,7 @@ pub fn update(edit state: State, edit tx: Tx, name: Str) {
   var approaches = List<Moment>(), announced = List<StagedThreat>()
   for known in situation.warnings {
     earlier = state.standings.get((name, known.id))
-    later = standing.assess(situation, outlook, burns, known)
+    later = standing.reassess(situation, outlook, burns, known, earlier)
     if standing.to_announce(known.id, earlier, later, tx.now) is some(news) { announced.push(news) }
     if later is some(threat) {
       approaches.push(threat.closest_at)
@@ -36,6 +37,26 @@ fn announce(edit state: State, edit tx: Tx, name: Str, director: Seat, threats: 
   var told = casework.threat_handlers(state) + [director.primary]
   if threats.any(threat => threat.stage.needs_deputy()) { told.push(director.deputy) }
   casework.record(edit state, edit tx, none, :uncovered(Uncovered.of(name, threats)), told)
+}
+
+// Saves this person's decision not to burn, tells people, and returns the threat's new standing.
+pub fn accept(
+  edit state: State,
+  edit tx: Tx,
+  situation: Situation,
+  key: (Text, Text),
+  by: Str,
+  decision: Decision,
+) -> Standing {
+  (satellite, warning) = key
+  threat = standing.accept(situation, state.open_burns(satellite), warning, by, decision)
+  state.standings.put(key, threat)
+
+  var told = casework.threat_handlers(state) + [situation.satellite.director.primary]
+  told.push_unique(by)
+  notice = Accepted { satellite, warning, floor_m: decision.floor_m, reason: decision.reason }
+  casework.record(edit state, edit tx, none, :accepted(notice), told)
+  threat
 }
 
 // The step for a satellite whose watch is due. It takes in all that has come due by now.

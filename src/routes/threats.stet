@@ -1,12 +1,14 @@
 // The fleet's threats, and what's being done about each.
+import error
 import json { Json }
-import server/http { Request, SignedIn }
+import server/http { Request, Response, SignedIn }
 import server/jobs
 import server/verbs { Verbs }
+import ../access
 import ../satellite { Label }
 import ../situation { Situation }
 import ../stage { Stage }
-import ../standing { Cover, Standing }
+import ../standing { Cover, Decision, Standing }
 import ../state { State, database }
 import ../watch
 import ./paging { Page, Wanted }
@@ -14,11 +16,14 @@ import ./views { PlanView }
 
 pub fn add_routes(edit router: http.Router<Text>) {
   router.read("GET /threats", list)
+  router.write("POST /satellites/:name/warnings/:id/accept", accept)
 
   router.background(
     () => jobs.when_due(database, state => state.watches.times(it => it.wakes), watch.wake)
   )
 }
+
+data AcceptanceView { by: Text, at: Moment, floor_m: Int, reason: Text }
 
 data ThreatView {
   satellite: Text,
@@ -31,6 +36,7 @@ data ThreatView {
   case: Text?,
   plan: PlanView?,
   stage: Stage,
+  acceptance: AcceptanceView?,
 }
 
 ThreatView is Json { writes_null = true }
@@ -49,6 +55,9 @@ fn view(state: State, situation: Situation, key: (Text, Text), threat: Standing)
     case: threat.case,
     plan: plan.map(found => views.of_plan(found)),
     stage: Stage.of(plan, situation.now),
+    acceptance: threat.acceptance.map(given => {
+      AcceptanceView { by: given.by, at: given.at, floor_m: given.floor_m, reason: given.reason }
+    }),
   }
 }
 
@@ -73,5 +82,24 @@ fn list(_: SignedIn<Text>, request: Request, filter: Filter, wanted: Wanted) -> 
     }
 
     Page { items, next: page.next }
+  })
+}
+
+fn accept(
+  caller: SignedIn<Text>,
+  request: Request,
+  name: Label,
+  id: Label,
+  decision: Decision,
+) -> Response {
+  database.write(request, caller, (state, tx) => {
+    by = access.permit(state, tx, :sign)
+    situation = error.found(state.situation(name, tx.now))
+    threat = watch.accept(edit state, edit tx, situation, (name, id), by, decision) catch e {
+      fail e.to_error()
+    }
+
+    watch.update(edit state, edit tx, name)
+    http.json_of(200, view(state, situation, (name, id), threat))
   })
 }
