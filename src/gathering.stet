@@ -20,6 +20,25 @@ pub fn State.situation(self, name: Str, now: Moment) -> Situation? {
   }
 }
 
+// A situation with no warnings, which is enough for a plan and much quicker to gather.
+pub fn State.bare_situation(self, name: Str, now: Moment) -> Situation {
+  Situation {
+    now,
+    satellite: @satellites.get(name) else panic("a satellite is never removed"),
+    warnings: [],
+    contacts: @contacts_of(name),
+    fired: [],
+    has_pending_burn: @has_pending_burn(name),
+  }
+}
+
+// Gives it the warnings with these ids, and the burns that they may have yet to show.
+pub fn State.with_warnings(self, take bare: Situation, name: Str, ids: [Text]) -> Situation {
+  warnings = ids.filter_map(id => KnownWarning { id, warning: try @warnings.get((name, id)) })
+  fired = @fired_for(name, warnings, bare.now)
+  Situation { ..bare, warnings, fired }
+}
+
 fn State.warnings_of(self, name: Str) -> List<KnownWarning> {
   claim @has_just_warnings(name, result)
 

@@ -15,7 +15,7 @@ pub data KnownContact { id: Text, contact: Contact }
 pub data Situation {
   now: Moment,
   satellite: Satellite,
-  warnings: List<KnownWarning>,  // in order of id
+  warnings: List<KnownWarning>,  // in order of id, if it has them all
   contacts: List<KnownContact>,
   fired: List<Burn>,  // the burns that it has already made
   has_pending_burn: Bool,

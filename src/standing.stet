@@ -37,6 +37,11 @@ pub data Standing {
   acceptance: Acceptance?,
 }
 
+// Whether the time or the contacts have changed it.
+pub fn Standing.is_outdated(self, outlook: Outlook, now: Moment) -> Bool {
+  @closest_at < now or @stage != outlook.stage(@closest_at)
+}
+
 // Returns none unless the warning is a threat. `burns` has the oldest case's first.
 pub fn reassess(
   situation: Situation,

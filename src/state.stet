@@ -95,8 +95,9 @@ pub StandingIndexes is store.Indexes<(Text, Text), Standing> {
   }
 }
 
-// When a satellite's threats have to be looked at again, if no news comes first.
-pub data Watch { wakes_at: Moment? }
+// What a satellite's standings were worked out from, and when they have to be looked at again if no
+// news comes first.
+pub data Watch { limit_m: Int, burns: List<OpenBurn>, wakes_at: Moment? }
 
 pub data WatchIndexes { wakes: store.Due }
 

@@ -10,25 +10,39 @@ import ./situation { Situation }
 import ./standing { Decision, Standing }
 import ./state { State, Watch, database }
 
-// Call this last in each change to a satellite's settings, warnings, contacts or cases.
-pub fn update(edit state: State, edit tx: Tx, name: Str) {
-  situation = casework.situation_of(state, tx, name)
-  (outlook, burns) = (Outlook.of(situation), state.open_burns(name))
-  var approaches = List<Moment>(), announced = List<StagedThreat>()
+// Call this last in each change to a satellite's settings, warnings, contacts or cases, with the
+// ids of any warnings that it saved.
+pub fn update(edit state: State, edit tx: Tx, name: Str, saved: [Text] = []) {
+  bare = state.bare_situation(name, tx.now)
+  (outlook, burns, limit_m) = (Outlook.of(bare), state.open_burns(name), bare.satellite.limit_m)
+
+  // A burn that fires leaves `burns`, so while those and the limit stay, no other miss or cover
+  // moves.
+  is_steady =
+    state.watches.get(name) is some(last) and last.burns == burns and last.limit_m == limit_m
+  var ids = Set.of(saved)
+  if not is_steady { ids.extend(state.warning_ids(name)) }
+  for row in state.standings.all().under(name) {
+    if row.value().is_outdated(outlook, tx.now) { ids.add(row.key().1) }
+  }
+
+  situation = state.with_warnings(bare, name, ids.keys())
+  var announced = List<StagedThreat>()
   for known in situation.warnings {
-    earlier = state.standings.get((name, known.id))
-    later = standing.reassess(situation, outlook, burns, known, earlier)
-    if standing.to_announce(known.id, earlier, later, tx.now) is some(news) { announced.push(news) }
-    if later is some(threat) {
-      approaches.push(threat.closest_at)
-      if later != earlier { state.standings.put((name, known.id), threat) }
-    } else if earlier is not none {
-      state.standings.remove((name, known.id))
+    stored = state.standings.get((name, known.id))
+    later = standing.reassess(situation, outlook, burns, known, stored)
+    if standing.to_announce(known.id, stored, later, tx.now) is some(news) { announced.push(news) }
+    if later == stored { continue }
+    match later {
+      some(threat) => state.standings.put((name, known.id), threat)
+      none => state.standings.remove((name, known.id))
     }
   }
 
+  var approaches = List<Moment>()
+  for row in state.standings.all().under(name) { approaches.push(row.value().closest_at) }
   wakes_at = stage.quiet_until(situation, approaches).map(last_quiet => last_quiet + 1ms)
-  state.watches.put(name, Watch { wakes_at })
+  state.watches.put(name, Watch { limit_m, burns, wakes_at })
   announce(edit state, edit tx, name, situation.satellite.director, announced)
 }
 

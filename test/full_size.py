@@ -1,8 +1,8 @@
 #!/usr/bin/env python3
 """Runs the built server with a satellite at every quota, and with every warning a concern.
 
-It checks the miss distances against exact fractions, makes every warning a new threat at once, takes
-a burn to its go-ahead, and kills the server to see that all of it is on the disk.
+It checks the miss distances against exact fractions, makes every warning a new threat at once, lists
+and accepts threats, takes a burn to its go-ahead, and kills the server to see that all of it is on the disk.
 """
 import http.client
 import json
@@ -115,10 +115,28 @@ def raise_limit(predictions):
     timed("lowered limit", "ada", "PUT", SATELLITE, lowered)
     timed("raised limit and new primaries", "ada", "PUT", SATELLITE, settings)
 
-    notice = call("otto", "GET", "/inbox?limit=1")["items"][0]["event"]
     closest = sorted((found["before_m"], found["warning"]) for found in predictions)[:20]
-    assert notice["count"] == WARNINGS
-    assert [(threat["distance_m"], threat["warning"]) for threat in notice["closest"]] == closest
+    entries = call("otto", "GET", "/inbox?limit=2")["items"]
+    assert [entry["event"]["type"] for entry in entries] == ["uncovered", "threats"]
+    for notice in (entry["event"] for entry in entries):
+        assert notice["count"] == WARNINGS
+        assert [(threat["distance_m"], threat["warning"]) for threat in notice["closest"]] == closest
+
+
+def list_and_accept(warnings):
+    """Reads every page of threats, and accepts the last one."""
+    page = timed("/threats", "dora", "GET", "/threats?limit=200")
+    listed = page["items"]
+    while page["next"]:
+        page = call("dora", "GET", f"/threats?limit=200&from={page['next']}")
+        listed += page["items"]
+    in_order = sorted(warnings, key=lambda id: (warnings[id]["closest_at"], id))
+    assert [threat["warning"] for threat in listed] == in_order
+    assert all(threat["cover"] == "none" and threat["stage"] == "last_contact" for threat in listed)
+
+    decision = {"revision": 1, "floor_m": 0, "reason": "x" * 2000}
+    accepted = timed("acceptance", "dora", "POST", f"{SATELLITE}/warnings/{in_order[-1]}/accept", decision)
+    assert call("dora", "GET", "/threats?cover=accepted")["items"] == [accepted]
 
 
 def run():
@@ -145,6 +163,7 @@ def run():
     call("ana", "POST", f"{SATELLITE}/cases", proposal, 409)
     case = f"/cases/{ids[0]}"
     raise_limit(checked["predictions"])
+    list_and_accept(warnings)
 
     first = f"{SATELLITE}/warnings/{0:080}"
     for revision in range(2, 12):

@@ -74,10 +74,7 @@ fn list(_: SignedIn<Text>, request: Request, filter: Filter, wanted: Wanted) -> 
 
     var situations = Map<Text, Situation>(), items = List<ThreatView>()
     for (key, threat) in page.items {
-      situation = situations.get_or_insert_by(key.0, () => {
-        state.situation(key.0, now) else panic("a satellite is never removed")
-      })
-
+      situation = situations.get_or_insert_by(key.0, () => state.bare_situation(key.0, now))
       items.push(view(state, situation, key, threat))
     }
 

@@ -64,7 +64,7 @@ fn report(
     state.warnings.put((name, id), warning)
     casework.announce_threats(edit state, edit tx, before, name, [id])
     casework.update_satellite(edit state, edit tx, name)
-    watch.update(edit state, edit tx, name)
+    watch.update(edit state, edit tx, name, [id])
     http.json_of(if earlier is none { 201 } else { 200 }, view(id, warning))
   })
 }
