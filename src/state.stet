@@ -1,17 +1,20 @@
 // The stored data, and the rules that every change to it has to pass. Everyone who can sign in
 // works on the same fleet, and may read all of it.
-part gathering, safety, threats
+part gathering, safety, threats, watching
 
 import json { Json }
 import server/saved_state { Tx }
 import server/store
 import ./burn_case { Case, Status }
-import ./drift { Burn, Warning, is_rounded_down, moves_alike, squared, true_square }
+import ./drift {
+  Burn, Warning, is_rounded_down, miss_distance_m, moves_alike, squared, true_square,
+}
 import ./event { Event }
 import ./review { Threat }
 import ./satellite { Satellite }
 import ./schedule
 import ./situation { Contact, KnownContact, KnownWarning, Situation }
+import ./stage { Outlook, Stage }
 import ./standing { Cover, OpenBurn, Standing }
 
 pub type Role = admin | operator | analyst | approver
@@ -234,6 +237,17 @@ pub State is saved_state.Stored {
       })
 
     tx.guard_rule("every operator and analyst is told of a new threat", announces_all)
+
+    // This catches a change that forgets `watch.update`.
+    touched = after.touched_since(before)
+    is_watched = touched.all((name, ids) => after.is_watched(name, ids, tx.now))
+    tx.guard_rule("each threat's standing reflects the latest news", is_watched)
+
+    tells_all = touched.all((name, ids) => after.announces_stages(before, name, ids, tx.now))
+    tx.guard_rule("people are told when an uncovered threat gets worse", tells_all)
+
+    keeps_floors = touched.all((name, ids) => after.keeps_floors(before, name, ids, tx.now))
+    tx.guard_rule("no acceptance stands for a miss below its floor", keeps_floors)
 
     is_operator = people.get(tx.user_id)?.role == :operator
     sent_stays = cases.all_changes(before.cases, (_, earlier, later) => {

@@ -2,12 +2,26 @@
 // would notice if a rule were weakened or removed.
 import ./burn_case { Approval, Proposal }
 import ./samples { after, approach, facing, kestrel, nudge, pass }
+import ./standing { Acceptance }
+import ./watch
 
+// Like a route, it brings the threats' standings up to date after the edit.
 fn is_allowed(before: State, user_id: Str, make_edit: fn(edit State)) -> Bool {
-  var edited = copy before, tx = saved_state.fake_tx(user_id, after(0s))
+  var edited = copy before
   make_edit(edit edited)
+  broken_rule(before, watched(edited), user_id) is none
+}
+
+fn watched(take state: State) -> State {
+  var tx = saved_state.fake_tx("", after(0s))
+  watch.update(edit state, edit tx, "kestrel", state.warning_ids("kestrel"))
+  state
+}
+
+fn broken_rule(before: State, edited: State, user_id: Str = "otto") -> Text? {
+  var tx = saved_state.fake_tx(user_id, after(0s))
   saved_state.run_rules(before, edited, edit tx)
-  tx.broken_rule is none
+  tx.broken_rule.map(rule => "{rule}")
 }
 
 // Kestrel has one threat, a contact that's under way, and an authorized case named "first".
@@ -93,6 +107,89 @@ test "every operator and analyst is told of a new threat" {
       told: told.words().map(name => name),
     })
   })
+}
+
+// Kestrel has the usual contacts and one threat, which is routine and has no case.
+fn with_uncovered_threat() -> State {
+  var state = with_authorized_case()
+  state.cases.remove("first")
+  for i, contact in samples.usual_passes() { state.contacts.put(("kestrel", "c{i}"), contact) }
+  watched(state)
+}
+
+test "each threat's standing reflects the latest news" {
+  before = with_uncovered_threat()
+  var edited = copy before
+  match each("warning", "withdrawal", "limit", "timing", "case") {
+    "warning" => edited.warnings.put(("kestrel", "w0"), approach(-201))
+    "withdrawal" =>
+      edited.warnings.put(("kestrel", "w0"), Warning { ..approach(-200), withdrawn: true })
+    "limit" => edited.satellites.put("kestrel", Satellite { ..kestrel(), limit_m: 200 })
+    "timing" => edited.satellites.put("kestrel", Satellite { ..kestrel(), send_s: 601 })
+    else => edited.cases.put(
+      "first",
+      burn_case.open(start(), "kestrel", "ana", Proposal { burn: nudge() }).0,
+    )
+  }
+
+  expect broken_rule(before, edited) == "each threat's standing reflects the latest news"
+  expect broken_rule(before, watched(edited)) is none
+}
+
+test "people are told when an uncovered threat gets worse" {
+  before = with_uncovered_threat()
+  var edited = copy before
+  for i in 0..4 { edited.contacts.remove(("kestrel", "c{i}")) }
+  edited = watched(edited)
+  edited.history.clear()
+
+  (satellite, count, told, is_enough) = each(
+    ("kestrel", 1, "ana otto dora dan", true),
+    ("kestrel", 1, "ana otto dora", false),
+    ("kestrel", 1, "ana otto dan", false),
+    ("kestrel", 1, "ana dora dan", false),
+    ("kestrel", 1, "otto dora dan", false),
+    ("kestrel", 0, "ana otto dora dan", false),
+    ("osprey", 1, "ana otto dora dan", false),
+  )
+
+  edited.history.insert("e", Entry {
+    case_id: none,
+    at: after(0s),
+    by: none,
+    event: :uncovered(event.Uncovered { satellite, count, closest: [] }),
+    told: told.words().map(name => name),
+  })
+
+  expect broken_rule(before, edited)
+    == if is_enough { none } else { "people are told when an uncovered threat gets worse" }
+}
+
+test "no acceptance stands for a miss below its floor" {
+  (is_sent, floor_m, holds) =
+    each((false, 900, true), (false, 901, false), (true, 600, true), (true, 601, false))
+  var before = with_authorized_case(), case = authorized_case()
+  before.warnings.put(("kestrel", "w1"), approach(900))  // The burn would bring it to 600 m.
+  before = watched(before)
+
+  var edited = copy before
+  if is_sent {
+    _ = case.send(start(), "c0")
+    edited.cases.put("first", case)
+  }
+
+  edited = watched(edited)
+  closest_at = approach(0).closest_at
+  acceptance = Acceptance { by: "dora", at: after(0s), floor_m, reason: "dust", closest_at }
+  _ = edited.standings.update(("kestrel", "w1"), threat => { threat.acceptance = acceptance })
+
+  // If it's the go-ahead that breaks the floor, the threat's own row doesn't change.
+  if is_sent {
+    _ = before.standings.update(("kestrel", "w1"), threat => { threat.acceptance = acceptance })
+  }
+
+  expect broken_rule(before, edited)
+    == if holds { none } else { "no acceptance stands for a miss below its floor" }
 }
 
 test "only an operator's report ends a burn that was sent" {
