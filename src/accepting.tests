@@ -1,4 +1,5 @@
 // The flight director can decide not to burn, for as long as the miss keeps to a floor.
+import tasks
 import server/scenarios { kill, start }
 import ./burn_case { Proposal }
 import ./drift { Warning }
@@ -148,5 +149,35 @@ test "small moves add up, until a new acceptance replaces the old" {
     _ = crew.warn("w1", moved(150, 3, 80s))
     expect crew.threats() == if is_renewed { "w1 accepted" } else { "w1 none" }
     if is_renewed { expect crew.threats("acceptance.floor_m") == "100" }
+  })
+}
+
+test "an acceptance that races a closer miss never stands for it" {
+  with_usual_start(crew => {
+    (accepted, _) = simulate(
+      only: [],
+      () => tasks.all(() => accept(crew.dora, "w1", 150), () => crew.warn("w1", moved(149, 2, 0s))),
+    )
+
+    expect crew.threats("distance_m cover acceptance") == "149 none null"
+    if accepted.status() != 200 { expect refused(accepted) == "409 old_revision" }
+    expect uncovered(crew.ana) == if accepted.status() == 200 { "w1 routine" } else { "" }
+  })
+}
+
+test "an acceptance that races a go-ahead never stands for the burn's miss" {
+  with_usual_start(crew => {
+    _ = crew.warn("w2", passing([0, 900, 0]))
+    case = "/cases/{crew.propose(Proposal { burn: nudge(), emergency: "w1" }).text_at("id")}"
+    crew.sign_up_to_director(case)
+    expect crew.dora.post("{case}/approve", `{"round":1,"accepts":["w2"]}`).status() == 200
+    (accepted, _) = simulate(
+      only: [],
+      () => tasks.all(() => accept(crew.dora, "w2", 800), () => crew.send(case, "c1")),
+    )
+
+    expect crew.threats("cover acceptance") == "sent null, none null"
+    if accepted.status() != 200 { expect refused(accepted) == "409 below_floor" }
+    expect uncovered(crew.ana) == if accepted.status() == 200 { "w2 routine" } else { "" }
   })
 }

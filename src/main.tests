@@ -122,6 +122,19 @@ test "whatever fails, a missed deadline calls in its deputy once" {
   })
 }
 
+test "whatever fails, a stage that gets worse is announced once" {
+  set_time_limit(2m)
+  with_threat(crew => {
+    simulate(() => {
+      move_clock(5h + 9m)
+      wait(3s)
+    })
+
+    wait(2m)
+    expect scenes.uncovered(crew.dora) == "a urgent"
+  })
+}
+
 test "a go-ahead outlasts a power failure, and can be asked for again with the same key" {
   with_threat(crew => {
     case = crew.open_case()
