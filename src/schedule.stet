@@ -239,7 +239,7 @@ spec fn usable_at(time: Moment, situation: Situation, burn_at: Moment) -> Int {
 }
 
 // Each of these contacts can still deliver the command, and no two overlap.
-spec fn are_chances(chosen: [KnownContact], situation: Situation, burn_at: Moment) -> Bool {
+pub spec fn are_chances(chosen: [KnownContact], situation: Situation, burn_at: Moment) -> Bool {
   are_apart(chosen) and every known in chosen {
     situation.contacts.has(known)
       and delivers(situation, known, burn_at, max(situation.now, known.contact.starts_at))

@@ -13,6 +13,8 @@ import ./state { State, Watch, database }
 // Call this last in each change to a satellite's settings, warnings, contacts or cases, with the
 // ids of any warnings that it saved.
 pub fn update(edit state: State, edit tx: Tx, name: Str, saved: [Text] = []) {
+  claim leaves_reviews_alone(old state, state)
+
   bare = state.bare_situation(name, tx.now)
   (outlook, burns, limit_m) = (Outlook.of(bare), state.open_burns(name), bare.satellite.limit_m)
 
@@ -62,6 +64,8 @@ pub fn accept(
   by: Str,
   decision: Decision,
 ) -> Standing {
+  claim leaves_reviews_alone(old state, state)
+
   (satellite, warning) = key
   threat = standing.accept(situation, state.open_burns(satellite), warning, by, decision)
   state.standings.put(key, threat)
@@ -106,4 +110,13 @@ fn is_due(state: State, name: Str, now: Moment) -> Bool {
 
 fn wake_now(name: Str) {
   database.change(rules.no_caller(), (state, tx) => wake(edit state, edit tx, name))
+}
+
+// A verdict, a case and a signature depend on just these tables.
+spec fn leaves_reviews_alone(before: State, after: State) -> Bool {
+  identical(after.cases, before.cases)
+    and identical(after.warnings, before.warnings)
+    and identical(after.contacts, before.contacts)
+    and identical(after.satellites, before.satellites)
+    and identical(after.people, before.people)
 }
