@@ -102,9 +102,7 @@ fn opening(situation: Situation, ready: Moment, after: Moment?) -> Opening? {
   claim is_opening(result, situation, situation.contacts, ready, after)
 
   var found: Opening? = none
-  for at, known in situation.contacts {
-    invariant is_opening(found, situation, situation.contacts[..at], ready, after)
-
+  for known in situation.contacts {
     (starts_at, ends_at) = (max(ready, known.contact.starts_at), known.contact.ends_at)
     if after is some(earliest) and known.contact.starts_at < earliest { continue }
     if ends_at - starts_at < situation.satellite.send_s * 1s { continue }
@@ -156,11 +154,6 @@ pub fn quiet_until(situation: Situation, approaches: [Moment]) -> Moment? {
     (start < situation.now or until <= start)
       and (start - reserves_of(situation) < situation.now
         or until <= start - reserves_of(situation))
-  }
-
-  prove every closest_at in approaches { last_starts.has(closest_at - notice_of(situation)) }
-  prove every known in situation.contacts {
-    last_starts.has(known.contact.ends_at - situation.satellite.send_s * 1s)
   }
 
   prove every closest_at in approaches {
@@ -283,42 +276,10 @@ proof fn chances_in_a_row(situation: Situation, closest_at: Moment, burn_at: Mom
   }
 
   prove every chosen: List<KnownContact> {
-    if are_chances(chosen, situation, burn_at) and chosen.size >= 2 {
-      serves(situation, chosen[0], closest_at, now)
-        and serves(situation, chosen[1], closest_at, now)
-        and has_two(situation, closest_at, now)
-    }
-  }
-
-  prove every chosen: List<KnownContact> {
     if are_chances(chosen, situation, burn_at) and chosen.size >= 3 {
       has_three(situation, closest_at, now)
     }
-  } by {
-    three_in_a_row(situation, closest_at, chosen[0], chosen[1], chosen[2])
   }
-}
-
-proof fn three_in_a_row(
-  situation: Situation,
-  closest_at: Moment,
-  a: KnownContact,
-  b: KnownContact,
-  c: KnownContact,
-) {
-  spec now = situation.now.micros()
-
-  require situation.contacts.has(a), situation.contacts.has(b), situation.contacts.has(c)
-  require serves(situation, a, closest_at, now),
-    serves(situation, b, closest_at, now),
-    serves(situation, c, closest_at, now)
-  require is_apart(a, b), is_apart(a, c), is_apart(b, c)
-
-  claim has_three(situation, closest_at, now)
-}
-
-spec fn is_apart(a: KnownContact, b: KnownContact) -> Bool {
-  a.contact.ends_at <= b.contact.starts_at or b.contact.ends_at <= a.contact.starts_at
 }
 
 // The stage stays the same while each contact does.

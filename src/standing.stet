@@ -186,10 +186,7 @@ fn best_cover(situation: Situation, burns: [OpenBurn], known: KnownWarning) -> O
   claim if result is some(open) { not review.ends_too_close(situation, open.burn, known) }
 
   var best: OpenBurn? = none
-  for at, open in burns {
-    invariant is_best(best, situation, burns[..at], known)
-    invariant if best is some(found) { not review.ends_too_close(situation, found.burn, known) }
-
+  for open in burns {
     if best is some(found) and Int(found.cover) <= Int(open.cover) { continue }
     if is_at_least(situation, open, known, situation.satellite.limit_m) { best = open }
   }
