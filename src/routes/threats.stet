@@ -72,12 +72,14 @@ fn list(_: SignedIn<Text>, request: Request, filter: Filter, wanted: Wanted) -> 
     page =
       rows.from((satellite, cover, now)).page(wanted.from, wanted.limit, (key, row) => (key, row))
 
-    var situations = Map<Text, Situation>(), items = List<ThreatView>()
-    for (key, threat) in page.items {
-      situation = situations.get_or_insert_by(key.0, () => state.bare_situation(key.0, now))
-      items.push(view(state, situation, key, threat))
+    // One satellite at a time, since the contacts of 200 might not fit in a request's memory.
+    var items = List<ThreatView>()
+    for name, threats in page.items.group_by(((key, _)) => key.0) {
+      situation = state.bare_situation(name, now)
+      for (key, threat) in threats { items.push(view(state, situation, key, threat)) }
     }
 
+    items.sort_by(item => (item.closest_at, item.satellite[..], item.warning[..]))
     Page { items, next: page.next }
   })
 }
