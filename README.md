@@ -1,7 +1,8 @@
 # Satellite Dodge Approval
 
 An HTTP service that checks a proposed avoidance burn against every known close approach, and
-escalates its approval as the remaining ground contacts run out. It keeps its data on disk.
+escalates its approval as the remaining ground contacts run out. It watches each threat until someone
+deals with it, and keeps its data on disk.
 [NOTES.md](NOTES.md) has the open questions and the smaller rules.
 
 ## Running it
@@ -15,8 +16,9 @@ lists the names that it answers to once it's deployed.
 To replace an admin who has left or whose password has leaked, start it with a name that's new, and
 have that admin disable the old one. `ADMIN_PASSWORD` doesn't reset the password of a name in use.
 
-Back up `DATA` before replacing a release that had no `threats` notices. Its open cases are brought up
-to date as the server starts, and that release can't read them afterward.
+Back up `DATA` before replacing a release that had no `GET /threats`, since that release can't read it
+afterward. At the first start, open cases are brought up to date, and stored threats count as new for
+the `uncovered` notice.
 
 This takes a burn from its warning to its go-ahead. It needs curl, jq and GNU date.
 
@@ -88,6 +90,34 @@ The case is `routine` at three or more, `urgent` at two and `last_contact` at on
 | `sent` | An operator has the go-ahead. A warning can now only raise an alarm. If the burn's time comes with no report, there's one `outcome_due` event |
 | `fired`, `not_fired`, `rejected`, `withdrawn`, `expired` | It's over |
 
+## Watching a threat
+`GET /threats` lists each threat's `satellite`, `warning`, `revision`, `object`, `closest_at` and
+`distance_m`, and:
+- `cover` and `case`. A case covers a threat if it's `sent`, `authorized` or `in_review` and, by the
+  latest warnings, its burn takes that threat outside the limit. `cover` is the first of those statuses
+  that a covering case has, and `case` is the oldest such case. Otherwise `case` is null, and `cover` is
+  `accepted` or `none`.
+- `plan`, the last chance: the plan that a case would have for a burn `lead_s` before `closest_at`, or
+  null. `lead_s` is an optional timing of the satellite, which is 3,600 by default.
+- `stage`. From best to worst, that's the plan's urgency, then `late` once its navigation deadline has
+  passed, and `no_contact` if there's no plan.
+- `acceptance`: null, or its `by`, `at`, `floor_m` and `reason`.
+
+**Escalation.** A threat whose cover is `none` is announced when it has just come to `none`, when its
+stage gets worse, and when it's new and worse than `routine`. Each change or moment gives a satellite at
+most one `uncovered` notice, after its other notices, and so does a restart. It's shaped like `threats`,
+with each threat's `stage`. It reaches every operator and analyst and the director's primary, and the
+director's deputy too if any threat that it counts is `late` or `no_contact`.
+
+**Deciding not to burn.** Accepting a threat means "no burn is needed unless the miss falls below this
+floor". The director's primary may accept, and so may the deputy while the threat is `late` or
+`no_contact`. After 403 and 404, the refusals are 409 `not_a_threat`, `old_revision` and `below_floor`.
+For a floor, the miss is the lesser of its distances with and without any `sent` burn. An acceptance
+replaces any earlier one. It lapses for good when the miss falls below its floor, when `closest_at` is
+more than 60 s from what was accepted, or when the warning stops being a threat. It gives an `accepted`
+notice to every operator and analyst, the director's primary and whoever accepted. It changes no
+verdict, case or signature, and a director's `accepts` in emergency review isn't one.
+
 ## Two limits
 - **An admin is trusted.** One can authorize a burn alone, by hiring three approvers, seating them and
   signing as each. An admin can also lower a limit, and no history records either.
@@ -107,8 +137,9 @@ the first reply, except that a go-ahead that no longer holds gets 409 `go_ahead_
 | `POST /logout`, `POST /password` | everyone | the second takes `old_password`, `new_password` |
 | `POST /people` | admin | `name`, `password`, `role`: operator, analyst or approver |
 | `POST /people/:name/disable` | admin | |
-| `PUT /satellites/:name` | admin | as above |
+| `PUT /satellites/:name` | admin | as above, and `lead_s` if it isn't 3,600 |
 | `PUT /satellites/:name/warnings/:id` | operator | as above. An update has a higher `revision`, and may say `"withdrawn":true` |
+| `POST /satellites/:name/warnings/:id/accept` | the director | `revision`, `floor_m` (0 to 1,000,000), `reason`. Returns the threat as listed |
 | `PUT`, `DELETE /satellites/:name/contacts/:id` | operator | as above |
 | `POST /satellites/:name/checks` | everyone | `burn`. Returns every prediction, and saves nothing |
 | `POST /satellites/:name/cases` | analyst | `burn`, and for emergency review, a reason in `emergency` |
@@ -118,6 +149,7 @@ the first reply, except that a go-ahead that no longer holds gets 409 `go_ahead_
 | `POST /cases/:id/send` | operator | `contact`. Ask this during the contact, **before** sending the command |
 | `POST /cases/:id/outcome` | operator | `fired`: true or false |
 | `GET /inbox` | everyone | your notices, newest first |
+| `GET /threats` | everyone | by `satellite` and `cover` if they're given, in order of `closest_at`, satellite and warning |
 | `GET /cases` | everyone | newest first, by `satellite` and `status` if they're given |
 | `GET /cases/:id`, `/cases/:id/history`, `/people`, `/satellites`, `/satellites/:name`, and its `/warnings` and `/contacts` | everyone | |
 | `GET /healthz` | anyone | |
@@ -128,8 +160,8 @@ one about stored data takes the library's store on trust.
 
 **Proved for every route and job,** in terms of the stored rows:
 - (1) When a burn in normal review is authorized or gets the go-ahead, it leaves no stored approach
-  that's still ahead inside the limit. That's by the exact drift model, with the burns that have
-  fired.
+  that's still ahead inside the limit, (14) even one that was accepted. That's by the exact drift
+  model, with the burns that have fired.
 - (2) When a burn is authorized, it's tied to a stored contact that can still deliver the whole
   command in time. When it gets the go-ahead, such a contact is under way.
 - (3) No satellite is given a second pending burn.
@@ -142,7 +174,7 @@ one about stored data takes the library's store on trust.
   and its status never changes.
 
 **Proved of each decision,** for every input:
-- (1, 2) What's gathered for a decision has each of the satellite's stored warnings and contacts
+- (1, 2) What's gathered for a decision about a case has each of the satellite's stored warnings and contacts
   once, and no others. Its fired burns give the same misses as all that the satellite ever fired.
 - (1) A miss distance is never more than the drift model's exact answer, and is short of it by less
   than 1.003 m. A burn in normal review is never opened or signed if an approach that's ahead would
@@ -182,10 +214,26 @@ one about stored data takes the library's store on trust.
   figures that are up to date and a `clear` verdict. If it's in review, the next desk can sign, unless
   that person has signed already, or is the director while another burn is pending. If it's
   authorized, it can be sent in any contact that's under way and has time for it.
+- When a warning is looked at, it gets a standing if its approach is ahead and really inside the limit.
+  Of the open burns that it's given, its cover is the best that takes it outside the limit, and the
+  first of those. A burn that really leaves it inside the limit is never its cover.
+- (12) The stage that a threat is watched at is the stage of its last chance's plan. No stage changes,
+  and no threat goes by, before the time that's worked out for the next look.
+- (12) Given a threat's stored standing and its new one, it's picked for an `uncovered` notice just if
+  its cover is `none` and it has lost a cover, has a worse stage, or is new and worse than `routine`.
+- (13) An acceptance is given or kept only if the exact miss is at least its floor, with and without
+  each sent burn that it's checked against. When its threat is looked at, it's kept just if the rounded
+  misses keep to the floor, the time is within 60 s and the threat hadn't gone by. It's given only for
+  the stored revision, and by the director's primary, or the deputy at `late` or `no_contact`.
+- (14) Saving an acceptance, or bringing standings up to date, changes no case, warning, contact,
+  setting or person, which are all that a review reads.
 
 **Checked as each change is saved,** and not proved: a change to a satellite's settings, warnings or
 contacts leaves its authorized burn up to date; (9) a change that makes new threats saves a notice of
-them for every operator and analyst; history, names and roles are never rewritten; and the quotas hold.
+them for every operator and analyst; (12) a change to a satellite leaves its threats' stages up to date,
+and saves a notice for the right people if one that's uncovered is worse; (13) no change leaves an
+acceptance standing for a miss below its floor; history, names and roles are never rewritten; and the
+quotas hold.
 
 **Only tested:**
 - That a case is brought up to date when news comes, and woken when it asks to be. So it's only tested
@@ -197,10 +245,14 @@ them for every operator and analyst; history, names and roles are never rewritte
   deputy. src/timeline.tests and src/seating.tests compare the inboxes with plain models.
 - That a change gives just one notice of its threats, with the right count and list. src/threats.tests
   compares those with a plain model.
+- That a satellite's threats are woken on time and after a restart, that each change looks at every
+  threat that it can move, with the right open burns, and that it gives just one `uncovered` notice,
+  which comes last. src/watch_model.tests compares the list and the inboxes with a plain model.
+- The list's order, pages and filters, the `accepted` notice, and which refusal an acceptance gets.
 - That a go-ahead is repeated, under its idempotency key, only while it holds. The proofs above are
   about the first time that it's given.
 - That routes store the warnings, contacts and outcomes that they're sent, and accept a valid request.
 - Which refusal a burn gets, that an emergency burn can be signed, and the alarm after sending.
 - Signing in, the other roles, races, and recovery from crashes.
 
-test/full_size.py runs the built server at its quotas, where the slowest request takes about 0.2 s.
+test/full_size.py runs the built server at its quotas, where the slowest request takes about 0.3 s.
