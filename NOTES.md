@@ -1,22 +1,24 @@
 # Notes
 
 ## Open questions for the owner
-1. **Should people hear of a threat that both got worse and went by while the server was down?** They
-   do. It's no longer a threat, but rule 12 says that they're told. So if it was left with nobody
-   dealing with it, the `uncovered` notice after the restart counts it, at `no_contact`.
-2. **What should the director's deputy get for accepting a warning that's unknown, or isn't a threat?**
-   They get 403, since they may accept only a threat that's `late` or `no_contact`, and 403 comes
-   first. Only the primary gets 404 or `not_a_threat`.
+1. **While one burn is pending, should a third signature on another case be refused?** It is, with 409
+   `burn_pending`, whichever desk gives it. It would authorize a second burn, which rule 3 forbids. That
+   desk signs again once the first burn is out of the way, and the other two signatures stay.
+2. **And should the director be able to sign such a case first or second?** They can't. The director
+   could never sign while another burn was pending, and that doesn't depend on the order. Rule 3 would
+   still hold if they could.
 
 ## Rules that must always hold
 1. A burn that solves one close approach and brings another inside the limit never passes normal
    review.
 2. An approval is never tied to a contact that ends before the command can be sent.
 3. A satellite never has two authorized burns pending.
-4. No burn is authorized until navigation, payload and the flight director have each signed it.
+4. No burn is authorized until three different people have signed its current round, one for each
+   of navigation, payload and the flight director.
 5. Nobody's signature stands for figures that they didn't see. When a warning changes what's at
    stake, everyone signs again.
-6. When a desk misses its deadline, its deputy is called in, and a deputy can't sign before that.
+6. When a desk misses its deadline, its deputy is called in, whichever other desks have signed. A
+   deputy can't sign before that.
 7. A burn whose command has gone out is never written off until an operator says what became of it.
 8. Only a burn that was sent can be reported on, and a case that's over stays as it ended.
 9. No warning becomes a threat without every operator and analyst being told.
@@ -29,8 +31,13 @@
 ## Other rules
 - Normal review needs every approach that's still ahead to be clear, even one that was inside the
   limit already.
+- The desks sign in any order, in every round and either kind of review, and the third signature
+  authorizes the burn. A case lists its signatures in the order in which they were given.
+- A desk that has signed the round gets `already_signed`, and its deputy isn't called in. A deputy who
+  wasn't called in gets `not_called_in`, even if their desk has signed.
 - In emergency review, the analyst gives a reason, all three desks still sign, and the flight director
-  names each approach that stays inside the limit.
+  alone names each approach that stays inside the limit, as of when they sign. If one of those goes by
+  before the other desks sign, the director's signature stands.
 - The drift model comes with each warning, as a 3 by 3 matrix.
 - A warning shows just the burns from before its `tracked_at`. If one assumed a burn that was only
   planned, that burn would be counted twice.
@@ -48,8 +55,8 @@
   returns, an analyst proposes the burn again.
 - The command may go through any contact that has time for it, and not just the last.
 - A burn is pending while it's `authorized` or `sent`. Other cases may be reviewed meanwhile, as
-  alternatives whose figures leave it out, but the director can't sign them. They're checked again
-  when it's reported as fired.
+  alternatives whose figures leave it out, but the director can't sign them, and no desk can give them
+  their third signature. They're checked again when it's reported as fired.
 - A burn that was sent is watched until its time. It can be reported as fired from then on, and is
   taken to have fired exactly as proposed. It can be reported as not fired at any time, as after a
   failed upload or an abort, and trying again then takes a new case. If its time comes while the
@@ -64,7 +71,8 @@
 - If a deputy is disabled when they're called in, that one notice also goes to every admin. Admins
   aren't told of a deputy who is disabled afterward, so one who disables someone has to look at the
   seats that they hold.
-- Any desk can reject a case, in or out of turn, and any analyst can withdraw one, until it's sent.
+- Any desk can reject a case, even one that it has signed, and any analyst can withdraw one, until
+  it's sent.
 - A case's notices go to its proposer, its three primaries and the deputies who were called in. While
   its burn is pending, they also go to every operator. They show its 20 closest concerns.
 - A notice of threats comes before the events that the same change causes in open cases, apart from
@@ -72,6 +80,10 @@
   notices get none.
 - A threat's stage is compared with the one that it last had. So if a new contact makes it better, and
   it then gets worse again, it's announced again. A change is judged by how it leaves the threat.
+- A threat that nobody was dealing with, and that both got worse and went by while the server was
+  down, is counted in the `uncovered` notice after the restart, at `no_contact`.
+- The director's deputy gets 403 for accepting a warning that's unknown or isn't a threat. Only the
+  primary gets 404 or `not_a_threat`.
 - A threat that's stored already counts as new for `uncovered` at the first start of a release that
   has that notice.
 - A burn covers a threat just by its own figures, which leave out any other burn that has yet to be
