@@ -7,29 +7,16 @@ import ./scenes { hire, refused, sign, with_threat }
 
 with scenarios
 
-test "navigation, payload and the director sign in turn" {
+test "navigation, payload and the director each sign once" {
   with_threat(crew => {
     case = crew.open_case()
     expect refused(sign(crew.ana, case)) == "403 wrong_role"
     expect refused(sign(hire(crew.ada, "eve", "approver"), case)) == "403 not_at_a_desk"
-    expect refused(sign(crew.dora, case)) == "409 out_of_turn"
     expect sign(crew.nina, case).status() == 200
     expect refused(sign(crew.nina, case)) == "409 already_signed"
     expect sign(crew.pia, case).text_at("status") == "in_review"
     expect sign(crew.dora, case).text_at("status") == "authorized"
     expect crew.history(case) == "proposed approved approved approved authorized"
-  })
-}
-
-test "a desk that signs out of turn adds no signature, whoever has signed so far" {
-  with_threat(crew => {
-    case = crew.open_case()
-    expect refused(sign(crew.pia, case)) == "409 out_of_turn"
-    expect sign(crew.nina, case).status() == 200
-    expect refused(sign(crew.dora, case)) == "409 out_of_turn"
-
-    shown = crew.ana.get(case)
-    expect shown.text_at("status") == "in_review" and shown.int_at("signatures.size") == 1
   })
 }
 

@@ -55,18 +55,18 @@ pub type Case {
   pub readonly round: Int = 1,  // It goes up each time that the case is reopened.
   pub readonly concerns: List<Prediction>,
   pub readonly plan: Plan?,  // It has one for as long as its command may yet be sent.
-  pub readonly signatures: List<Signature> = [],  // for this round
+  pub readonly signatures: List<Signature> = [],  // for this round, oldest first
   pub readonly deputies_called: List<Desk> = [],  // for this round
   pub readonly has_reminded: Bool = false,  // that its outcome is due
 }
-  // The desks sign in order.
   claim @signatures.size <= 3
-  claim every i, signature in @signatures { Int(signature.desk) == i }
 
-  // Nobody signs twice.
+  // No desk and no person signs twice.
   // allow(slow-guard): there are at most three.
   claim every i in 0..@signatures.size {
-    every j in 0..i { @signatures[i].by != @signatures[j].by }
+    every j in 0..i {
+      @signatures[i].desk != @signatures[j].desk and @signatures[i].by != @signatures[j].by
+    }
   }
 
   // The burn that's signed for and sent is the one that was proposed.
@@ -316,7 +316,7 @@ pub fn Case.calls_to_new_deputies(self, earlier: Satellite, satellite: Satellite
   if @status is not :in_review { return [] }
   @deputies_called
     .filter(desk => {
-      Int(desk) >= @signatures.size and satellite.seat(desk).deputy != earlier.seat(desk).deputy
+      not @has_signed(desk) and satellite.seat(desk).deputy != earlier.seat(desk).deputy
     })
     .map(desk => call_to(satellite, desk))
 }
@@ -331,7 +331,7 @@ pub fn Case.seatings(self, earlier: Satellite, satellite: Satellite) -> List<Eve
   if @status is not :in_review { return [] }
   Desk.all
     .filter(desk => {
-      Int(desk) >= @signatures.size and satellite.seat(desk).primary != earlier.seat(desk).primary
+      not @has_signed(desk) and satellite.seat(desk).primary != earlier.seat(desk).primary
     })
     .map(desk => Event.seated(Seating { desk, primary: satellite.seat(desk).primary }))
 }
@@ -340,11 +340,11 @@ fn call_to(satellite: Satellite, desk: Desk) -> Event {
   :deputy_called(DeputyCall { desk, deputy: satellite.seat(desk).deputy })
 }
 
+fn Case.has_signed(self, desk: Desk) -> Bool { @signatures.any(each => each.desk == desk) }
+
 // Returns none unless the case is waiting for this desk, and has yet to call in its deputy.
 fn Case.running_deadline(self, desk: Desk) -> Moment? {
-  if @status is not :in_review or Int(desk) < @signatures.size or @deputies_called.has(desk) {
-    return none
-  }
+  if @status is not :in_review or @has_signed(desk) or @deputies_called.has(desk) { return none }
 
   (try @plan).deadlines.of(desk)
 }
@@ -410,7 +410,7 @@ pub fn Case.wakes_at(self) -> Moment? {
   last_quiet + 1ms
 }
 
-// Signs for the desk that this person sits at. The director's signature authorizes the burn.
+// Signs for the desk that this person sits at. The third desk's signature authorizes the burn.
 pub fn Case.approve(edit self, situation: Situation, name: Str, approval: Approval) -> List<Event> {
   claim if succeeds { @is_sound(situation) and approval.round == @round }
 
@@ -428,7 +428,7 @@ pub fn Case.approve(edit self, situation: Situation, name: Str, approval: Approv
       and @signatures == old @signatures + [last]
   }
 
-  // A safe burn isn't held up: whoever may act for the next desk can sign it.
+  // A safe burn isn't held up: whoever may act for a desk that has yet to sign can sign it.
   claim every desk: Desk {
     if (old self).is_ready_for(desk, situation, name)
         and approval.round == old @round
@@ -458,11 +458,23 @@ pub fn Case.approve(edit self, situation: Situation, name: Str, approval: Approv
 
   claim if succeeds and @status is :authorized { not situation.has_pending_burn }
 
-  // Even in an emergency, no approach ends up inside the limit unless the director named it.
-  claim if succeeds and @status is :authorized {
+  // Even in an emergency, no approach ends up inside the limit unless the director named it. They
+  // name each one that the case shows when they sign,
+  claim if succeeds and @signatures.last()?.desk == :director {
+    every concern in @concerns {
+      if concern.ends_inside() {
+        any id in approval.accepts { id == concern.warning }
+      }
+    }
+  }
+
+  // and whoever signs later signs the same round, which can't have gained a concern.
+  claim if succeeds {
     every known in situation.warnings {
       if ends_too_close(situation, @proposal.burn, known) {
-        any id in approval.accepts { id == known.id }
+        any concern in @concerns {
+          concern.warning == known.id and concern.ends_inside() and (old @concerns).has(concern)
+        }
       }
     }
   }
@@ -474,13 +486,15 @@ pub fn Case.approve(edit self, situation: Situation, name: Str, approval: Approv
   if @status is not :in_review { fail Refusal.wrong_status }
   if approval.round != shown_round or @round != shown_round { fail Refusal.old_round }
   if @signatures.any(each => each.desk == desk or each.by == name) { fail Refusal.already_signed }
-  if Int(desk) != @signatures.size { fail Refusal.out_of_turn }
   if not @is_accepted(desk, approval.accepts) { fail Refusal.risk_not_accepted }
-  if desk is :director and situation.has_pending_burn { fail Refusal.burn_pending }
+
+  // While another burn is pending, this one can't be authorized, and the director can't sign it.
+  authorizes = @signatures.size == 2
+  if situation.has_pending_burn and (authorizes or desk is :director) { fail Refusal.burn_pending }
 
   @signatures.push(Signature { desk, by: name, at: situation.now })
   events.push(:approved(Approved { desk, round: @round, accepts: approval.accepts.map(id => id) }))
-  if desk is :director {
+  if authorizes {
     @status = :authorized
     events.push(:authorized)
   }
@@ -494,7 +508,7 @@ fn Case.is_accepted(self, desk: Desk, accepts: [Label]) -> Bool {
   accepts.size == risks.size and risks.all(risk => accepts.any(id => id == risk.warning))
 }
 
-// Any desk can stop a burn, in or out of turn, until its command is sent.
+// Any desk can stop a burn, even one that it has signed, until its command is sent.
 pub fn Case.reject(edit self, situation: Situation, name: Str, reason: Reason) -> List<Event> {
   claim if succeeds { old @plan is not none and @status is :rejected }
   claim if succeeds {
@@ -641,14 +655,13 @@ spec fn Case.is_current_and_clear(self, situation: Situation) -> Bool {
 
 // Nothing stands in the way of this person's signature for this desk.
 spec fn Case.is_ready_for(self, desk: Desk, situation: Situation, name: Str) -> Bool {
-  @status is :in_review
+  @is_waiting_for(desk)
     and @is_current_and_clear(situation)
     and schedule.plan(situation, @proposal.burn.at) is not none
-    and Int(desk) == @signatures.size
     and @may_act(situation.satellite, desk, name)
     and sits_only_at(situation.satellite, desk, name)
     and (every signature in @signatures { signature.by != name })
-    and not (desk is :director and situation.has_pending_burn)
+    and not (situation.has_pending_burn and (desk is :director or @signatures.size == 2))
 }
 
 spec fn sits_only_at(satellite: Satellite, desk: Desk, name: Str) -> Bool {

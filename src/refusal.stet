@@ -14,7 +14,6 @@ pub table Refusal   | status: u16 | message: error.Sentence {
   not_called_in     | 403         | "A deputy acts only once their desk has missed its deadline."
   old_round         | 409         | "That isn't the case's current round. Look at its figures again."
   already_signed    | 409         | "You or your desk have signed this round already."
-  out_of_turn       | 409         | "An earlier desk has yet to sign."
   risk_not_accepted | 409         | "The director, and nobody else, lists in accepts each warning that ends up inside the limit."
   burn_pending      | 409         | "This satellite already has an authorized burn pending."
   cannot_send       | 409         | "That contact isn't under way, or has too little time left for the command."

@@ -10,7 +10,7 @@ pub type LimitMeters = Int where 1 <= it <= 1_000_000
 pub type Seconds = Int where 0 <= it <= 604_800
 pub type PositiveSeconds = Int where 1 <= it <= 604_800
 
-// The desks sign in this order.
+// Their deadlines come in this order, but they may sign in any.
 pub type Desk = navigation | payload | director
 pub Desk is Json
 

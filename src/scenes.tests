@@ -109,7 +109,10 @@ pub fn sign(approver: TestClient, case: Str, round: Int = 1) -> Reply {
   approver.post("{case}/approve", json.object().put("round", round).finish())
 }
 
-// Has the desks before the director's sign.
+// Navigation, payload and the director are 0, 1 and 2.
+pub fn Crew.primary(self, desk: Int) -> TestClient { [@nina, @pia, @dora][desk] }
+
+// Has every desk but the director's sign.
 pub fn Crew.sign_up_to_director(self, case: Str, round: Int = 1) {
   expect sign(@nina, case, round).status() == 200 and sign(@pia, case, round).status() == 200
 }

@@ -1,0 +1,155 @@
+// The desks sign in any order, and each goes by its own signature.
+import server/scenarios { kill, start, wait }
+import ./burn_case { Proposal }
+import ./samples { kestrel, nudge, passing }
+import ./satellite { Satellite, Seat }
+import ./scenes {
+  Crew, events_in, fields_in, hire, notices, refused, sign, with_crew, with_usual_case,
+}
+import ./situation { Contact }
+
+with scenarios
+
+// The desks are 0, 1 and 2.
+const orders: List<[Int; 3]> = [[0, 1, 2], [0, 2, 1], [1, 0, 2], [1, 2, 0], [2, 0, 1], [2, 1, 0]]
+
+fn signed(crew: Crew, case: Str, field: Str = "by") -> Text {
+  fields_in(crew.ana.get(case), field, list: "signatures")
+}
+
+test "the third signature authorizes the burn, in each of the six orders" {
+  order = each(orders)
+  with_usual_case((crew, case) => {
+    statuses = order.map(desk => sign(crew.primary(desk), case).text_at("status"))
+    expect statuses == ["in_review", "in_review", "authorized"]
+    expect signed(crew, case, "desk")
+      == order.map(desk => ["navigation", "payload", "director"][desk]).join(", ")
+
+    expect crew.history(case).ends_with("escalated approved approved approved authorized")
+    inbox = events_in(crew.otto.get("/inbox"))
+    expect inbox.starts_with("authorized approved ") and inbox.count("approved") == 1
+    expect crew.threats() == "w1 authorized"
+    expect crew.send(case, "c1").text_at("status") == "sent"
+  })
+}
+
+test "the director's signature doesn't authorize a burn that another desk has yet to sign" {
+  with_usual_case((crew, case) => {
+    expect sign(crew.dora, case).status() == 200
+    expect refused(sign(crew.dora, case)) == "409 already_signed"
+    expect refused(sign(crew.dan, case)) == "403 not_called_in"
+    expect sign(crew.pia, case).text_at("status") == "in_review"
+    expect refused(crew.send(case, "c1")) == "409 wrong_status"
+  })
+}
+
+test "a new round clears every signature, and can be signed in another order" {
+  with_usual_case((crew, case) => {
+    for person in [crew.dora, crew.pia] { expect sign(person, case).status() == 200 }
+    expect crew.warn("w1", passing([40, -201, 0], revision: 2)).status() == 200
+    expect crew.ana.get(case).int_at("round") == 2 and signed(crew, case) == ""
+
+    expect refused(sign(crew.nina, case, round: 1)) == "409 old_round"
+    expect sign(crew.nina, case, round: 2).text_at("status") == "in_review"
+    expect signed(crew, case) == "nina"
+    expect sign(crew.dora, case, round: 2).text_at("status") == "in_review"
+    expect sign(crew.pia, case, round: 2).text_at("status") == "authorized"
+  })
+}
+
+test "a deputy is called in just if their own desk hasn't signed" {
+  with_crew(crew => {
+    usual = kestrel()
+    crew.set_up(Satellite {
+      ..usual,
+      send_s: 1,
+      arm_s: 0,
+      navigation: Seat { ..usual.navigation, reserve_s: 3 },
+      payload: Seat { ..usual.payload, reserve_s: 3 },
+      director: Seat { ..usual.director, reserve_s: 3 },
+    })
+
+    began = Clock.now()
+    _ = crew.book("c1", Contact { station: "Troll", starts_at: began, ends_at: began + 13s })
+    _ = crew.warn("w1", passing([40, -200, 0]))
+    case = crew.open_case()
+    expect sign(crew.pia, case).status() == 200
+
+    for (elapsed, called) in [(2.9s, ""), (3.2s, "ned"), (8.9s, "ned"), (9.2s, "dan, ned")] {
+      wait(began + elapsed - Clock.now())
+      deputies = ["dan", "paul", "ned"].filter(
+        name => notices(crew.ana, "deputy_called").any(call => call.contains(name))
+      )
+      expect deputies.join(", ") == called
+    }
+
+    wait(began + 10s - Clock.now())
+    expect refused(sign(crew.paul, case)) == "403 not_called_in"
+    expect sign(crew.dan, case).text_at("status") == "in_review"
+    expect sign(crew.ned, case).text_at("status") == "authorized"
+    expect signed(crew, case) == "pia, dan, ned"
+  })
+}
+
+test "in emergency review, the director alone lists the risks, even when they sign first" {
+  with_usual_case((crew, _) => {
+    _ = crew.warn("w2", passing([0, 900, 0]))
+    proposed = crew.propose(Proposal { burn: nudge(), emergency: "w1 is large" })
+    expect proposed.int_at("concerns.1.after_m") == 612
+    case = "/cases/{proposed.text_at("id")}"
+
+    accepting = `{"round":1,"accepts":["w2"]}`
+    expect refused(sign(crew.dora, case)) == "409 risk_not_accepted"
+    expect crew.dora.post("{case}/approve", accepting).text_at("status") == "in_review"
+    expect refused(crew.pia.post("{case}/approve", accepting)) == "409 risk_not_accepted"
+    expect sign(crew.pia, case).text_at("status") == "in_review"
+    expect sign(crew.nina, case).text_at("status") == "authorized"
+  })
+}
+
+test "a new primary is announced just if their own desk hasn't signed" {
+  with_usual_case((crew, case) => {
+    expect sign(crew.dora, case).status() == 200
+    (nora, dirk) = (hire(crew.ada, "nora", "approver"), hire(crew.ada, "dirk", "approver"))
+    earlier = crew.history(case)
+    var settings = kestrel()
+    settings.navigation.primary = "nora"
+    settings.director.primary = "dirk"
+    crew.set_up(settings)
+    expect crew.history(case) == "{earlier} seated"
+    expect notices(nora, "seated") == [`{"type":"seated","desk":"navigation","primary":"nora"}`]
+
+    kill()
+    start([])
+    expect refused(sign(dirk, case)) == "409 already_signed"
+    expect sign(crew.pia, case).text_at("status") == "in_review"
+    expect sign(nora, case).text_at("status") == "authorized"
+    expect signed(crew, case) == "dora, pia, nora"
+  })
+}
+
+test "no desk's signature authorizes a second burn" {
+  order = each(orders)
+  with_usual_case((crew, first) => {
+    second = crew.open_case(nudge(12))
+    for desk in order[..2] { expect sign(crew.primary(desk), second).status() == 200 }
+    crew.authorize(first)
+
+    last = crew.primary(order[2])
+    expect refused(sign(last, second)) == "409 burn_pending"
+    expect crew.ana.get(second).int_at("signatures.size") == 2
+    expect crew.ana.post("{first}/withdraw", "").status() == 200
+    expect sign(last, second).text_at("status") == "authorized"
+  })
+}
+
+test "while a burn is pending, the other two desks can sign another, and the director can't" {
+  with_usual_case((crew, first) => {
+    crew.authorize(first)
+    second = crew.open_case(nudge(12))
+    for person in [crew.pia, crew.nina] {
+      expect refused(sign(crew.dora, second)) == "409 burn_pending"
+      expect sign(person, second).text_at("status") == "in_review"
+    }
+  })
+}
