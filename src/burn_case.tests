@@ -1,8 +1,9 @@
 // Takes a case through generated news, signatures and waits, and judges it by plain arithmetic.
 import ./drift { Warning }
-import ./samples { after, approach, facing, nudge, pass }
+import ./samples { after, approach, facing, kestrel, nudge, pass }
 
 type Slot = Int where 0 <= it <= 3
+type Person = Int where 0 <= it <= 5
 type Minutes = Int where 0 <= it <= 720
 type Hundreds = Int where -30 <= it <= 30
 
@@ -11,7 +12,7 @@ type Step =
   | warn_early(Slot, at: Minutes)
   | book(Slot, start: Minutes, length: Slot)
   | sign_all
-  | sign_one(Slot)
+  | sign_one(Person)
   | wait(Minutes)
 
 fn apply(edit case: Case, edit situation: Situation, step: Step) {
@@ -24,7 +25,7 @@ fn apply(edit case: Case, edit situation: Situation, step: Step) {
     :book(slot, start, length) =>
       situation.contacts[slot].contact = pass(start * 1m, (length + 1) * 1m)
     :sign_all => for name in ["nina", "pia", "dora"] { try_signing(edit case, situation, name) }
-    :sign_one(slot) => try_signing(edit case, situation, ["ned", "paul", "dan", "nina"][slot])
+    :sign_one(person) => try_signing(edit case, situation, kestrel().approvers()[person])
     :wait(minutes) => situation.now += minutes * 1m
   }
 
@@ -78,6 +79,8 @@ test "a case can be signed just while it's safe and in time, and wakes just when
     expect (case.status is :in_review | :authorized) == should_be_signable(situation)
     expect (case.status is :canceled) == not has_threat(situation)
     if step is :sign_all and should_be_signable(situation) { expect case.status is :authorized }
+    desks = Set.of(case.signatures.map(each => each.desk))
+    expect (case.status is :authorized) == (desks.size == 3)
 
     wakes_at = case.wakes_at() else panic("an open case has a time to wake")
     expect wakes_at > situation.now

@@ -2,12 +2,12 @@
 import server/scenarios { TestClient }
 import ./samples { kestrel, pass, passing }
 import ./satellite { Desk, Satellite, Seat }
-import ./scenes { Crew, hire, notices, sign, signed_in, with_usual_case }
+import ./scenes { Crew, hire, notices, refused, sign, signed_in, with_usual_case }
 
 with scenarios
 
 // A wide limit blocks the case. An admin can change it and the seats in one request.
-type Step = set_up(new_primaries: [Bool; 3], is_wide: Bool) | sign
+type Step = set_up(new_primaries: [Bool; 3], is_wide: Bool) | sign(Desk)
 type Steps = List<Step> where it.size <= 6
 
 fn seat_of(edit settings: Satellite, desk: Desk) -> edit Seat {
@@ -21,11 +21,11 @@ fn seat_of(edit settings: Satellite, desk: Desk) -> edit Seat {
 fn follow(steps: [Step]) {
   with_usual_case((crew, case) => {
     var settings = kestrel(), primaries: List<TestClient> = [crew.nina, crew.pia, crew.dora]
-    var round = 1, signed = 0, is_blocked = false, expected = List<Text>()
+    var round = 1, signed = List<Desk>(), is_blocked = false, expected = List<Text>()
     for i, step in steps {
       match step {
         :set_up(new_primaries, is_wide) => {
-          if is_wide { signed = 0 } else if is_blocked { round += 1 }
+          if is_wide { signed = [] } else if is_blocked { round += 1 }
           is_blocked = is_wide
           settings.limit_m = if is_wide { 2000 } else { 1000 }
 
@@ -35,7 +35,7 @@ fn follow(steps: [Step]) {
             name = "{desk}{i}"
             primaries[at] = hire(crew.ada, name, "approver")
             seat_of(edit settings, desk).primary = name
-            if not is_blocked and at >= signed {
+            if not is_blocked and not signed.has(desk) {
               seated.insert(0, "\{\"type\":\"seated\",\"desk\":\"{desk}\",\"primary\":\"{name}\"}")
             }
           }
@@ -47,14 +47,19 @@ fn follow(steps: [Step]) {
 
           expected = seated + expected
         }
-        :sign => if not is_blocked and signed < 3 {
-          expect sign(primaries[signed], case, round).status() == 200
-          signed += 1
+        :sign(desk) => if not is_blocked and signed.size < 3 {
+          reply = sign(primaries[Int(desk)], case, round)
+          if signed.has(desk) {
+            expect refused(reply) == "409 already_signed"
+          } else {
+            expect reply.status() == 200
+            signed.push(desk)
+          }
         }
       }
 
       expect notices(crew.ana, "seated") == expected
-      expect crew.ana.get(case).int_at("signatures.size") == signed
+      expect crew.ana.get(case).int_at("signatures.size") == signed.size
     }
   })
 }
@@ -66,7 +71,9 @@ test "a new primary is told just if the case is left waiting for their desk" (st
 
 test "every desk gets a new primary, at each stage of a case" {
   all = Step.set_up([true; 3], false)
-  follow([all, :sign, all, :sign, :sign, all, :set_up([true; 3], true), all])
+  first = each(0..3)
+  signs = [0, 1, 2].map(i => Step.sign(Desk.all[(first + i) % 3]))
+  follow([all, signs[0], all, signs[1], all, signs[2], all, :set_up([true; 3], true), all])
 }
 
 type Cause = time | lost_contact | late_proposal

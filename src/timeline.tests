@@ -2,15 +2,23 @@
 // minutes. It covers what the proofs don't: that cases are woken and saved, and people are told.
 import server/scenarios { kill, start, wait }
 import ./samples { approach, pass }
-import ./scenes { Crew, sign, with_threat }
+import ./scenes { Crew, fields_in, sign, with_threat }
 
 with scenarios
 
 type Slot = Int where 0 <= it <= 3
+type DeskNumber = Int where 0 <= it <= 2
 type HalfHours = Int where 0 <= it <= 20
 type Minutes = Int where 1 <= it <= 240
 
-type Step = wait(Minutes) | book(Slot, start: HalfHours) | unbook(Slot) | warn | sign | restart
+type Step =
+  | wait(Minutes)
+  | book(Slot, start: HalfHours)
+  | unbook(Slot)
+  | warn
+  | sign(DeskNumber)  // or if that desk has signed, the next that hasn't
+  | restart
+
 type Steps = List<Step> where it.size <= 16
 
 // The burn's command has to start by minute 588. The desks are 0, 1 and 2.
@@ -18,7 +26,7 @@ type Model {
   minute: Int = 0,
   starts: [Int?; 4] = [120, 300, 480, 660],
   round: Int = 1,
-  signed: Int = 0,
+  signed: List<Int> = [],
   is_called: [Bool; 3] = [false; 3],
   calls: [Int; 3] = [0; 3],  // in all rounds
   left: Int = 3,
@@ -43,7 +51,7 @@ fn Model.settle(edit self) {
   if last_starts.size < min(@left, 3) { @escalations += 1 }
   @left = last_starts.size
   for desk, reserve in [120, 60, 20] {
-    if desk >= @signed and send_by - reserve <= @minute and not @is_called[desk] {
+    if not @signed.has(desk) and send_by - reserve <= @minute and not @is_called[desk] {
       @is_called[desk] = true
       @calls[desk] += 1
     }
@@ -69,20 +77,22 @@ fn take_step(crew: Crew, case: Str, edit model: Model, step: Step) {
       model.starts[slot] = none
     }
     :warn => {
-      model = Model { ..model, round: model.round + 1, signed: 0, is_called: [false; 3] }
+      model = Model { ..model, round: model.round + 1, signed: [], is_called: [false; 3] }
       revision = Size.of(model.round) else panic("rounds count up")
       expect crew.warn("a", approach(-200 - model.round, revision)).status() == 200
     }
-    :sign => if model.signed < 3 and not model.is_expired {
+    :sign(first) => if model.signed.size < 3 and not model.is_expired {
+      var desk: Int = first
+      while model.signed.has(desk) { desk = (desk + 1) % 3 }
+
       // The deputy tries first, and the primary signs if they're refused.
-      desk = model.signed
       status = sign(deputies(crew)[desk], case, model.round).status()
       expect status == if model.is_called[desk] { 200 } else { 403 }
       if status != 200 {
-        expect sign([crew.nina, crew.pia, crew.dora][desk], case, model.round).status() == 200
+        expect sign(crew.primary(desk), case, model.round).status() == 200
       }
 
-      model.signed += 1
+      model.signed.push(desk)
     }
     :restart => {
       kill()
@@ -107,9 +117,11 @@ fn follow(steps: [Step]) {
       if model.is_expired {
         expect shown.text_at("status") == "expired"
       } else {
-        expect shown.text_at("status") == if model.signed == 3 { "authorized" } else { "in_review" }
+        expect shown.text_at("status")
+          == if model.signed.size == 3 { "authorized" } else { "in_review" }
         expect shown.int_at("round") == model.round
-        expect shown.int_at("signatures.size") == model.signed
+        expect fields_in(shown, "desk", list: "signatures")
+          == model.signed.map(desk => ["navigation", "payload", "director"][desk]).join(", ")
         expect shown.int_at("plan.contacts_left") == model.left
       }
 
@@ -132,16 +144,25 @@ test "a timeline with every kind of step, in which two rounds run late" {
     :book(3, 10),
     :wait(240),
     :unbook(2),
-    :sign,
+    :sign(0),
     :restart,
     :book(3, 19),
     :warn,
-    :sign,
+    :sign(0),
     :wait(240),
     :wait(40),
-    :sign,
-    :sign,
+    :sign(0),
+    :sign(0),
     :warn,
     :wait(60),
   ])
+}
+
+test "the desks that are left run late, whichever have signed" {
+  var early = List<Step>()
+  for desk in reverse 0..3 {
+    if each(false, true) { early.push(:sign(desk)) }
+  }
+
+  follow(early + [:wait(240), :restart, :wait(235), :sign(2), :sign(1), :sign(0)])
 }

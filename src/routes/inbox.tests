@@ -26,6 +26,22 @@ test "the desks hear of a case at once, and a deputy when they're called in" {
   })
 }
 
+test "a replacement deputy is called in just if their own desk hasn't signed" {
+  with_threat(crew => {
+    case = crew.open_case()
+    (noor, dirk) = (hire(crew.ada, "noor", "approver"), hire(crew.ada, "dirk", "approver"))
+    wait(7h + 50m)
+    expect sign(crew.dan, case).status() == 200
+
+    settings = json.encode(kestrel()).replace("ned", "noor").replace("dan", "dirk")
+    expect crew.ada.put("/satellites/kestrel", settings).status() == 200
+    expect crew.history(case).ends_with("approved deputy_called")
+    expect notices(noor, "deputy_called")
+      == [`{"type":"deputy_called","desk":"navigation","deputy":"noor"}`]
+    expect refused(sign(dirk, case)) == "409 already_signed"
+  })
+}
+
 test "someone who replaces a deputy who was called in is called in too" {
   with_threat(crew => {
     case = crew.open_case()
