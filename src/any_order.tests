@@ -1,7 +1,9 @@
 // The desks sign in any order, and each goes by its own signature.
+import tasks
 import server/scenarios { kill, start, wait }
 import ./burn_case { Proposal }
-import ./samples { kestrel, nudge, passing }
+import ./drift { Warning }
+import ./samples { after, kestrel, nudge, passing }
 import ./satellite { Satellite, Seat }
 import ./scenes {
   Crew, events_in, fields_in, hire, notices, refused, sign, with_crew, with_usual_case,
@@ -151,5 +153,51 @@ test "while a burn is pending, the other two desks can sign another, and the dir
       expect refused(sign(crew.dora, second)) == "409 burn_pending"
       expect sign(person, second).text_at("status") == "in_review"
     }
+  })
+}
+
+test "three desks that sign at the same time authorize the burn once" {
+  with_usual_case((crew, case) => {
+    statuses = simulate(
+      only: [],
+      () => tasks.map_index(3, desk => sign(crew.primary(desk), case).text_at("status")),
+    )
+    expect statuses.sorted() == ["authorized", "in_review", "in_review"]
+    expect crew.history(case).ends_with("escalated approved approved approved authorized")
+  })
+}
+
+test "of two desks that finish two cases at the same time, one authorizes its burn" {
+  with_usual_case((crew, first) => {
+    cases: List<Text> = [first, crew.open_case(nudge(12))]
+    for desk, case in cases {
+      for other in [2, 1 - desk] { expect sign(crew.primary(other), case).status() == 200 }
+    }
+
+    replies =
+      simulate(only: [], () => tasks.map_index(2, desk => sign(crew.primary(desk), cases[desk])))
+    expect replies.filter(reply => reply.status() != 200).map(reply => refused(reply))
+      == ["409 burn_pending"]
+    expect crew.ana.get("/cases?status=authorized").int_at("items.size") == 1
+  })
+}
+
+test "a director who signed first has to name a new risk, but not sign again for one that went by" {
+  is_new = each(false, true)
+  with_usual_case((crew, _) => {
+    _ = crew.warn("soon", Warning { ..passing([0, 900, 0]), closest_at: after(1h) })
+    case = "/cases/{crew.propose(Proposal { burn: nudge(), emergency: "w1" }).text_at("id")}"
+    expect crew.dora.post("{case}/approve", `{"round":1,"accepts":["soon"]}`).status() == 200
+    wait(61m)
+
+    if is_new { _ = crew.warn("w2", passing([0, 900, 0])) }
+    crew.sign_up_to_director(case, round: if is_new { 2 } else { 1 })
+    if is_new {
+      expect crew.status(case) == "in_review"
+      expect refused(sign(crew.dora, case, round: 2)) == "409 risk_not_accepted"
+      _ = crew.dora.post("{case}/approve", `{"round":2,"accepts":["w2"]}`)
+    }
+
+    expect crew.status(case) == "authorized"
   })
 }

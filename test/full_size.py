@@ -178,6 +178,14 @@ def run():
         call(name, "POST", f"{case}/approve", {"round": 12})
     accepts = [concern["warning"] for concern in shown["concerns"]]
     timed("authorization", "dora", "POST", f"{case}/approve", {"round": 12, "accepts": accepts})
+
+    # That case makes way for one that's signed in the opposite order.
+    call("ana", "POST", f"{case}/withdraw")
+    case = f"/cases/{ids[1]}"
+    timed("director signs first", "dora", "POST", f"{case}/approve", {"round": 12, "accepts": accepts})
+    call("pia", "POST", f"{case}/approve", {"round": 12})
+    last = timed("navigation signs last", "nina", "POST", f"{case}/approve", {"round": 12})
+    assert last["status"] == "authorized"
     timed("go-ahead", "otto", "POST", f"{case}/send", {"contact": "c0"})
     return case
 
