@@ -87,6 +87,16 @@ pub type Case {
       }
   }
 
+  // So once a desk has signed, its signature is cleared before the case shows anything new. That's
+  // how a director who signs early has still named every risk that's left at the end.
+  claim every method {
+    if not (old @signatures).is_empty()
+        and not @signatures.is_empty()
+        and @status is :in_review | :authorized {
+      @round == old @round and every concern in @concerns { (old @concerns).has(concern) }
+    }
+  }
+
   // Deputies are called in only by bringing the case up to date, as `approve`, `reject` and `send`
   // do first.
   claim every method except [update, call_deputies, approve, reject, send] {
@@ -100,6 +110,11 @@ pub type Case {
 
   // No burn is authorized or sent without all three.
   claim if @status is :authorized | :sent | :fired | :not_fired { @signatures.size == 3 }
+  claim if @status is :authorized | :sent | :fired | :not_fired {
+    every desk: Desk {
+      any signature in @signatures { signature.desk == desk }
+    }
+  }
 
   claim if @status is not :canceled {
     (@plan is not none) == (@status is :in_review | :authorized | :blocked)
