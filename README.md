@@ -16,9 +16,10 @@ lists the names that it answers to once it's deployed.
 To replace an admin who has left or whose password has leaked, start it with a name that's new, and
 have that admin disable the old one. `ADMIN_PASSWORD` doesn't reset the password of a name in use.
 
-Back up `DATA` before replacing a release that had no `GET /threats`, since that release can't read it
-afterward. At the first start, open cases are brought up to date, and stored threats count as new for
-the `uncovered` notice.
+Back up `DATA` before replacing a release in which the desks signed in a fixed order, since that
+release can't read it afterward. Stored cases keep their signatures. If that release had no
+`GET /threats`, then at the first start, open cases are brought up to date, and stored threats count as
+new for the `uncovered` notice.
 
 This takes a burn from its warning to its go-ahead. It needs curl, jq and GNU date.
 
@@ -75,11 +76,15 @@ threat is announced again only if it stops being one and returns.
 
 **Deadlines.** A command takes `send_s` to send, within one contact, and has to be on board `arm_s`
 before its burn. The last moment at which it can start is `send_by`. The director's deadline is that
-desk's `reserve_s` earlier, payload's is its own `reserve_s` before the director's, and navigation's
-is likewise before payload's. The desks sign in the order navigation, payload, director. A case's
-`contacts_left` is the largest number of contacts that can still deliver it, of which no two overlap.
-Overlap goes by their whole booked times, and one that starts just as another ends doesn't overlap it.
-The case is `routine` at three or more, `urgent` at two and `last_contact` at one.
+desk's `reserve_s` earlier, payload's is its own `reserve_s` before the director's, and navigation's is
+likewise before payload's. A case's `contacts_left` is the largest number of contacts that can still
+deliver it, of which no two overlap. Overlap goes by their whole booked times, and one that starts just
+as another ends doesn't overlap it. The case is `routine` at three or more, `urgent` at two and
+`last_contact` at one.
+
+**Signatures.** The desks sign in any order, and the third signature authorizes the burn. A desk that
+hasn't signed by its deadline has its deputy called in, whichever others have signed. While another of
+the satellite's burns is pending, a third signature gets 409 `burn_pending`, and so does the director's.
 
 | Status | Meaning |
 |-|-|
@@ -178,7 +183,9 @@ one about stored data takes the library's store on trust.
   once, and no others. Its fired burns give the same misses as all that the satellite ever fired.
 - (1) A miss distance is never more than the drift model's exact answer, and is short of it by less
   than 1.003 m. A burn in normal review is never opened or signed if an approach that's ahead would
-  end up inside the limit. An emergency burn is authorized only if the director named each one.
+  end up inside the limit. In an emergency, the director signs only by naming each one that the case
+  shows. At every signature the case shows them all, and it gains none without clearing its signatures.
+  So a director who signs early has still named each one that's left when the burn is authorized.
 - (2) A case is opened or signed only with a contact that can still deliver the command. No contact
   allows a later start than its `send_by`, and the deadlines are worked back from that as above. The
   go-ahead is only given for an authorized burn, in a contact that has time for it.
@@ -188,8 +195,10 @@ one about stored data takes the library's store on trust.
   that have gone by. A signature or a go-ahead is given only if the stored case already showed all
   that's at stake.
 - (6) When a case is opened or brought up to date, deputies are called in for just the desks that are
-  late, each with an event that names them. News and signatures don't send them away during that
+  late, each with an event that names them. A desk is late if it's past its deadline without its own
+  signature, whichever others have signed. News and signatures don't send deputies away during that
   round, and they aren't carried into the next.
+- (4) A signature goes at the end of the case's list, and authorizes the burn just if it's the third.
 - (7) A go-ahead always marks its burn as sent. An outcome is taken just for a burn that was sent, and
   `fired` only from the burn's time on. A case is rejected or withdrawn only while it has a `plan`.
   Each of those steps leaves the case in the status that was asked for.
@@ -211,9 +220,10 @@ one about stored data takes the library's store on trust.
 - A case that's brought up to date expires only if no contact is left. Until then it's in review or
   authorized just if it passes its review, and is otherwise blocked or canceled as above.
 - A burn that passes its review can be opened if it has a contact. Suppose that a case has a contact,
-  figures that are up to date and a `clear` verdict. If it's in review, the next desk can sign, unless
-  that person has signed already, or is the director while another burn is pending. If it's
-  authorized, it can be sent in any contact that's under way and has time for it.
+  figures that are up to date and a `clear` verdict. If it's in review, any desk that hasn't signed can,
+  unless that person has signed already, or another burn is pending and the signature would be the
+  director's or the third. If it's authorized, it can be sent in any contact that's under way and has
+  time for it.
 - When a warning is looked at, it gets a standing if its approach is ahead and really inside the limit.
   Of the open burns that it's given, its cover is the best that takes it outside the limit, and the
   first of those. A burn that really leaves it inside the limit is never its cover.
@@ -252,7 +262,8 @@ quotas hold.
 - That a go-ahead is repeated, under its idempotency key, only while it holds. The proofs above are
   about the first time that it's given.
 - That routes store the warnings, contacts and outcomes that they're sent, and accept a valid request.
-- Which refusal a burn gets, that an emergency burn can be signed, and the alarm after sending.
+- Which refusal a burn or a signature gets, that an emergency burn can be signed in any order, that
+  only the director lists `accepts`, and the alarm after sending.
 - Signing in, the other roles, races, and recovery from crashes.
 
-test/full_size.py runs the built server at its quotas, where the slowest request takes about 0.3 s.
+test/full_size.py runs the built server at its quotas, where the slowest request takes about 0.4 s.
