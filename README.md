@@ -160,105 +160,119 @@ the first reply, except that a go-ahead that no longer holds gets 409 `go_ahead_
 | `GET /healthz` | anyone | |
 
 ## What's proved, and what isn't
-The numbers are those of the rules in [NOTES.md](NOTES.md). A proof covers the calls that return, and
-one about stored data takes the library's store on trust.
+The numbers are those of the rules in [NOTES.md](NOTES.md). The proofs don't rule out a crash, and they
+take the library's store on trust. A person means an account, so see [Two limits](#two-limits).
+"Really inside the limit" goes by the exact drift model, with no rounding.
 
-**Proved for every route and job,** in terms of the stored rows:
-- (1) When a burn in normal review is authorized or gets the go-ahead, it leaves no stored approach
-  that's still ahead inside the limit, (14) even one that was accepted. That's by the exact drift
-  model, with the burns that have fired.
-- (2) When a burn is authorized, it's tied to a stored contact that can still deliver the whole
-  command in time. When it gets the go-ahead, such a contact is under way.
+**Proved for every route and job,** of the stored data:
+- (1) When a burn in normal review is authorized or gets the go-ahead, it leaves no approach ahead
+  really inside the limit, (14) even one that was accepted. The burns that have fired are counted.
+- (2) When a burn is authorized, it's tied to a contact that can still deliver the whole command in
+  time. When it gets the go-ahead, such a contact is under way.
 - (3) No satellite is given a second pending burn.
-- (4) No burn is authorized without three signatures from three people, one for each desk. A change
-  adds at most one signature to a case, and it's the caller's own. The caller is an approver, and is
-  that desk's primary, or its deputy who was called in. No signature is carried over to another burn
-  or round.
+- (4) No burn is authorized without three signatures from three people, one for each desk. Each was
+  added by its signer, an approver who was that desk's primary or its called-in deputy. No signature
+  is carried over to another burn or round.
 - (7) A burn that was sent stays so until an operator reports it as fired or not fired.
 - (8) Only a burn that was sent becomes `fired` or `not_fired`. A case that's over is never removed,
   and its status never changes.
 
-**Proved of each decision,** for every input:
-- (1, 2) What's gathered for a decision about a case has each of the satellite's stored warnings and contacts
-  once, and no others. Its fired burns give the same misses as all that the satellite ever fired.
-- (1) A miss distance is never more than the drift model's exact answer, and is short of it by less
-  than 1.003 m. A burn in normal review is never opened or signed if an approach that's ahead would
-  end up inside the limit. In an emergency, the director signs only by naming each one that the case
-  shows. At every signature the case shows them all, and it gains none without clearing its signatures.
-  So a director who signs early has still named each one that's left when the burn is authorized.
-- (2) A case is opened or signed only with a contact that can still deliver the command. No contact
-  allows a later start than its `send_by`, and the deadlines are worked back from that as above. The
-  go-ahead is only given for an authorized burn, in a contact that has time for it.
-- (5) A case's concerns are just the approaches ahead that are inside the limit, with the burn or
-  without it, each with its time and both distances. If a case is still in review or authorized once
-  it's brought up to date, it keeps its signatures just if its concerns are unchanged, apart from any
-  that have gone by. A signature or a go-ahead is given only if the stored case already showed all
-  that's at stake.
-- (6) When a case is opened or brought up to date, deputies are called in for just the desks that are
-  late, each with an event that names them. A desk is late if it's past its deadline without its own
-  signature, whichever others have signed. News and signatures don't send deputies away during that
-  round, and they aren't carried into the next.
-- (4) A signature goes at the end of the case's list, and authorizes the burn just if it's the third.
-- (7) A go-ahead always marks its burn as sent. An outcome is taken just for a burn that was sent, and
-  `fired` only from the burn's time on. A case is rejected or withdrawn only while it has a `plan`.
-  Each of those steps leaves the case in the status that was asked for.
-- (9) The search for new threats finds each warning that it's given whose approach is ahead and really
-  inside the limit, unless it could have counted as a threat before the change. Each one that it finds
-  is a threat, at its true distance rounded down, and wasn't really inside the limit before.
-- (10) A case that's brought up to date and has a contact is never `canceled` while an approach ahead
-  is really inside the limit. Becoming `blocked` always gives a `blocked` event.
-- (11) `contacts_left` is the largest number of contacts that can still deliver the command, of which
-  no two overlap, and `urgency` follows it as above. Unless a case is canceled, it gets an `escalated`
-  event just when that number comes down to two or to one, or is there already when the case is opened
-  or comes back from `canceled`.
-- A sent case asks to be woken at its burn's time. It gets one `outcome_due` the first time that it's
-  brought up to date from then on, and none before or after.
-- Given a satellite's old and new settings, a case has a `seated` event naming a desk's primary just
-  if that primary is new and the case is in review without that desk's signature.
-- A case asks to be woken no later than 1 ms after it next loses a contact, one of its concerns goes
-  by, or a desk whose deputy has yet to be called becomes late.
-- A case that's brought up to date expires only if no contact is left. Until then it's in review or
-  authorized just if it passes its review, and is otherwise blocked or canceled as above.
-- A burn that passes its review can be opened if it has a contact. Suppose that a case has a contact,
-  figures that are up to date and a `clear` verdict. If it's in review, any desk that hasn't signed can,
-  unless that person has signed already, or another burn is pending and the signature would be the
-  director's or the third. If it's authorized, it can be sent in any contact that's under way and has
+**Proved of each decision,** for every input. To *recheck* a case or a threat is to bring it up to date
+with the warnings, contacts, settings and time. These say what a recheck or a request decides. That
+rechecks happen when they should, and that people hear of the result, isn't proved.
+
+*Distances and review*
+- (1, 2) A decision about a case uses each of the satellite's stored warnings and contacts once, and no
+  others. It leaves out no fired burn that moves a miss.
+- (1) A miss distance is never more than the exact one, and is short of it by less than 1.003 m.
+- (1) A burn in normal review is never opened or signed if it leaves an approach ahead inside the limit.
+  In emergency review, the director has named each such approach that's left when the burn is
+  authorized, even if they signed first.
+- (5) A case's concerns are exactly the approaches ahead that are inside the limit, with the burn or
+  without it, each with its time and both distances.
+- A recheck expires a case only if no contact is left. Until then, a case that passes its review is in
+  review or authorized, and one that doesn't is blocked or canceled, as in the table of statuses.
+- (10) A recheck never leaves a case `canceled` while it has a contact and an approach ahead is really
+  inside the limit. Becoming `blocked` always gives a `blocked` event.
+
+*Signatures and sending*
+- (4) Signatures are listed in the order in which they're given, and the third, never an earlier one,
+  authorizes the burn.
+- (5) A signature or a go-ahead is given only if the stored case already showed all that's at stake.
+- (5) When a recheck leaves a case in review or authorized, it clears the signatures if the concerns
+  have changed, and keeps them if not. An approach that has simply gone by isn't a change.
+- (2, 7) The go-ahead is given only for an authorized burn, in a contact that has time for it, and always
+  marks the burn as sent.
+- (7) A sent burn can be reported as not fired at any time, and as fired from its time on. A case is
+  rejected or withdrawn only while it has a `plan`. Each of those gives the status that was asked for.
+
+*A safe burn isn't held up*
+- A burn that passes its review and has a contact can be opened.
+- While its case is up to date, `clear` and in review, any desk that hasn't signed can do so. The exceptions
+  are a person who has signed already, and `burn_pending` as above.
+- While it's up to date, `clear` and authorized, it can be sent in any contact that's under way and has
   time for it.
-- When a warning is looked at, it gets a standing if its approach is ahead and really inside the limit.
-  Of the open burns that it's given, its cover is the best that takes it outside the limit, and the
-  first of those. A burn that really leaves it inside the limit is never its cover.
-- (12) The stage that a threat is watched at is the stage of its last chance's plan. No stage changes,
-  and no threat goes by, before the time that's worked out for the next look.
-- (12) Given a threat's stored standing and its new one, it's picked for an `uncovered` notice just if
-  its cover is `none` and it has lost a cover, has a worse stage, or is new and worse than `routine`.
-- (13) An acceptance is given or kept only if the exact miss is at least its floor, with and without
-  each sent burn that it's checked against. When its threat is looked at, it's kept just if the rounded
-  misses keep to the floor, the time is within 60 s and the threat hadn't gone by. It's given only for
-  the stored revision, and by the director's primary, or the deputy at `late` or `no_contact`.
-- (14) Saving an acceptance, or bringing standings up to date, changes no case, warning, contact,
-  setting or person, which are all that a review reads.
 
-**Checked as each change is saved,** and not proved: a change to a satellite's settings, warnings or
-contacts leaves its authorized burn up to date; (9) a change that makes new threats saves a notice of
-them for every operator and analyst; (12) a change to a satellite leaves its threats' stages up to date,
-and saves a notice for the right people if one that's uncovered is worse; (13) no change leaves an
-acceptance standing for a miss below its floor; history, names and roles are never rewritten; and the
-quotas hold.
+*Contacts, deadlines and deputies*
+- (2) A case is opened or signed only with a contact that can still deliver the command. No contact
+  allows a later start than its `send_by`, and the deadlines are worked back from that as above.
+- (11) `contacts_left` and `urgency` are as described above, so contacts that overlap never count as two
+  chances. A case that isn't canceled gets an `escalated` event exactly when the count comes down to two
+  or to one, or is there already when the case is opened or comes back from `canceled`.
+- (6) A desk is late if the case is in review, and past that desk's deadline without its signature,
+  whichever others have signed. Opening or rechecking a case calls in the deputy of each late desk, and
+  no other, with an event that names them.
+- (6) A deputy who was called in should stay so for the round. That's proved only while the case is in
+  review or authorized, and blocking or canceling it does send them away ([REVIEWS.md](REVIEWS.md)). No
+  deputy is carried into the next round.
+- A `seated` event names a desk's new primary exactly when the case is in review without that desk's
+  signature.
+- Until it's sent, an open case asks for a recheck within 1 ms of when it next loses a contact, a concern
+  goes by, or a deputy is due to be called in.
+- A sent case asks for a recheck at its burn's time. While it's sent, it gets one `outcome_due`, at the
+  first recheck from that time on.
 
-**Only tested:**
-- That a case is brought up to date when news comes, and woken when it asks to be. So it's only tested
+*Threats*
+- (9) The search for new threats misses none that's really inside the limit, among the warnings that it's
+  given. Each one that it finds is a threat, at the right distance, and wasn't really inside the limit
+  before.
+- A recheck counts a warning as a threat if it's ahead and really inside the limit. Its cover is the best
+  of the cases that it's checked against, and never one whose burn leaves it really inside the limit.
+- (12) A threat's stage follows from its last chance, as above. No stage changes, and no threat goes by,
+  before the time that's worked out for the next recheck.
+- (12) A threat that's still ahead is picked for an `uncovered` notice exactly when its cover is `none` and
+  it has lost a cover, has a worse stage, or is new and worse than `routine`.
+- (13) An acceptance is given only for the stored revision, and only by the director's primary, or the
+  deputy at `late` or `no_contact`.
+- (13) An acceptance is given or kept only if the exact miss is at least its floor, with and without any
+  sent burn that it's checked against. A recheck ends it exactly when the rounded miss is under the floor,
+  the time has moved by over 60 s, or the warning has stopped being a threat.
+- (14) Accepting or rechecking a threat changes nothing that a review reads: no case, warning, contact,
+  setting or person.
+
+**Checked as each change is saved,** and not proved. A change is refused unless:
+- it leaves an authorized burn up to date with any settings, warnings or contacts that it changed;
+- (9) it saves a notice of any new threats for every operator and analyst;
+- (12) it leaves the satellite's stages up to date, and saves a notice for the right people if an
+  uncovered threat's stage is worse;
+- (13) it leaves no acceptance standing for a miss below its floor;
+- it rewrites no history, name or role, and keeps to the quotas.
+
+**Only tested,** apart from those checks:
+- That a case is rechecked when news comes, and at the time that it asks for. So it's only tested
   that escalations, calls to deputies and reminders happen on time, and that a returning threat
-  reaches a canceled case. A signature or a go-ahead doesn't rely on that, since each brings its case
-  up to date first.
+  reaches a canceled case. A signature or a go-ahead doesn't rely on that, since each rechecks its
+  case first.
 - That events are saved in the history and reach the right inboxes. That includes telling a new
   primary, someone who replaces a deputy who was called in, and the admins of a call to a disabled
   deputy. src/timeline.tests and src/seating.tests compare the inboxes with plain models.
 - That a change gives just one notice of its threats, with the right count and list. src/threats.tests
   compares those with a plain model.
-- That a satellite's threats are woken on time and after a restart, that each change looks at every
-  threat that it can move, with the right open burns, and that it gives just one `uncovered` notice,
+- That threats are rechecked on time, after a restart and at each change that can move them, and against
+  the right contacts, fired burns and open cases. Also that a change gives just one `uncovered` notice,
   which comes last. src/watch_model.tests compares the list and the inboxes with a plain model.
-- The list's order, pages and filters, the `accepted` notice, and which refusal an acceptance gets.
+- What `GET /threats` shows, with its plans, order, pages and filters, the `accepted` notice, and which
+  refusal an acceptance gets.
 - That a go-ahead is repeated, under its idempotency key, only while it holds. The proofs above are
   about the first time that it's given.
 - That routes store the warnings, contacts and outcomes that they're sent, and accept a valid request.
