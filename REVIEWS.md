@@ -61,3 +61,95 @@ All of it ran against the built server.
 - The quotas, with 40 fired burns, where the slowest request that was timed took 0.35 s. Forgetting 1,000
   contacts at once at the quotas took about a minute in the background, and delayed another satellite's
   calls to deputies by at most 0.3 s.
+
+## 2027-01-09, at 5c82914
+This looked where the review above didn't. It found one serious bug, which takes thousands of accepted
+threats, and three small ones. Nothing that was tried authorized or sent an unsafe burn, or caused a
+panic. The bug above is still open. The examples again start from README.md's.
+
+### Bugs
+1. **With many accepted threats and a few fired burns, a satellite refuses warnings, rejections and
+   go-aheads.** (Serious, though it takes a large satellite. It's within every quota.)
+   - Input: set `send_s` to 1 and `arm_s` to 0, and book one contact, c1, from now for 20,000 s.
+     1. Put w1 to w5000, each like w1, but with the drift `[[0,0,0],[0,-3,-0.1],[0,0,0]]`.
+     2. Ten times, propose an emergency burn of [0,0,1] that's 2 s ahead, sign it, send it and report it
+        as fired.
+     3. Propose README.md's burn, which is `clear`, and authorize it.
+     4. dora accepts all 5,000 threats, with a floor of 0.
+     5. Put a new revision of w1 at [0,1598,0], which the authorized burn takes to about 0 m.
+   - Right answer: 200, with the case `blocked` and its people told. The spec has updated warnings reopen
+     or cancel a case. README.md says that the slowest request at the quotas takes about 0.4 s, and the
+     ticket for threats asked for under a second with every warning a threat.
+   - What it did: 422 `over_cpu` after 1 s, each time, and after a restart too. The warning isn't saved, and
+     the case stays `authorized`. Rejecting, withdrawing and sending that case also got 422, as did proposing
+     another, and shortening or removing c1. The message says to "ask for less at once", which nobody can.
+   - In a run with a short c1, the case did expire on time, but that held up another satellite's writes for
+     1.9 s, and booking a new contact then got 422.
+   - In a run with 5,000 varied threats that were accepted first, each fired burn added about 0.16 s to a
+     proposal or a go-ahead. Reporting the seventh as fired got 422, so that burn was left out of every miss.
+   - With 5 fired burns, 2 of 20 proposals were refused, and with 4, none. 2,000 accepted threats with 50 fired
+     burns fail as above. In every run, the burns came after those warnings' `tracked_at`.
+     With no acceptances, 5,000 threats, 20 cases and 250 fired burns of one concern each took at most 0.6 s.
+2. **Each ordinary restart warns that the admin doesn't work.** (Minor.)
+   - Input: start it as README.md says, stop it, and start it again with the same command.
+   - Right answer: no warning, since nothing is wrong with ada.
+   - What it did: it logged "WARNING: no working admin has the admin's name. A member has it or once had it,
+     so it isn't added again. To add an admin, give a new name". ada could still sign in and hire. Someone
+     who follows that advice adds an admin who outranks her, and gets the same warning at the next restart.
+3. **A warning that was tracked just now is refused as being from the future.** (Minor.)
+   - Input: from the server's machine, put a warning whose `tracked_at` is the present time with its
+     microseconds, as Python's `datetime.now(timezone.utc).isoformat()` gives it.
+   - Right answer: 201. That time had passed before the request was sent, and NOTES.md rules out only the future.
+   - What it did: 400 `tracked_in_future`, for 200 of 300 tries in one run, and 243 of 300 in another.
+4. **Not every repeat gets the first reply.** (Minor. It may be README.md that should change.)
+   - Input: send `POST /people` twice under one `idempotency-key`. Or, in a contact of 72 hours, repeat a
+     proposal and its go-ahead under their keys 25 hours later.
+   - Right answer: the first replies. README.md promises that of any write, with no time limit, and NOTES.md
+     lets a go-ahead be repeated while its contact has time for the command.
+   - What it did: the hire got 409 `already_done`. The proposal opened a second case, and the go-ahead got
+     409 `wrong_status`, though its repeat at 23 hours got 200.
+
+### For the owner to decide
+Each of these was seen, and none is in the list above. The worst come first.
+
+1. **With a full disk, the service looks healthy while it tells nobody anything.** For 7 hours, `/healthz`
+   and `/inbox` gave 200, while an escalation and a call to a deputy were overdue. Writes got 507. The
+   notices came within 2 minutes of there being room. Should `/healthz` fail then?
+2. **An acceptance can't be taken back.** dora accepted w1 by mistake. No route removes that, and a floor above
+   the miss gets `below_floor`. She can only raise the floor to the miss, and the threat stays `accepted`. An
+   acceptance also outlived a revision that named a different `object`.
+3. **Nobody is reminded to send an authorized burn.** One was authorized in its last contact. The operators'
+   next notice was `expired`, and its threat counted as covered until then.
+4. **A change of reserves moves the deadlines with no event.** Raising navigation's `reserve_s` to 25,000 took
+   its deadline from 6 hours ahead to 11 minutes, and nina wasn't told. Nor is anyone told when the case's
+   contact moves to another station.
+5. **A new director isn't told of the threats that wait for them.** With w1 uncovered and `late`, both of the
+   director's seats were given to new people. Their inboxes stayed empty. `seated` is only for cases.
+6. **A clock that runs fast and is put right loses threats.** After a jump of 25 hours and back, w1 was
+   announced as `no_contact`, and then left out of `/threats`, though a check had it ahead at 203 m. A new
+   contact and a restart didn't bring it back, and it never escalated again. Putting the warning again did.
+7. **A higher revision with older orbit data wins.** One that was tracked 30 days before the stored one moved
+   w1 to 5,000 m, and the threat left the list with no notice.
+8. **Removing the contact that has the go-ahead raises no alarm.** The case stays `sent` and covers its threat,
+   though the command may never have gone out. Nothing is said until the burn's time.
+9. **Whatever polls an inbox has to look after itself.** Its token stops working after about 30 days, which
+   README.md doesn't say. Notices have no id, so it has to tell new ones by their time and content.
+10. **A data file that's cut short can turn a sent burn back into an authorized one.** With the last 300 bytes
+    of its records gone, the server started, logged that it had dropped part of a record, and showed the case
+    as `authorized`. Restoring a backup would do the like. Someone should check sent burns after either.
+
+### What was tried
+On the built server:
+- Thousands of acceptances together with fired burns, 5,000 contacts in random order with 32 readers of
+  `/threats`, and a list of 200 cases of 5,000 concerns each.
+- 5,000 satellites with the same deadlines. In the 500 that were read, every deputy was called within 0.7 s.
+- Times with microseconds, nanoseconds and extreme offsets, numbers with exponents, repeated and misspelled
+  fields, and ids and names with odd characters.
+- A repeat of most kinds of write, and about 2,200 cursors that were damaged or came from another list. None
+  showed a row from outside its list.
+- A deputy replaced in the change that starts a new round.
+- Data files that were cut short, damaged, missing, linked or replaced while in use, and two servers on one
+  folder. A damaged or missing journal and the second server were refused.
+
+In scenario tests that weren't committed: a clock that jumps, a full disk, keys over a day old, and an outage
+of 20 days with a burn sent.
