@@ -4,76 +4,17 @@
 It checks the miss distances against exact fractions, makes every warning a new threat at once, lists
 and accepts threats, takes a burn to its go-ahead, and kills the server to see that all of it is on the disk.
 """
-import http.client
-import json
 import math
-import os
 import random
-import subprocess
 import time
-from concurrent.futures import ThreadPoolExecutor
-from datetime import datetime, timezone
+from datetime import datetime
 from fractions import Fraction
 
-WARNINGS, CONTACTS, CASES = 5000, 5000, 20
+from serving import CASES, CONTACTS, SATELLITE, WARNINGS, call, fill, set_up, stamp, start, timed
+
 LIMIT_M = 1_000_000
 NOW = int(time.time())
 BURN_AT, DELTA_V = NOW + 36_000, [7, 40, -13]
-SATELLITE = "/satellites/kestrel"
-tokens = {}
-
-
-def start():
-    env = dict(os.environ, ADMIN_NAME="ada", ADMIN_PASSWORD="password of ada")
-    with open("server.log", "a") as log:
-        server = subprocess.Popen([env["PROGRAM"]], env=env, stdout=subprocess.PIPE, stderr=log)
-    assert server.stdout.readline().startswith(b"ready"), open("server.log").read()
-    return server
-
-
-def call(who, method, path, body=None, expect=200):
-    headers = {"content-type": "application/json"}
-    if who:
-        headers["authorization"] = f"Bearer {tokens[who]}"
-    connection = http.client.HTTPConnection("127.0.0.1", int(os.environ["PORT"]), timeout=60)
-    connection.request(method, path, None if body is None else json.dumps(body), headers)
-    response = connection.getresponse()
-    text = response.read()
-    connection.close()
-    assert response.status == expect, (method, path, response.status, text[:300])
-    return json.loads(text) if text else None
-
-
-def timed(label, *request, **options):
-    began = time.monotonic()
-    reply = call(*request, **options)
-    print(f"{label}: {(time.monotonic() - began) * 1000:.0f} ms")
-    return reply
-
-
-def log_in(name):
-    login = {"name": name, "password": f"password of {name}"}
-    tokens[name] = call(None, "POST", "/login", login)["token"]
-
-
-def stamp(seconds):
-    return datetime.fromtimestamp(seconds, timezone.utc).isoformat()
-
-
-def set_up():
-    log_in("ada")
-    roles = {"otto": "operator", "ana": "analyst"}
-    roles.update({name: "approver" for name in ["nina", "ned", "pia", "paul", "dora", "dan"]})
-    for name, role in roles.items():
-        person = {"name": name, "password": f"password of {name}", "role": role}
-        call("ada", "POST", "/people", person, 201)
-        log_in(name)
-
-    settings = {"limit_m": LIMIT_M, "send_s": 120, "arm_s": 600}
-    seats = [("navigation", "nina", "ned"), ("payload", "pia", "paul"), ("director", "dora", "dan")]
-    for desk, primary, deputy in seats:
-        settings[desk] = {"primary": primary, "deputy": deputy, "reserve_s": 1800}
-    call("ada", "PUT", SATELLITE, settings, 201)
 
 
 def random_warning(rng, revision=1):
@@ -94,16 +35,6 @@ def exact_square(warning):
         rate = sum(Fraction(str(factor)) * Fraction(push, 1000) for factor, push in zip(row, DELTA_V))
         total += (miss + rate * lead) ** 2
     return total
-
-
-def fill(kind, rows):
-    """Saves every row, and sees that one more is refused."""
-    def put(id):
-        call("otto", "PUT", f"{SATELLITE}/{kind}/{id}", rows[id], 201)
-
-    with ThreadPoolExecutor(16) as pool:
-        list(pool.map(put, rows))
-    call("otto", "PUT", f"{SATELLITE}/{kind}/extra", next(iter(rows.values())), 409)
 
 
 def raise_limit(predictions):
@@ -141,7 +72,7 @@ def list_and_accept(warnings):
 
 def run():
     """Returns the path of the case that was sent."""
-    set_up()
+    set_up(limit_m=LIMIT_M, send_s=120, arm_s=600)
     rng = random.Random(1)
     warnings = {f"{i:080}": random_warning(rng) for i in range(WARNINGS)}
     fill("warnings", warnings)

@@ -1,0 +1,75 @@
+"""What the scripts that run the built server share."""
+import http.client
+import json
+import os
+import subprocess
+import time
+from concurrent.futures import ThreadPoolExecutor
+from datetime import datetime, timezone
+
+WARNINGS, CONTACTS, CASES = 5000, 5000, 20  # a satellite's quotas
+SATELLITE = "/satellites/kestrel"
+tokens = {}
+
+
+def start():
+    env = dict(os.environ, ADMIN_NAME="ada", ADMIN_PASSWORD="password of ada")
+    with open("server.log", "a") as log:
+        server = subprocess.Popen([env["PROGRAM"]], env=env, stdout=subprocess.PIPE, stderr=log)
+    assert server.stdout.readline().startswith(b"ready"), open("server.log").read()
+    return server
+
+
+def call(who, method, path, body=None, expect=200):
+    headers = {"content-type": "application/json"}
+    if who:
+        headers["authorization"] = f"Bearer {tokens[who]}"
+    connection = http.client.HTTPConnection("127.0.0.1", int(os.environ["PORT"]), timeout=60)
+    connection.request(method, path, None if body is None else json.dumps(body), headers)
+    response = connection.getresponse()
+    text = response.read()
+    connection.close()
+    assert response.status == expect, (method, path, response.status, text[:300])
+    return json.loads(text) if text else None
+
+
+def timed(label, *request, **options):
+    began = time.monotonic()
+    reply = call(*request, **options)
+    print(f"{label}: {(time.monotonic() - began) * 1000:.0f} ms")
+    return reply
+
+
+def log_in(name):
+    login = {"name": name, "password": f"password of {name}"}
+    tokens[name] = call(None, "POST", "/login", login)["token"]
+
+
+def stamp(seconds):
+    return datetime.fromtimestamp(seconds, timezone.utc).isoformat()
+
+
+def set_up(**settings):
+    """Hires README.md's people, and seats them at a satellite with these settings."""
+    log_in("ada")
+    roles = {"otto": "operator", "ana": "analyst"}
+    roles.update({name: "approver" for name in ["nina", "ned", "pia", "paul", "dora", "dan"]})
+    for name, role in roles.items():
+        person = {"name": name, "password": f"password of {name}", "role": role}
+        call("ada", "POST", "/people", person, 201)
+        log_in(name)
+
+    seats = [("navigation", "nina", "ned"), ("payload", "pia", "paul"), ("director", "dora", "dan")]
+    for desk, primary, deputy in seats:
+        settings[desk] = {"primary": primary, "deputy": deputy, "reserve_s": 1800}
+    call("ada", "PUT", SATELLITE, settings, 201)
+
+
+def fill(kind, rows):
+    """Saves every row, and sees that one more is refused."""
+    def put(id):
+        call("otto", "PUT", f"{SATELLITE}/{kind}/{id}", rows[id], 201)
+
+    with ThreadPoolExecutor(16) as pool:
+        list(pool.map(put, rows))
+    call("otto", "PUT", f"{SATELLITE}/{kind}/extra", next(iter(rows.values())), 409)
