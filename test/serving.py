@@ -73,3 +73,40 @@ def fill(kind, rows):
     with ThreadPoolExecutor(16) as pool:
         list(pool.map(put, rows))
     call("otto", "PUT", f"{SATELLITE}/{kind}/extra", next(iter(rows.values())), 409)
+
+
+def authorize(case, accepts=(), round=1):
+    for name in ["nina", "pia"]:
+        call(name, "POST", f"{case}/approve", {"round": round})
+    signed = call("dora", "POST", f"{case}/approve", {"round": round, "accepts": list(accepts)})
+    assert signed["status"] == "authorized"
+
+
+def fire(delta_v, accepts, contact):
+    """Takes an emergency burn that's 3 s ahead from its proposal to its report."""
+    at = int(time.time() * 1000 + 3000) / 1000
+    proposal = {"burn": {"at": stamp(at), "delta_v_mm_s": delta_v}, "emergency": "no time"}
+    case = "/cases/" + call("ana", "POST", f"{SATELLITE}/cases", proposal, 201)["id"]
+    authorize(case, accepts)
+    call("otto", "POST", f"{case}/send", {"contact": contact})
+    time.sleep(max(at + 0.01 - time.time(), 0))
+    call("otto", "POST", f"{case}/outcome", {"fired": True})
+
+
+def accept_all(ids):
+    def accept(id):
+        decision = {"revision": 1, "floor_m": 0, "reason": "dust"}
+        call("dora", "POST", f"{SATELLITE}/warnings/{id}/accept", decision)
+
+    with ThreadPoolExecutor(4) as pool:
+        list(pool.map(accept, ids))
+
+
+def threats(query=""):
+    """Reads every page."""
+    listed, cursor = [], ""
+    while cursor is not None:
+        page = call("dora", "GET", f"/threats?limit=200&from={cursor}&{query}")
+        listed += page["items"]
+        cursor = page["next"]
+    return listed
