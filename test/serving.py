@@ -10,6 +10,7 @@ from datetime import datetime, timezone
 WARNINGS, CONTACTS, CASES = 5000, 5000, 20  # a satellite's quotas
 SATELLITE = "/satellites/kestrel"
 tokens = {}
+timings = []  # the seconds that each timed request took, and its label
 
 
 def start():
@@ -36,7 +37,8 @@ def call(who, method, path, body=None, expect=200):
 def timed(label, *request, **options):
     began = time.monotonic()
     reply = call(*request, **options)
-    print(f"{label}: {(time.monotonic() - began) * 1000:.0f} ms")
+    timings.append((time.monotonic() - began, label))
+    print(f"{label}: {timings[-1][0] * 1000:.0f} ms")
     return reply
 
 
