@@ -102,7 +102,11 @@ fn State.fired_since(self, name: Str, since: Moment) -> List<Burn> {
   proof same_ids_once(ids, wanted)
   proof permutation_map(ids, wanted, id => @burn_of(id))
   prove wanted.map(id => @burn_of(id)) == @burns_fired(name).filter(burn => since <= burn.at)
-  burns = ids.map(id => (@cases.get(id) else panic("an indexed case is there")).proposal.burn)
+
+  // `get` would copy each case, with its thousands of concerns.
+  burns = ids.map(
+    id => @cases.read(id, case => case.proposal.burn) else panic("an indexed case is there")
+  )
   prove burns == ids.map(id => @burn_of(id))
   burns
 }

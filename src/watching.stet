@@ -51,13 +51,21 @@ fn State.keeps_floors(self, before: State, name: Str, ids: [Text], now: Moment) 
   burns = @open_burns(name)
   suspects = if burns == before.open_burns(name) { copy ids } else { @warning_ids(name) }
   sent = burns.filter(open => open.cover is :sent).map(open => open.burn)
-  suspects.all(id => {
-    acceptance = @standings.get((name, id))?.acceptance else return true
-    warning = @warnings.get((name, id)) else return false
-    fired = @fired_for(name, [KnownWarning { id, warning }], now)
-    min(miss_distance_m(warning, fired), miss_distance_m(warning, fired + copy sent))
-      >= acceptance.floor_m
-  })
+  var accepted = List<KnownWarning>(), floors = List<Int>()
+  for id in suspects {
+    acceptance = @standings.get((name, id))?.acceptance else continue
+    accepted.push(KnownWarning { id, warning: @warnings.get((name, id)) else return false })
+    floors.push(acceptance.floor_m)
+  }
+
+  fired = @fired_for(name, accepted, now)
+  with_sent = fired + sent
+  for at, known in accepted {
+    least = min(miss_distance_m(known.warning, fired), miss_distance_m(known.warning, with_sent))
+    if least < floors[at] { return false }
+  }
+
+  true
 }
 
 // Whether this change tells people of each of these threats that it leaves uncovered at a worse
