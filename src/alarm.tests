@@ -6,7 +6,7 @@ import ./drift { Burn, Meters, Warning }
 import ./main
 import ./samples { after, kestrel, nudge, pass, passing }
 import ./satellite { Satellite }
-import ./scenes { Crew, fields_in, notices, with_crew }
+import ./scenes { Crew, fields_in, notices, with_crew, with_usual_case }
 import ./state { database }
 
 with scenarios
@@ -104,4 +104,127 @@ test "an alarm that an earlier release didn't raise comes at the first start" {
       expect notices(crew.otto, "changed_after_sending").size == 1
     }
   })
+}
+
+type Slot = Int where 0 <= it <= 2
+type Hundreds = Int where -12 <= it <= 30
+type Hours = Int where 1 <= it <= 20
+type Limit = Int where 1 <= it <= 24
+
+type Step =
+  | warn(Slot, miss: Hundreds, ahead: Hours, is_fresh: Bool)
+  | withdraw(Slot)
+  | set_limit(Limit)
+  | wait(Hours)
+  | outage(Hours)
+
+type Steps = List<Step> where it.size <= 8
+
+data Approach { miss_m: Int, tracked_hour: Int, closest_hour: Int }
+
+// It counts in hours, along the track, and each step is just after the hour. `nudge` has been sent,
+// and from hour 10 on it moves an approach by -108 m an hour.
+type Model {
+  hour: Int = 0,
+  limit_m: Int = 1000,
+  approaches: [Approach?; 3] = [
+    Approach { miss_m: -200, tracked_hour: 0, closest_hour: 24 },
+    none,
+    none,
+  ],
+}
+
+// Returns the slot, the hour and both distances of each approach that's inside the limit either
+// way.
+fn Model.at_stake(self) -> List<(Int, Int, Int, Int)> {
+  [0, 1, 2].filter_map(slot => {
+    Approach { miss_m, tracked_hour, closest_hour } = try @approaches[slot]
+    shift = if tracked_hour <= 10 { 108 * max(closest_hour - 10, 0) } else { 0 }
+    (without, burned) = (miss_m.abs(), (miss_m - shift).abs())
+    if closest_hour <= @hour or min(without, burned) >= @limit_m { return none }
+    (slot, closest_hour, without, burned)
+  })
+}
+
+fn take_step(crew: Crew, edit model: Model, step: Step, revision: Size) {
+  match step {
+    :warn(slot, miss, ahead, is_fresh) => {
+      (tracked_hour, closest_hour) = (if is_fresh { model.hour } else { 0 }, model.hour + ahead)
+      warning = Warning {
+        ..passing([0, miss * 100, 0], revision),
+        tracked_at: after(tracked_hour * 1h),
+        closest_at: after(closest_hour * 1h),
+      }
+
+      expect crew.warn("w{slot + 1}", warning).status() is 200 | 201
+      model.approaches[slot] = Approach { miss_m: miss * 100, tracked_hour, closest_hour }
+    }
+    :withdraw(slot) => {
+      warning = Warning { ..passing([0, 0, 0], revision), withdrawn: true }
+      expect crew.warn("w{slot + 1}", warning).status() is 200 | 201
+      model.approaches[slot] = none
+    }
+    :set_limit(limit) => {
+      crew.set_up(Satellite { ..kestrel(), limit_m: limit * 100 })
+      model.limit_m = limit * 100
+    }
+    :wait(hours) => {
+      move_clock(hours * 1h)
+      model.hour += hours
+    }
+    :outage(hours) => {
+      kill()
+      move_clock(hours * 1h)
+      start([])
+      model.hour += hours
+    }
+  }
+}
+
+fn follow(steps: [Step]) {
+  with_usual_case((crew, case) => {
+    expect crew.warn("w1", passing([0, -200, 0], revision: 2)).status() == 200
+    crew.authorize(case, round: 2)
+    expect crew.send(case, "c1").status() == 200
+    wait(20s)
+
+    var model = Model {}, alarms = 0
+    for i, step in steps {
+      earlier = copy model
+      take_step(crew, edit model, step, revision: i + 3)
+      if model.at_stake() != Model { ..earlier, hour: model.hour }.at_stake() {
+        alarms += 1
+        listed =
+          model.at_stake().map(((slot, _, without, burned)) => "w{slot + 1} {without} {burned}")
+        expect concerns(crew, case) == listed.join(", ")
+      }
+
+      for person in [crew.otto, crew.ana, crew.nina, crew.pia, crew.dora] {
+        expect notices(person, "changed_after_sending").size == alarms
+      }
+    }
+  })
+}
+
+test "before its time or after, a sent burn raises an alarm just when what's at stake changes" (
+  steps: Steps,
+) {
+  set_time_limit(5m)
+  first = Step.wait(each(1, 11))
+  follow([first] + steps)
+}
+
+test "every kind of news after a sent burn's time, with approaches that go by" {
+  follow([
+    :outage(11),
+    :warn(1, 20, 9, true),
+    :warn(1, 20, 9, false),
+    :warn(2, 5, 1, true),
+    :wait(1),
+    :set_limit(10),
+    :set_limit(9),
+    :withdraw(0),
+    :outage(20),
+    :warn(0, 30, 2, false),
+  ])
 }

@@ -251,6 +251,18 @@ pub fn Case.update(edit self, situation: Situation) -> List<Event> {
       == (@deputies_called.has(desk) and not @keeps_deputy(old self, desk))
   }
 
+  // Whatever the time, a sent burn shows the latest figures, and raises an alarm just if they're new.
+  claim if @status is :sent {
+    @concerns == review.concerns(situation, @proposal.burn)
+      and raises_alarm(result)
+        == (@concerns != (old @concerns).filter(each => situation.now <= each.closest_at))
+  }
+
+  // So it never really brings an approach inside the limit that its people haven't been shown.
+  claim if @status is :sent and not raises_alarm(result) {
+    shows_all_at_stake(old @concerns, situation, @proposal.burn)
+  }
+
   // A sent burn whose time has come asks for its outcome, once.
   claim if @status is :sent {
     @has_reminded == (old @has_reminded or @proposal.burn.at <= situation.now)
@@ -704,6 +716,10 @@ spec fn announces_escalation(events: [Event], earlier: Plan?, plan: Plan) -> Boo
 
 spec fn escalates_to(events: [Event], urgency: Urgency) -> Bool {
   any event in events { event is :escalated(raised) and raised.urgency == urgency }
+}
+
+spec fn raises_alarm(events: [Event]) -> Bool {
+  any event in events { event is :changed_after_sending(_) }
 }
 
 // A deputy who was called in for one round isn't carried into the next.
