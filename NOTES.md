@@ -27,6 +27,8 @@
 12. A threat that's neither covered nor accepted never reaches a worse stage without people being told.
 13. An acceptance never stands for a miss below its floor.
 14. Accepting a threat never lets a burn pass a review that it would have failed.
+15. Until its outcome is reported, a sent burn never brings an approach inside the limit without an
+    alarm.
 
 ## Other rules
 - Normal review needs every approach that's still ahead to be clear, even one that was inside the
@@ -57,10 +59,14 @@
 - A burn is pending while it's `authorized` or `sent`. Other cases may be reviewed meanwhile, as
   alternatives whose figures leave it out, but the director can't sign them, and no desk can give them
   their third signature. They're checked again when it's reported as fired.
-- A burn that was sent is watched until its time. It can be reported as fired from then on, and is
-  taken to have fired exactly as proposed. It can be reported as not fired at any time, as after a
-  failed upload or an abort, and trying again then takes a new case. If its time comes while the
-  server is down, `outcome_due` comes after the restart.
+- A burn that was sent is watched until its outcome is reported, on the same terms after its time as
+  before. Whatever would reopen a case updates its concerns and gives `changed_after_sending`. That
+  includes a warning that's tracked after the burn's time and shows a threat to be gone. An alarm that an
+  earlier release didn't raise comes at the first start.
+- A burn that was sent can be reported as fired from its time on, and is taken to have fired exactly
+  as proposed. It can be reported as not fired at any time, as after a failed upload or an abort, and
+  trying again then takes a new case. If its time comes while the server is down, `outcome_due` comes
+  after the restart.
 - A go-ahead can be repeated under its idempotency key while its contact has time for the command,
   no alarm has been raised and no outcome reported. A refused repeat changes nothing, so if the
   command never went out, an operator still has to report the burn as not fired.

@@ -251,7 +251,8 @@ pub fn Case.update(edit self, situation: Situation) -> List<Event> {
       == (@deputies_called.has(desk) and not @keeps_deputy(old self, desk))
   }
 
-  // Whatever the time, a sent burn shows the latest figures, and raises an alarm just if they're new.
+  // Whatever the time, a sent burn shows the latest figures, and raises an alarm just if they're
+  // new.
   claim if @status is :sent {
     @concerns == review.concerns(situation, @proposal.burn)
       and raises_alarm(result)
@@ -295,7 +296,6 @@ pub fn Case.update(edit self, situation: Situation) -> List<Event> {
 fn Case.recheck_sent(edit self, situation: Situation) -> List<Event> {
   proved require @status is :sent
 
-  if situation.now > @proposal.burn.at { return [] }
   concerns = review.concerns(situation, @proposal.burn)
   is_same = @has_same_concerns(concerns, situation.now)
   @concerns = concerns
@@ -406,7 +406,7 @@ fn Case.start_over(edit self, status: Status) {
 }
 
 // An approach that has simply gone by isn't news.
-fn Case.has_same_concerns(self, latest: [Prediction], now: Moment) -> Bool {
+pub fn Case.has_same_concerns(self, latest: [Prediction], now: Moment) -> Bool {
   latest == @concerns.filter(each => each.closest_at >= now)
 }
 

@@ -180,7 +180,6 @@ pub fn accept(
   accepted
 }
 
-// It doesn't go by a case's concerns, since those of a sent burn stop being updated at its time.
 fn best_cover(situation: Situation, burns: [OpenBurn], known: KnownWarning) -> OpenBurn? {
   claim is_best(result, situation, burns, known)
   claim if result is some(open) { not review.ends_too_close(situation, open.burn, known) }

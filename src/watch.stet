@@ -93,14 +93,22 @@ pub fn wake_for_case(edit state: State, edit tx: Tx, id: Str) {
 // down.
 pub fn catch_up() {
   for name in database.state().satellites.all().keys() {
-    if not database.state().watches.has(name) {
-      // An earlier release stored it, and nothing would ever wake it. Its threats count as new.
-      wake_now(name)
+    if is_left_behind(database.state(), name, Clock.now()) {
+      // No job would ever do this. If it has no watch yet, its threats count as new.
+      database.change(rules.no_caller(), (state, tx) => {
+        casework.update_satellite(edit state, edit tx, name)
+        update(edit state, edit tx, name)
+      })
     } else if is_due(database.state(), name, Clock.now()) {
       // The jobs will try again, so a full disk needn't keep the server from starting.
       wake_now(name) catch e { Log.line("couldn't catch up with a satellite: {e}") }
     }
   }
+}
+
+// Whether an earlier release, which watched less, left the satellite out of date.
+fn is_left_behind(state: State, name: Str, now: Moment) -> Bool {
+  not state.watches.has(name) or state.owes_alarm(name, now)
 }
 
 fn is_due(state: State, name: Str, now: Moment) -> Bool {
