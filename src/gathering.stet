@@ -59,8 +59,26 @@ fn State.has_pending_burn(self, name: Str) -> Bool {
 
 // Returns the burns that may cover the satellite's threats, with the oldest case's first.
 pub fn State.open_burns(self, name: Str) -> List<OpenBurn> {
+  // Each is a case's own burn and status, and no other burn keeps that case from being authorized.
+  claim every open in result {
+    @is_open_burn(open, name) and not @is_held_up(open.case, name)
+  }
+
+  // No other case that's sent, authorized or in review is left out.
+  claim every id: Text {
+    if @may_cover(id, name) {
+      any open in result { open.case == id }
+    }
+  }
+
   var burns = List<OpenBurn>()
   for row in @cases.all_with_key(it => it.watched, name) {
+    invariant every id: Text {
+      if @may_cover(id, name) {
+        _rest.rows_left().has(id) or any open in burns { open.case == id }
+      }
+    }
+
     case = row.value()
     cover: Cover = match case.status {
       :sent => :sent
@@ -177,6 +195,27 @@ spec fn State.has_fired(self, id: Text, name: Str) -> Bool {
 
 spec fn State.is_pending_for(self, id: Text, name: Str) -> Bool {
   @cases.row(id) is some(case) and case.satellite == name and case.status is :authorized | :sent
+}
+
+spec fn State.may_cover(self, id: Text, name: Str) -> Bool {
+  @cases.row(id) is some(case)
+    and case.satellite == name
+    and case.status is :sent | :authorized | :in_review
+    and not @is_held_up(id, name)
+}
+
+// Whether this case has yet to be authorized, while another has the satellite's one pending burn.
+spec fn State.is_held_up(self, id: Text, name: Str) -> Bool {
+  not @is_pending_for(id, name) and any other: Text { @is_pending_for(other, name) }
+}
+
+spec fn State.is_open_burn(self, open: OpenBurn, name: Str) -> Bool {
+  @cases.row(open.case) is some(case)
+    and case.satellite == name
+    and case.proposal.burn == open.burn
+    and (case.status, open.cover) is (:sent, :sent)
+      | (:authorized, :authorized)
+      | (:in_review, :in_review)
 }
 
 // The default is never used, since this is only asked of cases that are there.

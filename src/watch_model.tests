@@ -81,7 +81,9 @@ fn Model.stage(self, known: Approach) -> Int {
 
 // Returns the cover and the case.
 fn Model.cover(self, slot: Int, known: Approach) -> (Text, Text) {
+  is_pending = @burns.any(burn => burn.status is "sent" | "authorized")
   for status in ["sent", "authorized", "in_review"] {
+    if status == "in_review" and is_pending { continue }
     for burn in @burns {
       if burn.status == status and @miss_m(known, burn.along) >= @limit_m {
         return (status, burn.id)
@@ -289,5 +291,21 @@ test "threats whose cases are dropped or expire, and that go by in an outage" {
     :outage(4),
     :outage(4),
     :wait(4),
+  ])
+}
+
+test "a threat that only a second case covers, while the first is authorized, sent and dropped" {
+  follow([
+    :warn(1, 9, 20),
+    :propose(4),
+    :advance(0),
+    :advance(1),
+    :warn(0, -3, none),
+    :advance(0),
+    :advance(0),
+    :wait(4),
+    :accept(1, 0, false),
+    :drop(0),
+    :advance(1),
   ])
 }
