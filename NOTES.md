@@ -1,12 +1,7 @@
 # Notes
 
 ## Open questions for the owner
-1. **While one burn is pending, should a third signature on another case be refused?** It is, with 409
-   `burn_pending`, whichever desk gives it. It would authorize a second burn, which rule 3 forbids. That
-   desk signs again once the first burn is out of the way, and the other two signatures stay.
-2. **And should the director be able to sign such a case first or second?** They can't. The director
-   could never sign while another burn was pending, and that doesn't depend on the order. Rule 3 would
-   still hold if they could.
+None.
 
 ## Rules that must always hold
 1. A burn that solves one close approach and brings another inside the limit never passes normal
@@ -29,6 +24,7 @@
 14. Accepting a threat never lets a burn pass a review that it would have failed.
 15. Until its outcome is reported, a sent burn never brings an approach inside the limit without an
     alarm.
+16. A case that another burn keeps from being authorized never counts as cover.
 
 ## Other rules
 - Normal review needs every approach that's still ahead to be clear, even one that was inside the
@@ -57,8 +53,13 @@
   returns, an analyst proposes the burn again.
 - The command may go through any contact that has time for it, and not just the last.
 - A burn is pending while it's `authorized` or `sent`. Other cases may be reviewed meanwhile, as
-  alternatives whose figures leave it out, but the director can't sign them, and no desk can give them
-  their third signature. They're checked again when it's reported as fired.
+  alternatives whose figures leave it out. They're checked again when it's reported as fired.
+- While another burn is pending, a third signature gets `burn_pending` whichever desk gives it, and so
+  does the director's, even first or second. That desk signs again once the burn is out of the way, and
+  the other signatures stay.
+- While a burn is pending, the satellite's cases in review cover nothing, and keep their signatures,
+  deadlines and notices. They cover again as soon as none is pending. A stored threat that loses its
+  cover this way is announced at the first start.
 - A burn that was sent is watched until its outcome is reported, on the same terms after its time as
   before. Whatever would reopen a case updates its concerns and gives `changed_after_sending`. That
   includes a warning that's tracked after the burn's time and shows a threat to be gone. An alarm that an

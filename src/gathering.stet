@@ -71,6 +71,7 @@ pub fn State.open_burns(self, name: Str) -> List<OpenBurn> {
     }
   }
 
+  has_pending_burn = @has_pending_burn(name)
   var burns = List<OpenBurn>()
   for row in @cases.all_with_key(it => it.watched, name) {
     invariant every id: Text {
@@ -83,7 +84,7 @@ pub fn State.open_burns(self, name: Str) -> List<OpenBurn> {
     cover: Cover = match case.status {
       :sent => :sent
       :authorized => :authorized
-      :in_review => :in_review
+      :in_review if not has_pending_burn => :in_review
       else => continue
     }
 

@@ -13,7 +13,7 @@ pub type Cover = sent | authorized | in_review | accepted | uncovered
 pub Cover is Json { uncovered as "none" }
 pub Cover is http.Query { uncovered as "none" }
 
-// The burn of a case that's sent, authorized or in review.
+// The burn of a case that's sent or authorized, or that's in review while no other is pending.
 pub data OpenBurn { case: Text, cover: Cover, burn: Burn }
 
 // "No burn is needed unless the miss falls below this floor."

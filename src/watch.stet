@@ -106,9 +106,10 @@ pub fn catch_up() {
   }
 }
 
-// Whether an earlier release, which watched less, left the satellite out of date.
+// Whether an earlier release, which had other rules, left the satellite out of date.
 fn is_left_behind(state: State, name: Str, now: Moment) -> Bool {
-  not state.watches.has(name) or state.owes_alarm(name, now)
+  last = state.watches.get(name) else return true
+  last.burns != state.open_burns(name) or state.owes_alarm(name, now)
 }
 
 fn is_due(state: State, name: Str, now: Moment) -> Bool {
