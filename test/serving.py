@@ -85,13 +85,13 @@ def authorize(case, accepts=(), round=1):
 
 
 def fire(delta_v, accepts, contact):
-    """Takes an emergency burn that's 3 s ahead from its proposal to its report."""
-    at = int(time.time() * 1000 + 3000) / 1000
+    """Proposes and sends an emergency burn that's 3 s ahead, and reports it as soon as it has fired."""
+    at = int(time.time() * 1000 + 3000) / 1000 + 1e-6  # just into a millisecond
     proposal = {"burn": {"at": stamp(at), "delta_v_mm_s": delta_v}, "emergency": "no time"}
     case = "/cases/" + call("ana", "POST", f"{SATELLITE}/cases", proposal, 201)["id"]
     authorize(case, accepts)
     call("otto", "POST", f"{case}/send", {"contact": contact})
-    time.sleep(max(at + 0.01 - time.time(), 0))
+    time.sleep(max(at + 1e-6 - time.time(), 0))
     call("otto", "POST", f"{case}/outcome", {"fired": True})
 
 
