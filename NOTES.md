@@ -105,7 +105,11 @@ None.
 - An admin chooses each person's first password, and so could act as them until they change it.
   Admins come only from the server's settings, and can be disabled only by a later admin.
 - A warning is refused if its revision isn't newer than the stored one, unless it's an exact repeat.
-  Its `tracked_at` can't be in the future, or more than 366 days before `closest_at`.
+  Its `tracked_at` can't be in the future by the server's clock, or more than 366 days before
+  `closest_at`.
+- A time is kept to the microsecond, and further decimals are cut off. A `tracked_at`, or the time of a
+  burn that's reported as fired, has come as soon as it has passed. Contacts, deadlines and approaches go
+  by the clock's whole milliseconds, so a go-ahead can be refused in the first millisecond of a contact.
 - Warnings and contacts are forgotten a week after their time. Cases, history and notices are kept
   for good.
 - A satellite has at most 5,000 warnings, 5,000 contacts and 20 open cases. A case is open while

@@ -129,12 +129,8 @@ data Outcome is Json { fired: Bool }
 fn record_outcome(caller: SignedIn<Text>, request: Request, id: Str, outcome: Outcome) -> Response {
   database.write(request, caller, (state, tx) => {
     _ = access.permit(state, tx, :operate)
-    act(
-      edit state,
-      edit tx,
-      id,
-      (case, situation) => case.record_outcome(situation.now, outcome.fired),
-    )
+    now = casework.present(tx)
+    act(edit state, edit tx, id, (case, _) => case.record_outcome(now, outcome.fired))
   })
 }
 

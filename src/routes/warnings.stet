@@ -50,7 +50,7 @@ fn report(
   database.write(request, caller, (state, tx) => {
     _ = access.permit(state, tx, :operate)
     _ = error.found(state.satellites.get(name))
-    if warning.tracked_at > tx.now {
+    if warning.tracked_at > casework.present(tx) {
       fail error.bad_request("tracked_at is in the future.", code: "tracked_in_future")
     }
 
