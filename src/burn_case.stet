@@ -103,6 +103,13 @@ pub type Case {
     @deputies_called == old @deputies_called or @deputies_called.is_empty()
   }
 
+  // Nothing sends one away until a new round starts.
+  claim every method {
+    if @round == old @round {
+      every desk in old @deputies_called { @deputies_called.has(desk) }
+    }
+  }
+
   // The one reminder isn't used up before the burn is sent.
   claim if @has_reminded { @status is :sent | :fired | :not_fired }
 
@@ -238,11 +245,6 @@ pub fn Case.update(edit self, situation: Situation) -> List<Event> {
 
   claim every desk in @deputies_called {
     @keeps_deputy(old self, desk) or @is_late(desk, situation.now)
-  }
-
-  // They stay for the rest of the round.
-  claim if @status is :in_review | :authorized and @round == old @round {
-    every desk in old @deputies_called { @deputies_called.has(desk) }
   }
 
   // Each call is announced, when it's made.
