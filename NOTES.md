@@ -25,6 +25,7 @@ None.
 15. Until its outcome is reported, a sent burn never brings an approach inside the limit without an
     alarm.
 16. A case that another burn keeps from being authorized never counts as cover.
+17. A deputy who was called in stays so for the whole round.
 
 ## Other rules
 - Normal review needs every approach that's still ahead to be clear, even one that was inside the
@@ -71,8 +72,11 @@ None.
 - A go-ahead can be repeated under its idempotency key while its contact has time for the command,
   no alarm has been raised and no outcome reported. A refused repeat changes nothing, so if the
   command never went out, an operator still has to report the burn as not fired.
-- A primary can still sign after their deadline. A deputy who was called in stays so for the round. If
-  their seat is given to someone else while the case waits for that desk, that person is called in.
+- A primary can still sign after their deadline. If a called-in deputy's seat is given to someone else
+  while the case waits for that desk, that person is called in.
+- While a case is `blocked` or `canceled`, its called-in deputies get its notices, and can reject it
+  whenever their primary can. No other deputy is called in then. A new round starts with only the
+  deputies of desks that are late. Those whom an earlier release sent away aren't brought back.
 - A desk's new primary gets `seated` for each case that's in review without that desk's signature,
   once the rest of the new settings have been applied to it. It changes no signature or deadline.
 - If a deputy is disabled when they're called in, that one notice also goes to every admin. Admins

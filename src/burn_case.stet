@@ -403,8 +403,10 @@ fn Case.start_over(edit self, status: Status) {
 
   @status = status
   @signatures = []
-  @deputies_called = []
-  if status is :in_review { @round += 1 }
+  if status is :in_review {
+    @round += 1
+    @deputies_called = []
+  }
 }
 
 // An approach that has simply gone by isn't news.
