@@ -19,7 +19,8 @@ have that admin disable the old one. `ADMIN_PASSWORD` doesn't reset the password
 Back up `DATA` before replacing a release in which the desks signed in a fixed order, since that
 release can't read it afterward. Stored cases keep their signatures. If that release had no
 `GET /threats`, then at the first start, open cases are brought up to date, and stored threats count as
-new for the `uncovered` notice.
+new for the `uncovered` notice. After any earlier release, the first start also rechecks sent burns and
+the cover of stored threats, and gives the notices that are owed.
 
 This takes a burn from its warning to its go-ahead. It needs curl, jq and GNU date.
 
@@ -83,8 +84,9 @@ as another ends doesn't overlap it. The case is `routine` at three or more, `urg
 `last_contact` at one.
 
 **Signatures.** The desks sign in any order, and the third signature authorizes the burn. A desk that
-hasn't signed by its deadline has its deputy called in, whichever others have signed. While another of
-the satellite's burns is pending, a third signature gets 409 `burn_pending`, and so does the director's.
+hasn't signed by its deadline has its deputy called in, whichever others have signed. The deputy stays
+until a new round starts, even while the case is blocked or canceled. While another of the satellite's
+burns is pending, a third signature gets 409 `burn_pending`, and so does the director's.
 
 | Status | Meaning |
 |-|-|
@@ -92,16 +94,16 @@ the satellite's burns is pending, a third signature gets 409 `burn_pending`, and
 | `authorized` | All three desks have signed. A warning can still reopen, block or cancel it |
 | `blocked` | The latest warnings don't let it pass its review. It's reopened if they do again |
 | `canceled` | The threat has gone. If one returns in time, it's reopened if the burn passes, and blocked if not |
-| `sent` | An operator has the go-ahead. A warning can now only raise an alarm. If the burn's time comes with no report, there's one `outcome_due` event |
+| `sent` | An operator has the go-ahead. A warning can now only raise an alarm, `changed_after_sending`, which it does until the outcome is reported. If the burn's time comes with no report, there's one `outcome_due` event |
 | `fired`, `not_fired`, `rejected`, `withdrawn`, `expired` | It's over |
 
 ## Watching a threat
 `GET /threats` lists each threat's `satellite`, `warning`, `revision`, `object`, `closest_at` and
 `distance_m`, and:
 - `cover` and `case`. A case covers a threat if it's `sent`, `authorized` or `in_review` and, by the
-  latest warnings, its burn takes that threat outside the limit. `cover` is the first of those statuses
-  that a covering case has, and `case` is the oldest such case. Otherwise `case` is null, and `cover` is
-  `accepted` or `none`.
+  latest warnings, its burn takes that threat outside the limit. But while the satellite has a burn
+  that's `sent` or `authorized`, its cases in review cover nothing. `cover` is the status of a covering
+  case, and `case` is the oldest such case. Otherwise `case` is null, and `cover` is `accepted` or `none`.
 - `plan`, the last chance: the plan that a case would have for a burn `lead_s` before `closest_at`, or
   null. `lead_s` is an optional timing of the satellite, which is 3,600 by default.
 - `stage`. From best to worst, that's the plan's urgency, then `late` once its navigation deadline has
@@ -133,8 +135,9 @@ verdict, case or signature, and a director's `accepts` in emergency review isn't
 ## Routes
 Send the token from `POST /login` as a bearer token. Everyone who is signed in can read the whole
 fleet. Lists return `items` and `next`, and take `limit` and `from`. Errors have an `error` code and
-a `message`. A write can be repeated safely with the same `idempotency-key` header. A repeat gets
-the first reply, except that a go-ahead that no longer holds gets 409 `go_ahead_lapsed`.
+a `message`. A write can be repeated safely with the same `idempotency-key` header, for a day. A
+repeat gets the first reply, except that a hire gets 409 `already_done`, and a go-ahead that no longer
+holds gets 409 `go_ahead_lapsed`.
 
 | Route | Who | Body, or notes |
 |-|-|-|
@@ -203,6 +206,9 @@ rechecks happen when they should, and that people hear of the result, isn't prov
   have changed, and keeps them if not. An approach that has simply gone by isn't a change.
 - (2, 7) The go-ahead is given only for an authorized burn, in a contact that has time for it, and always
   marks the burn as sent.
+- (15) A recheck of a sent case, before its burn's time or after, updates its concerns and raises an alarm
+  exactly when they've changed. If it raises none, the case already showed every approach ahead that's
+  really inside the limit, with the burn or without it.
 - (7) A sent burn can be reported as not fired at any time, and as fired from its time on. A case is
   rejected or withdrawn only while it has a `plan`. Each of those gives the status that was asked for.
 
@@ -222,9 +228,8 @@ rechecks happen when they should, and that people hear of the result, isn't prov
 - (6) A desk is late if the case is in review, and past that desk's deadline without its signature,
   whichever others have signed. Opening or rechecking a case calls in the deputy of each late desk, and
   no other, with an event that names them.
-- (6) A deputy who was called in should stay so for the round. That's proved only while the case is in
-  review or authorized, and blocking or canceling it does send them away ([REVIEWS.md](REVIEWS.md)). No
-  deputy is carried into the next round.
+- (17) No step of a case takes a desk out of `deputies_called` until a new round starts, whatever its
+  status. No deputy is carried into the next round.
 - A `seated` event names a desk's new primary exactly when the case is in review without that desk's
   signature.
 - Until it's sent, an open case asks for a recheck within 1 ms of when it next loses a contact, a concern
@@ -238,6 +243,8 @@ rechecks happen when they should, and that people hear of the result, isn't prov
   before.
 - A recheck counts a warning as a threat if it's ahead and really inside the limit. Its cover is the best
   of the cases that it's checked against, and never one whose burn leaves it really inside the limit.
+- (16) The cases that are gathered for that check are exactly the satellite's sent or authorized case, or
+  if it has none, its cases in review.
 - (12) A threat's stage follows from its last chance, as above. No stage changes, and no threat goes by,
   before the time that's worked out for the next recheck.
 - (12) A threat that's still ahead is picked for an `uncovered` notice exactly when its cover is `none` and
@@ -260,12 +267,12 @@ rechecks happen when they should, and that people hear of the result, isn't prov
 
 **Only tested,** apart from those checks:
 - That a case is rechecked when news comes, and at the time that it asks for. So it's only tested
-  that escalations, calls to deputies and reminders happen on time, and that a returning threat
-  reaches a canceled case. A signature or a go-ahead doesn't rely on that, since each rechecks its
-  case first.
+  that escalations, calls to deputies and reminders happen on time, that a returning threat reaches a
+  canceled case, and that news reaches a sent one. A signature or a go-ahead doesn't rely on that, since
+  each rechecks its case first.
 - That events are saved in the history and reach the right inboxes. That includes telling a new
   primary, someone who replaces a deputy who was called in, and the admins of a call to a disabled
-  deputy. src/timeline.tests and src/seating.tests compare the inboxes with plain models.
+  deputy. src/timeline.tests, src/seating.tests and src/alarm.tests compare the inboxes with plain models.
 - That a change gives just one notice of its threats, with the right count and list. src/threats.tests
   compares those with a plain model.
 - That threats are rechecked on time, after a restart and at each change that can move them, and against
@@ -275,9 +282,26 @@ rechecks happen when they should, and that people hear of the result, isn't prov
   refusal an acceptance gets.
 - That a go-ahead is repeated, under its idempotency key, only while it holds. The proofs above are
   about the first time that it's given.
-- That routes store the warnings, contacts and outcomes that they're sent, and accept a valid request.
+- That routes store the warnings, contacts and outcomes that they're sent, and accept a valid request,
+  such as one with a time that has only just passed.
+- What the first start does with an earlier release's data.
 - Which refusal a burn or a signature gets, that an emergency burn can be signed in any order, that
-  only the director lists `accepts`, and the alarm after sending.
+  only the director lists `accepts`, and that a deputy can reject a blocked or canceled case.
 - Signing in, the other roles, races, and recovery from crashes.
 
-test/full_size.py runs the built server at its quotas, where the slowest request takes about 0.4 s.
+## The largest load that was measured
+slow/every_request.py times the built server with a satellite at every quota: 5,000 warnings, 5,000
+contacts and 20 open cases. Every warning is an accepted threat, and a concern of every case. On four
+cores, the slowest request took:
+
+| Burns fired since the warnings' `tracked_at` | Slowest request |
+|-|-|
+| 50 | 0.4 s |
+| 200 | 0.7 s |
+
+Fired burns have no quota, and nothing beyond 200 was tried. A write that takes over a second of CPU time
+gets 422 `over_cpu`. A burn stops adding to that time once all of the satellite's stored warnings were
+tracked after it.
+
+The scripts in slow/ take minutes, so run them by hand, from an empty folder, with the built program's
+path in `PROGRAM` and a free `PORT`. `stet test --scripts` runs the lighter ones in test/.
