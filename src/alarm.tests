@@ -134,15 +134,18 @@ type Model {
   ],
 }
 
-// Returns the slot, the hour and both distances of each approach that's inside the limit either
-// way.
-fn Model.at_stake(self) -> List<(Int, Int, Int, Int)> {
+// Each pair is without the burn, and with it.
+data Stake { slot: Int, hour: Int, distances: (Int, Int), is_inside: (Bool, Bool) }
+
+// Returns each approach ahead that's inside the limit either way.
+fn Model.at_stake(self) -> List<Stake> {
   [0, 1, 2].filter_map(slot => {
     Approach { miss_m, tracked_hour, closest_hour } = try @approaches[slot]
     shift = if tracked_hour <= 10 { 108 * max(closest_hour - 10, 0) } else { 0 }
     (without, burned) = (miss_m.abs(), (miss_m - shift).abs())
     if closest_hour <= @hour or min(without, burned) >= @limit_m { return none }
-    (slot, closest_hour, without, burned)
+    is_inside = (without < @limit_m, burned < @limit_m)
+    Stake { slot, hour: closest_hour, distances: (without, burned), is_inside }
   })
 }
 
@@ -195,7 +198,7 @@ fn follow(steps: [Step]) {
       if model.at_stake() != Model { ..earlier, hour: model.hour }.at_stake() {
         alarms += 1
         listed =
-          model.at_stake().map(((slot, _, without, burned)) => "w{slot + 1} {without} {burned}")
+          model.at_stake().map(each => "w{each.slot + 1} {each.distances.0} {each.distances.1}")
         expect concerns(crew, case) == listed.join(", ")
       }
 
@@ -227,4 +230,8 @@ test "every kind of news after a sent burn's time, with approaches that go by" {
     :outage(20),
     :warn(0, 30, 2, false),
   ])
+}
+
+test "a limit that changes only whether a sent burn solves its threat raises an alarm" {
+  follow([:wait(11), :warn(0, 0, 1, false), :set_limit(1)])
 }
