@@ -3,7 +3,7 @@
 An HTTP service that checks a proposed avoidance burn against every known close approach, and
 escalates its approval as the remaining ground contacts run out. It watches each threat until someone
 deals with it, and keeps its data on disk.
-[NOTES.md](NOTES.md) has the open questions and the smaller rules.
+[NOTES.md](NOTES.md) has the rules that must always hold, and the smaller ones.
 
 ## Running it
 Build it with `stet build`, and start it with a name and a password for the first admin:
@@ -57,9 +57,9 @@ as otto POST /cases/$id/send '{"contact":"c1"}' | jq .status    # "sent"
 
 ## How it decides
 **Miss distances.** Vectors are radial, along-track and cross-track. A burn moves a warning's miss
-vector by `drift × delta-v × time from the burn to the approach`. The matrix has a row for each axis
-of the miss. Burns that have fired since the warning's `tracked_at` are added in too. An approach is
-inside the limit if it's closer than `limit_m`.
+vector by `drift × delta-v × time from the burn to the approach`. The `drift` comes with each
+warning, as a 3 by 3 matrix with a row for each axis of the miss. Burns that have fired since the
+warning's `tracked_at` are added in too. An approach is inside the limit if it's closer than `limit_m`.
 
 **Threats.** A threat is a warning that's still ahead, isn't withdrawn, and is inside the limit with
 the burns that have fired. When a warning, a raised limit or a burn that's reported as fired makes new
@@ -85,8 +85,9 @@ as another ends doesn't overlap it. The case is `routine` at three or more, `urg
 
 **Signatures.** The desks sign in any order, and the third signature authorizes the burn. A desk that
 hasn't signed by its deadline has its deputy called in, whichever others have signed. The deputy stays
-until a new round starts, even while the case is blocked or canceled. While another of the satellite's
-burns is pending, a third signature gets 409 `burn_pending`, and so does the director's.
+until a new round starts, even while the case is blocked or canceled. A burn is *pending* while it's
+`authorized` or `sent`. While another of the satellite's burns is pending, a third signature gets 409
+`burn_pending`, and so does the director's, even if it's the first or second.
 
 | Status | Meaning |
 |-|-|
@@ -125,7 +126,9 @@ more than 60 s from what was accepted, or when the warning stops being a threat.
 notice to every operator and analyst, the director's primary and whoever accepted. It changes no
 verdict, case or signature, and a director's `accepts` in emergency review isn't one.
 
-## Two limits
+## Limits to know before you rely on it
+- **People are told only through their inboxes.** Something outside has to poll an inbox to wake a person.
+- **A satellite has at most 5,000 warnings, 5,000 contacts and 20 open cases.**
 - **An admin is trusted.** One can authorize a burn alone, by hiring three approvers, seating them and
   signing as each. An admin can also lower a limit, and no history records either.
 - **One operator's report of an outcome is enough, and is final.** `not_fired` frees the satellite for
@@ -164,7 +167,7 @@ holds gets 409 `go_ahead_lapsed`.
 
 ## What's proved, and what isn't
 The numbers are those of the rules in [NOTES.md](NOTES.md). The proofs don't rule out a crash, and they
-take the library's store on trust. A person means an account, so see [Two limits](#two-limits).
+take the library's store on trust. A person means an account, so see [the limits](#limits-to-know-before-you-rely-on-it).
 "Really inside the limit" goes by the exact drift model, with no rounding.
 
 **Proved for every route and job,** of the stored data:
