@@ -127,13 +127,25 @@ notice to every operator and analyst, the director's primary and whoever accepte
 verdict, case or signature, and a director's `accepts` in emergency review isn't one.
 
 ## Limits to know before you rely on it
-- **People are told only through their inboxes.** Something outside has to poll an inbox to wake a person.
-- **A satellite has at most 5,000 warnings, 5,000 contacts and 20 open cases.**
-- **An admin is trusted.** One can authorize a burn alone, by hiring three approvers, seating them and
-  signing as each. An admin can also lower a limit, and no history records either.
+- **People are told only through their inboxes,** so something outside has to poll an inbox to wake a
+  person. Its token lasts about 30 days, and then it has to sign in again. Notices have no id, so it has
+  to tell new ones by their time and content.
+- **Nobody is reminded to send an authorized burn.** Its threat counts as covered until the case expires.
+- **An acceptance can't be taken back.** It can only be replaced by another, or lapse.
 - **One operator's report of an outcome is enough, and is final.** `not_fired` frees the satellite for
   another burn at once, even before the first burn's time. If it was wrong, two commands may be on
   board, and the burn that fired can't be recorded.
+- **An admin is trusted.** One can authorize a burn alone, by hiring three approvers, seating them and
+  signing as each. An admin can also lower a limit, and no history records either.
+- **A satellite has at most 5,000 warnings, 5,000 contacts and 20 open cases.** Withdrawn and past
+  warnings count toward the 5,000 until they're forgotten, a week after their `closest_at`.
+- **With a full disk, `/healthz` gives 200 while nobody is told anything.** Writes get 507, and notices
+  wait until there's room, so watch the disk's free space separately.
+- **After a restore or a cut data file, a sent burn may show as `authorized`.** Check each authorized
+  case against what the ground stations sent.
+- **If the clock jumps past a threat and back, the threat is unlisted** until its warning is put again.
+- **A restart with the same `ADMIN_NAME` logs a false warning** that no working admin has that name. The
+  admin still works, so don't add another because of it.
 
 ## Routes
 Send the token from `POST /login` as a bearer token. Everyone who is signed in can read the whole
