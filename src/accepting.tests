@@ -6,7 +6,8 @@ import ./drift { Warning }
 import ./samples { after, kestrel, nudge, passing }
 import ./satellite { Satellite }
 import ./scenes {
-  accept, events_in, fields_in, notices, refused, sign, uncovered, with_crew, with_usual_start,
+  accept, events_in, fields_in, notices, refused, sign, uncovered, with_crew,
+  with_readme_threat_and_c3,
 }
 
 with scenarios
@@ -16,7 +17,7 @@ fn moved(along_m: drift.Meters, revision: Size, by: Duration) -> Warning {
 }
 
 test "the director accepts a threat, until its miss falls below the floor" {
-  with_usual_start(crew => {
+  with_readme_threat_and_c3(crew => {
     for person in [crew.nina, crew.dan, crew.otto] {
       expect accept(person, "w1", 150).status() == 403
     }
@@ -48,7 +49,7 @@ test "the director accepts a threat, until its miss falls below the floor" {
 }
 
 test "the refusals come in order" {
-  with_usual_start(crew => {
+  with_readme_threat_and_c3(crew => {
     _ = crew.warn("clear", passing([0, 1000, 0]))
     for id in ["unknown", "clear", "w1"] {
       for person in [crew.nina, crew.dan] {
@@ -70,7 +71,7 @@ test "the refusals come in order" {
 }
 
 test "an acceptance changes no review, and lapses when a sent burn would break its floor" {
-  with_usual_start(crew => {
+  with_readme_threat_and_c3(crew => {
     _ = crew.warn("w2", passing([0, 900, 0]))
     expect accept(crew.dora, "w2", 800).status() == 200
     expect refused(crew.propose(Proposal { burn: nudge() })) == "409 leaves_risk"
@@ -126,7 +127,7 @@ test "the deputy accepts a threat with no contact, until it stops being a threat
 
 test "an acceptance outlasts its contacts and a restart, but not a move of over a minute" {
   slip = each(61s, -60s - 1ms)
-  with_usual_start(crew => {
+  with_readme_threat_and_c3(crew => {
     expect accept(crew.dora, "w1", 150).status() == 200
     for id in ["c1", "c2", "c3"] { _ = crew.otto.delete("/satellites/kestrel/contacts/{id}") }
     kill()
@@ -142,7 +143,7 @@ test "an acceptance outlasts its contacts and a restart, but not a move of over 
 
 test "small moves add up, until a new acceptance replaces the old" {
   is_renewed = each(false, true)
-  with_usual_start(crew => {
+  with_readme_threat_and_c3(crew => {
     _ = accept(crew.dora, "w1", 150)
     _ = crew.warn("w1", moved(200, 2, 40s))
     if is_renewed { _ = accept(crew.dora, "w1", 100, revision: 2) }
@@ -153,7 +154,7 @@ test "small moves add up, until a new acceptance replaces the old" {
 }
 
 test "an acceptance that races a closer miss never stands for it" {
-  with_usual_start(crew => {
+  with_readme_threat_and_c3(crew => {
     (accepted, _) = simulate(
       only: [],
       () => tasks.all(() => accept(crew.dora, "w1", 150), () => crew.warn("w1", moved(149, 2, 0s))),
@@ -166,7 +167,7 @@ test "an acceptance that races a closer miss never stands for it" {
 }
 
 test "an acceptance that races a go-ahead never stands for the burn's miss" {
-  with_usual_start(crew => {
+  with_readme_threat_and_c3(crew => {
     _ = crew.warn("w2", passing([0, 900, 0]))
     case = "/cases/{crew.propose(Proposal { burn: nudge(), emergency: "w1" }).text_at("id")}"
     crew.sign_up_to_director(case)

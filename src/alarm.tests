@@ -4,9 +4,9 @@ import server/saved_state
 import server/scenarios { kill, move_clock, start, wait }
 import ./drift { Burn, Meters, Warning }
 import ./main
-import ./samples { after, kestrel, nudge, pass, passing }
+import ./samples { after, kestrel, nudge, passing, quick_kestrel }
 import ./satellite { Satellite }
-import ./scenes { Crew, fields_in, notices, with_crew, with_usual_case }
+import ./scenes { Crew, fields_in, notices, with_crew, with_readme_case }
 import ./state { database }
 
 with scenarios
@@ -20,13 +20,8 @@ fn day_after(miss_m: [Meters; 3], revision: Size = 1) -> Warning {
 
 // Sends the burn, waits until its outcome is due, and returns its case.
 fn send_and_wait(crew: Crew) -> Text {
-  var settings = Satellite { ..kestrel(), send_s: 1, arm_s: 0 }
-  settings.navigation.reserve_s = 1
-  settings.payload.reserve_s = 1
-  settings.director.reserve_s = 1
-  crew.set_up(settings)
-  for i, from in [0h, 8h] { expect crew.book("c{i + 1}", pass(from)).status() == 201 }
-  expect crew.warn("w1", day_after([40, -200, 0])).status() == 201
+  crew.set_up(quick_kestrel())
+  crew.add_readme_threat(day_after([40, -200, 0]))
 
   case = crew.open_case(burn())
   crew.authorize(case)
@@ -185,7 +180,7 @@ fn take_step(crew: Crew, edit model: Model, step: Step, revision: Size) {
 }
 
 fn follow(steps: [Step]) {
-  with_usual_case((crew, case) => {
+  with_readme_case((crew, case) => {
     expect crew.warn("w1", passing([0, -200, 0], revision: 2)).status() == 200
     crew.authorize(case, round: 2)
     expect crew.send(case, "c1").status() == 200

@@ -3,10 +3,9 @@ import tasks
 import server/scenarios { kill, start, wait }
 import ./burn_case { Proposal }
 import ./drift { Warning }
-import ./samples { after, kestrel, nudge, passing }
-import ./satellite { Satellite, Seat }
+import ./samples { after, kestrel, nudge, passing, quick_kestrel }
 import ./scenes {
-  Crew, events_in, fields_in, hire, notices, refused, sign, with_crew, with_usual_case,
+  Crew, events_in, fields_in, hire, notices, refused, sign, with_crew, with_readme_case,
 }
 import ./situation { Contact }
 
@@ -21,7 +20,7 @@ fn signed(crew: Crew, case: Str, field: Str = "by") -> Text {
 
 test "the third signature authorizes the burn, in each of the six orders" {
   order = each(orders)
-  with_usual_case((crew, case) => {
+  with_readme_case((crew, case) => {
     statuses = order.map(desk => sign(crew.primary(desk), case).text_at("status"))
     expect statuses == ["in_review", "in_review", "authorized"]
     expect signed(crew, case, "desk")
@@ -36,7 +35,7 @@ test "the third signature authorizes the burn, in each of the six orders" {
 }
 
 test "the director's signature doesn't authorize a burn that another desk has yet to sign" {
-  with_usual_case((crew, case) => {
+  with_readme_case((crew, case) => {
     expect sign(crew.dora, case).status() == 200
     expect refused(sign(crew.dora, case)) == "409 already_signed"
     expect refused(sign(crew.dan, case)) == "403 not_called_in"
@@ -46,7 +45,7 @@ test "the director's signature doesn't authorize a burn that another desk has ye
 }
 
 test "a new round clears every signature, and can be signed in another order" {
-  with_usual_case((crew, case) => {
+  with_readme_case((crew, case) => {
     for person in [crew.dora, crew.pia] { expect sign(person, case).status() == 200 }
     expect crew.warn("w1", passing([40, -201, 0], revision: 2)).status() == 200
     expect crew.ana.get(case).int_at("round") == 2 and signed(crew, case) == ""
@@ -61,15 +60,7 @@ test "a new round clears every signature, and can be signed in another order" {
 
 test "a deputy is called in just if their own desk hasn't signed" {
   with_crew(crew => {
-    usual = kestrel()
-    crew.set_up(Satellite {
-      ..usual,
-      send_s: 1,
-      arm_s: 0,
-      navigation: Seat { ..usual.navigation, reserve_s: 3 },
-      payload: Seat { ..usual.payload, reserve_s: 3 },
-      director: Seat { ..usual.director, reserve_s: 3 },
-    })
+    crew.set_up(quick_kestrel([3, 3, 3]))
 
     began = Clock.now()
     _ = crew.book("c1", Contact { station: "Troll", starts_at: began, ends_at: began + 13s })
@@ -94,7 +85,7 @@ test "a deputy is called in just if their own desk hasn't signed" {
 }
 
 test "in emergency review, the director alone lists the risks, even when they sign first" {
-  with_usual_case((crew, _) => {
+  with_readme_case((crew, _) => {
     _ = crew.warn("w2", passing([0, 900, 0]))
     proposed = crew.propose(Proposal { burn: nudge(), emergency: "w1 is large" })
     expect proposed.int_at("concerns.1.after_m") == 612
@@ -110,7 +101,7 @@ test "in emergency review, the director alone lists the risks, even when they si
 }
 
 test "a new primary is announced just if their own desk hasn't signed" {
-  with_usual_case((crew, case) => {
+  with_readme_case((crew, case) => {
     expect sign(crew.dora, case).status() == 200
     (nora, dirk) = (hire(crew.ada, "nora", "approver"), hire(crew.ada, "dirk", "approver"))
     earlier = crew.history(case)
@@ -132,7 +123,7 @@ test "a new primary is announced just if their own desk hasn't signed" {
 
 test "no desk's signature authorizes a second burn" {
   order = each(orders)
-  with_usual_case((crew, first) => {
+  with_readme_case((crew, first) => {
     second = crew.open_case(nudge(12))
     for desk in order[..2] { expect sign(crew.primary(desk), second).status() == 200 }
     crew.authorize(first)
@@ -146,7 +137,7 @@ test "no desk's signature authorizes a second burn" {
 }
 
 test "while a burn is pending, the other two desks can sign another, and the director can't" {
-  with_usual_case((crew, first) => {
+  with_readme_case((crew, first) => {
     crew.authorize(first)
     second = crew.open_case(nudge(12))
     for person in [crew.pia, crew.nina] {
@@ -157,7 +148,7 @@ test "while a burn is pending, the other two desks can sign another, and the dir
 }
 
 test "three desks that sign at the same time authorize the burn once" {
-  with_usual_case((crew, case) => {
+  with_readme_case((crew, case) => {
     statuses = simulate(
       only: [],
       () => tasks.map_index(3, desk => sign(crew.primary(desk), case).text_at("status")),
@@ -168,7 +159,7 @@ test "three desks that sign at the same time authorize the burn once" {
 }
 
 test "of two desks that finish two cases at the same time, one authorizes its burn" {
-  with_usual_case((crew, first) => {
+  with_readme_case((crew, first) => {
     cases: List<Text> = [first, crew.open_case(nudge(12))]
     for desk, case in cases {
       for other in [2, 1 - desk] { expect sign(crew.primary(other), case).status() == 200 }
@@ -184,7 +175,7 @@ test "of two desks that finish two cases at the same time, one authorizes its bu
 
 test "a director who signed first has to name a new risk, but not sign again for one that went by" {
   is_new = each(false, true)
-  with_usual_case((crew, _) => {
+  with_readme_case((crew, _) => {
     _ = crew.warn("soon", Warning { ..passing([0, 900, 0]), closest_at: after(1h) })
     case = "/cases/{crew.propose(Proposal { burn: nudge(), emergency: "w1" }).text_at("id")}"
     expect crew.dora.post("{case}/approve", `{"round":1,"accepts":["soon"]}`).status() == 200

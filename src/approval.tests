@@ -3,12 +3,12 @@ import tasks
 import server/scenarios { wait }
 import ./burn_case { Proposal }
 import ./samples { approach, kestrel, nudge }
-import ./scenes { hire, refused, sign, with_threat }
+import ./scenes { hire, refused, sign, with_threat_and_usual_passes }
 
 with scenarios
 
 test "navigation, payload and the director each sign once" {
-  with_threat(crew => {
+  with_threat_and_usual_passes(crew => {
     case = crew.open_case()
     expect refused(sign(crew.ana, case)) == "403 wrong_role"
     expect refused(sign(hire(crew.ada, "eve", "approver"), case)) == "403 not_at_a_desk"
@@ -21,7 +21,7 @@ test "navigation, payload and the director each sign once" {
 }
 
 test "someone who is moved to another desk doesn't sign twice" {
-  with_threat(crew => {
+  with_threat_and_usual_passes(crew => {
     case = crew.open_case()
     expect sign(crew.nina, case).status() == 200
     var swapped = kestrel()
@@ -32,7 +32,7 @@ test "someone who is moved to another desk doesn't sign twice" {
 }
 
 test "new figures undo an authorization, and a signature for the old ones is refused" {
-  with_threat(crew => {
+  with_threat_and_usual_passes(crew => {
     case = crew.open_case()
     crew.authorize(case)
     _ = crew.warn("far", approach(9000))
@@ -50,7 +50,7 @@ test "new figures undo an authorization, and a signature for the old ones is ref
 }
 
 test "in emergency review, the director names each approach that ends up inside the limit" {
-  with_threat(crew => {
+  with_threat_and_usual_passes(crew => {
     _ = crew.warn("b", approach(2300))
     _ = crew.warn("c", approach(600))
     case =
@@ -68,7 +68,7 @@ test "in emergency review, the director names each approach that ends up inside 
 }
 
 test "a second burn is authorized only once the first is out of the way" {
-  with_threat(crew => {
+  with_threat_and_usual_passes(crew => {
     (first, second) = (crew.open_case(), crew.open_case(nudge(12)))
     crew.authorize(first)
     crew.sign_up_to_director(second)
@@ -81,7 +81,7 @@ test "a second burn is authorized only once the first is out of the way" {
 }
 
 test "an authorization doesn't outlast the last contact" {
-  with_threat(crew => {
+  with_threat_and_usual_passes(crew => {
     case = crew.open_case()
     crew.authorize(case)
     _ = crew.otto.delete("/satellites/kestrel/contacts/c2")
@@ -93,7 +93,7 @@ test "an authorization doesn't outlast the last contact" {
 }
 
 test "of two burns that are signed at the same time, one is authorized" {
-  with_threat(crew => {
+  with_threat_and_usual_passes(crew => {
     cases = [crew.open_case(), crew.open_case(nudge(12))]
     for case in cases { crew.sign_up_to_director(case) }
     statuses = simulate(only: [], () => tasks.map_index(2, i => sign(crew.dora, cases[i]).status()))
@@ -103,7 +103,7 @@ test "of two burns that are signed at the same time, one is authorized" {
 }
 
 test "a warning that races with the last signature always wins" {
-  with_threat(crew => {
+  with_threat_and_usual_passes(crew => {
     case = crew.open_case()
     crew.sign_up_to_director(case)
     simulate(only: [], () => {

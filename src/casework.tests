@@ -4,12 +4,12 @@ import ./burn_case { Proposal }
 import ./drift { Warning }
 import ./samples { after, approach, kestrel, nudge, pass, passing }
 import ./satellite { Satellite }
-import ./scenes { notices, refused, with_threat, with_usual_case }
+import ./scenes { notices, with_threat_and_usual_passes, with_readme_case }
 
 with scenarios
 
 test "a warning reopens a case only if it changes what's at stake" {
-  with_threat(crew => {
+  with_threat_and_usual_passes(crew => {
     case = crew.open_case()
     _ = crew.warn("a", approach(-200, revision: 2))
     _ = crew.warn("far", approach(9000))
@@ -24,7 +24,7 @@ test "a warning reopens a case only if it changes what's at stake" {
 }
 
 test "a new approach in the burn's path blocks the case until it's withdrawn" {
-  with_threat(crew => {
+  with_threat_and_usual_passes(crew => {
     case = crew.open_case()
     _ = crew.warn("b", approach(2300))
     expect crew.status(case) == "blocked"
@@ -36,7 +36,7 @@ test "a new approach in the burn's path blocks the case until it's withdrawn" {
 }
 
 test "news reaches every one of a satellite's open cases" {
-  with_threat(crew => {
+  with_threat_and_usual_passes(crew => {
     cases = List.filled_by(4, _ => crew.open_case())
     crew.authorize(cases[1])
     _ = crew.warn("b", approach(2300))
@@ -45,7 +45,7 @@ test "news reaches every one of a satellite's open cases" {
 }
 
 test "a case is canceled when its threat goes, and reopened if that returns in time" {
-  with_threat(crew => {
+  with_threat_and_usual_passes(crew => {
     case = crew.open_case()
     _ = crew.warn("a", approach(-3000, revision: 2))
     expect crew.status(case) == "canceled"
@@ -62,7 +62,7 @@ test "a case is canceled when its threat goes, and reopened if that returns in t
 }
 
 test "a canceled case is blocked if its threat returns and its burn no longer passes" {
-  with_usual_case((crew, case) => {
+  with_readme_case((crew, case) => {
     _ = crew.warn("w1", passing([40, -5000, 0], revision: 2))
     _ = crew.warn("w2", passing([0, 1600, 0]))
     expect crew.status(case) == "canceled"
@@ -78,7 +78,7 @@ test "a canceled case is blocked if its threat returns and its burn no longer pa
 }
 
 test "a case that's blocked after being canceled escalates and expires like any other" {
-  with_threat(crew => {
+  with_threat_and_usual_passes(crew => {
     case = crew.open_case()
     _ = crew.warn("a", approach(-3000, revision: 2))
     wait(3h)
@@ -89,7 +89,7 @@ test "a case that's blocked after being canceled escalates and expires like any 
 }
 
 test "a change to the limit is applied to open cases" {
-  with_threat(crew => {
+  with_threat_and_usual_passes(crew => {
     case = crew.open_case()
     _ = crew.ada.put("/satellites/kestrel", json.encode(Satellite { ..kestrel(), limit_m: 2000 }))
     expect crew.status(case) == "blocked"
@@ -97,7 +97,7 @@ test "a change to the limit is applied to open cases" {
 }
 
 test "a case follows the last contact that can deliver its command" {
-  with_threat(crew => {
+  with_threat_and_usual_passes(crew => {
     case = crew.open_case()
     _ = crew.book("late", pass(9h))
     expect crew.ana.get(case).text_at("plan.contact.id") == "late"
@@ -110,7 +110,7 @@ test "a case follows the last contact that can deliver its command" {
 }
 
 test "a case expires by itself once it's too late to send" {
-  with_threat(crew => {
+  with_threat_and_usual_passes(crew => {
     case = crew.open_case()
     wait(8h + 7m)
     expect crew.status(case) == "in_review"
@@ -120,7 +120,7 @@ test "a case expires by itself once it's too late to send" {
 }
 
 test "a case that an earlier approach blocks is reopened once that has gone by" {
-  with_threat(crew => {
+  with_threat_and_usual_passes(crew => {
     case = crew.open_case()
     _ = crew.warn("soon", Warning { ..approach(500), closest_at: after(1h) })
     expect crew.status(case) == "blocked"
@@ -130,7 +130,7 @@ test "a case that an earlier approach blocks is reopened once that has gone by" 
 }
 
 test "a satellite has at most 20 open cases" {
-  with_threat(crew => {
+  with_threat_and_usual_passes(crew => {
     cases = List.filled_by(20, _ => crew.open_case())
     expect crew.propose(Proposal { burn: nudge() }).status() == 409
     _ = crew.ana.post("{cases[0]}/withdraw", "")

@@ -12,18 +12,13 @@ import ./state { database }
 
 with scenarios
 
-fn book_and_warn(crew: Crew) {
-  for i, from in [0h, 8h] { expect crew.book("c{i + 1}", pass(from)).status() == 201 }
-  expect crew.warn("w1", passing([40, -200, 0])).status() == 201
-}
-
 fn id_of(case: Str) -> Text { case.trim_prefix("/cases/") }
 
 fn sooner_burn() -> Burn { Burn { ..nudge(100), at: after(3h) } }
 
 // Sends `nudge`, and then opens a case for w2, which comes before that burn. Returns both cases.
 fn send_and_propose(crew: Crew) -> (Text, Text) {
-  book_and_warn(crew)
+  crew.add_readme_threat()
   for i, from in [1h, 2h] { expect crew.book("c{i + 3}", pass(from)).status() == 201 }
   first = crew.open_case()
   crew.authorize(first)
@@ -56,7 +51,7 @@ test "a threat whose case waits for a sent burn is escalated, and covered once t
 test "authorizing one burn ends the cover of another, and rejecting it brings that back" {
   is_accepted = each(false, true)
   with_crew(crew => {
-    book_and_warn(crew)
+    crew.add_readme_threat()
     expect crew.warn("w2", passing([0, 900, 0])).status() == 201
     if is_accepted { expect accept(crew.dora, "w2", 0).status() == 200 }
     first = "/cases/{crew.propose(Proposal { burn: nudge(), emergency: "w1" }).text_at("id")}"

@@ -1,7 +1,7 @@
 // A deputy who was called in stays so for the whole round.
 import server/scenarios
 import ./drift { Warning }
-import ./samples { kestrel, pass, passing }
+import ./samples { kestrel, passing }
 import ./scenes { Crew, notices, refused, sign, with_crew }
 
 with scenarios
@@ -9,13 +9,8 @@ with scenarios
 // README.md's case, with navigation's deadline long past.
 fn with_ned_called_in(scene: fn(Crew, Str)) {
   with_crew(crew => {
-    var settings = kestrel()
-    settings.navigation.reserve_s = 100_000
-    settings.payload.reserve_s = 1
-    settings.director.reserve_s = 1
-    crew.set_up(settings)
-    for i, from in [0h, 8h] { expect crew.book("c{i + 1}", pass(from)).status() == 201 }
-    expect crew.warn("w1", passing([40, -200, 0])).status() == 201
+    crew.set_up(kestrel([100_000, 1, 1]))
+    crew.add_readme_threat()
     scene(crew, crew.open_case())
   })
 }

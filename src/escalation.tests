@@ -1,11 +1,11 @@
 import server/scenarios { kill, move_clock, start, wait }
 import ./samples { approach, pass, passing }
-import ./scenes { refused, sign, with_crew, with_threat }
+import ./scenes { refused, sign, with_crew, with_threat_and_usual_passes }
 
 with scenarios
 
 test "a case that's left alone escalates, calls in each deputy and expires" {
-  with_threat(crew => {
+  with_threat_and_usual_passes(crew => {
     case = crew.open_case()
     wait(2h + 9m)
     expect crew.ana.get(case).text_at("plan.urgency") == "urgent"
@@ -20,7 +20,7 @@ test "a case that's left alone escalates, calls in each deputy and expires" {
 }
 
 test "a deputy can sign only once their own desk has missed its deadline" {
-  with_threat(crew => {
+  with_threat_and_usual_passes(crew => {
     case = crew.open_case()
     wait(6h + 7m)
     expect refused(sign(crew.ned, case)) == "403 not_called_in"
@@ -39,7 +39,7 @@ test "a deputy can sign only once their own desk has missed its deadline" {
 }
 
 test "losing the last contact moves the deadlines up, and calls in whoever is now late" {
-  with_threat(crew => {
+  with_threat_and_usual_passes(crew => {
     case = crew.open_case()
     wait(4h + 10m)
     expect crew.otto.delete("/satellites/kestrel/contacts/c2").status() == 204
@@ -55,14 +55,14 @@ test "losing the last contact moves the deadlines up, and calls in whoever is no
 }
 
 test "a case that's opened late starts out escalated" {
-  with_threat(crew => {
+  with_threat_and_usual_passes(crew => {
     wait(6h + 30m)
     expect crew.history(crew.open_case()) == "proposed escalated deputy_called"
   })
 }
 
 test "a deadline that passes while the server is down is acted on when it starts" {
-  with_threat(crew => {
+  with_threat_and_usual_passes(crew => {
     case = crew.open_case()
     kill()
     move_clock(7h + 10m)

@@ -1,7 +1,7 @@
 // An operator whose go-ahead was lost on the way asks again with the same idempotency key.
 import server/scenarios { Reply, kill, move_clock, start }
 import ./samples { approach, pass }
-import ./scenes { Crew, refused, with_threat }
+import ./scenes { Crew, refused, with_threat_and_usual_passes }
 
 with scenarios
 
@@ -11,7 +11,7 @@ fn ask(crew: Crew, case: Str) -> Reply {
 
 // The go-ahead is given as c0 starts, at minute 120.
 fn with_go_ahead(scene: fn(Crew, Str)) {
-  with_threat(crew => {
+  with_threat_and_usual_passes(crew => {
     case = crew.open_case()
     crew.authorize(case)
     move_clock(2h)

@@ -5,7 +5,9 @@ import server/request_search
 import server/scenarios { move_clock, power_loss, start, wait }
 import ./burn_case { Proposal }
 import ./samples { approach, kestrel, nudge, pass }
-import ./scenes { hire, notices, sign, signed_in, with_crew, with_server, with_threat }
+import ./scenes {
+  hire, notices, sign, signed_in, with_crew, with_server, with_threat_and_usual_passes,
+}
 
 with scenarios
 
@@ -86,7 +88,7 @@ test "no sequence of requests breaks a rule" (seed: request_search.Seed) {
 
 test "whatever fails, a warning and the undoing of an authorization are saved together" {
   set_time_limit(2m)
-  with_threat(crew => {
+  with_threat_and_usual_passes(crew => {
     case = crew.open_case()
     crew.authorize(case)
     reply = simulate(() => crew.warn("b", approach(2300)))
@@ -110,7 +112,7 @@ test "whatever fails, a threat and its notice are saved together" {
 
 test "whatever fails, a missed deadline calls in its deputy once" {
   set_time_limit(2m)
-  with_threat(crew => {
+  with_threat_and_usual_passes(crew => {
     _ = crew.open_case()
     simulate(() => {
       move_clock(6h + 9m)
@@ -124,7 +126,7 @@ test "whatever fails, a missed deadline calls in its deputy once" {
 
 test "whatever fails, a stage that gets worse is announced once" {
   set_time_limit(2m)
-  with_threat(crew => {
+  with_threat_and_usual_passes(crew => {
     simulate(() => {
       move_clock(5h + 9m)
       wait(3s)
@@ -136,7 +138,7 @@ test "whatever fails, a stage that gets worse is announced once" {
 }
 
 test "a go-ahead outlasts a power failure, and can be asked for again with the same key" {
-  with_threat(crew => {
+  with_threat_and_usual_passes(crew => {
     case = crew.open_case()
     crew.authorize(case)
     move_clock(2h)

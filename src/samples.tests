@@ -1,18 +1,26 @@
 // Sample values for the tests.
 import ./drift { Burn, Meters, MillimetersPerSecond, Warning }
-import ./satellite { Satellite, Seat }
+import ./satellite { PositiveSeconds, Satellite, Seat }
 import ./situation { Contact, KnownContact, KnownWarning, Situation }
 
+// Those of navigation, payload and the director.
+pub type Reserves = [PositiveSeconds; 3]
+
 // A command takes 2 minutes to send, and has to be on board 10 minutes before its burn.
-pub fn kestrel() -> Satellite {
+pub fn kestrel(reserves_s: Reserves = [3600, 2400, 1200]) -> Satellite {
   Satellite {
     limit_m: 1000,
     send_s: 120,
     arm_s: 600,
-    navigation: Seat { primary: "nina", deputy: "ned", reserve_s: 3600 },
-    payload: Seat { primary: "pia", deputy: "paul", reserve_s: 2400 },
-    director: Seat { primary: "dora", deputy: "dan", reserve_s: 1200 },
+    navigation: Seat { primary: "nina", deputy: "ned", reserve_s: reserves_s[0] },
+    payload: Seat { primary: "pia", deputy: "paul", reserve_s: reserves_s[1] },
+    director: Seat { primary: "dora", deputy: "dan", reserve_s: reserves_s[2] },
   }
+}
+
+// A command takes a second to send, and its burn can follow at once.
+pub fn quick_kestrel(reserves_s: Reserves = [1, 1, 1]) -> Satellite {
+  Satellite { ..kestrel(reserves_s), send_s: 1, arm_s: 0 }
 }
 
 // Counts from 2027-03-01 at 09:00 UTC, when a scene starts.

@@ -57,6 +57,45 @@ pub fn set_up_crew() -> Crew {
 
 pub fn with_crew(scene: fn(Crew)) { with_server(() => scene(set_up_crew())) }
 
+// Kestrel has `usual_passes` as c0 to c3, of which none is under way yet, and a routine threat "a"
+// at 200 m, which `nudge` solves.
+pub fn with_threat_and_usual_passes(scene: fn(Crew)) {
+  with_crew(crew => {
+    crew.book_usual_passes()
+    expect crew.warn("a", samples.approach(-200)).status() == 201
+    scene(crew)
+  })
+}
+
+// README.md's case, just proposed.
+pub fn with_readme_case(scene: fn(Crew, Str)) {
+  with_crew(crew => {
+    crew.add_readme_threat()
+    scene(crew, crew.open_case())
+  })
+}
+
+// README.md's threat, with no case. A third contact, at 12h, makes it routine.
+pub fn with_readme_threat_and_c3(scene: fn(Crew)) {
+  with_crew(crew => {
+    expect crew.book("c3", samples.pass(12h)).status() == 201
+    crew.add_readme_threat()
+    scene(crew)
+  })
+}
+
+pub fn Crew.book_usual_passes(self) {
+  for i, contact in samples.usual_passes() { expect @book("c{i}", contact).status() == 201 }
+}
+
+// Books README.md's contacts, c1 now and c2 at 8h, and puts its warning w1, or this one in its
+// place.
+pub fn Crew.add_readme_threat(self, w1: Warning = samples.passing([40, -200, 0])) {
+  expect @book("c1", samples.pass(0s)).status() == 201
+  expect @book("c2", samples.pass(8h)).status() == 201
+  expect @warn("w1", w1).status() == 201
+}
+
 // Returns the status and the error's code, as in "409 burn_pending".
 pub fn refused(reply: Reply) -> Text { "{reply.status()} {reply.text_at("error")}" }
 
@@ -68,15 +107,6 @@ pub fn Crew.book(self, id: Str, contact: Contact) -> Reply {
   @otto.put("/satellites/kestrel/contacts/{id}", json.encode(contact))
 }
 
-// Kestrel has the usual contacts, and an approach "a" at 200 m, which `nudge` solves.
-pub fn with_threat(scene: fn(Crew)) {
-  with_crew(crew => {
-    for i, contact in samples.usual_passes() { expect crew.book("c{i}", contact).status() == 201 }
-    expect crew.warn("a", samples.approach(-200)).status() == 201
-    scene(crew)
-  })
-}
-
 pub fn Crew.propose(self, proposal: Proposal) -> Reply {
   @ana.post("/satellites/kestrel/cases", json.encode(proposal))
 }
@@ -84,16 +114,6 @@ pub fn Crew.propose(self, proposal: Proposal) -> Reply {
 // Returns the new case's path.
 pub fn Crew.open_case(self, burn: Burn = samples.nudge()) -> Text {
   "/cases/{@propose(Proposal { burn }).text_at("id")}"
-}
-
-// README.md's case, just proposed, with its contacts c1 and c2 and its warning w1.
-pub fn with_usual_case(scene: fn(Crew, Str)) {
-  with_crew(crew => {
-    expect crew.book("c1", samples.pass(0s)).status() == 201
-    expect crew.book("c2", samples.pass(8h)).status() == 201
-    expect crew.warn("w1", samples.passing([40, -200, 0])).status() == 201
-    scene(crew, crew.open_case())
-  })
 }
 
 // Returns the types of the events in a history or an inbox, with spaces between them.
@@ -141,18 +161,6 @@ pub fn notices(person: TestClient, kind: Str) -> List<Text> {
     .filled_by(page.int_at("items.size"), i => i)
     .filter(i => page.text_at("items.{i}.event.type") == kind)
     .map(i => page.json_at("items.{i}.event"))
-}
-
-// README.md's c1 and c2, a contact c3 at 12h, and README.md's w1, with no case.
-pub fn with_usual_start(scene: fn(Crew)) {
-  with_crew(crew => {
-    for i, start in [0h, 8h, 12h] {
-      expect crew.book("c{i + 1}", samples.pass(start)).status() == 201
-    }
-
-    expect crew.warn("w1", samples.passing([40, -200, 0])).status() == 201
-    scene(crew)
-  })
 }
 
 // Returns these fields of each item in a list, as in "w1 none, w2 sent".

@@ -1,8 +1,8 @@
 // Takes a case through generated changes of seats, beside a plain model of who has to be told.
 import server/scenarios { TestClient }
-import ./samples { kestrel, pass, passing }
+import ./samples { kestrel, pass }
 import ./satellite { Desk, Satellite, Seat }
-import ./scenes { Crew, hire, notices, refused, sign, signed_in, with_usual_case }
+import ./scenes { hire, notices, refused, sign, signed_in, with_readme_case }
 
 with scenarios
 
@@ -19,7 +19,7 @@ fn seat_of(edit settings: Satellite, desk: Desk) -> edit Seat {
 }
 
 fn follow(steps: [Step]) {
-  with_usual_case((crew, case) => {
+  with_readme_case((crew, case) => {
     var settings = kestrel(), primaries: List<TestClient> = [crew.nina, crew.pia, crew.dora]
     var round = 1, signed = List<Desk>(), is_blocked = false, expected = List<Text>()
     for i, step in steps {
@@ -82,7 +82,7 @@ test "every admin hears of each call to a disabled deputy, however it comes abou
   set_time_limit(5m)
   is_disabled = [each(false, true), each(false, true), each(false, true)]
   cause = each(Cause.all)
-  with_usual_case((crew, case) => {
+  with_readme_case((crew, case) => {
     scenarios.start(["ADMIN_NAME=bea", "ADMIN_PASSWORD=password of bea"])
     var expected = List<Text>()
     for at, desk in Desk.all {

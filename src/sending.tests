@@ -4,7 +4,7 @@ import server/scenarios { kill, move_clock, start, wait }
 import ./burn_case { Proposal }
 import ./drift { Burn, Warning }
 import ./samples { after, approach, nudge }
-import ./scenes { Crew, notices, refused, sign, with_threat }
+import ./scenes { Crew, notices, refused, sign, with_threat_and_usual_passes }
 
 with scenarios
 
@@ -18,7 +18,7 @@ fn send_nudge(crew: Crew) -> Text {
 }
 
 test "the go-ahead is given once, for an authorized burn, in a contact that has time for it" {
-  with_threat(crew => {
+  with_threat_and_usual_passes(crew => {
     case = crew.open_case()
     wait(2h)
     expect refused(crew.send(case, "c0")) == "409 wrong_status"
@@ -36,7 +36,7 @@ test "the go-ahead is given once, for an authorized burn, in a contact that has 
 }
 
 test "a burn that was sent stays pending until an operator says what became of it" {
-  with_threat(crew => {
+  with_threat_and_usual_passes(crew => {
     case = send_nudge(crew)
     expect refused(crew.ana.post("{case}/withdraw", "")) == "409 wrong_status"
     expect refused(crew.dora.post("{case}/reject", `{"reason":"no"}`)) == "409 wrong_status"
@@ -52,7 +52,7 @@ test "a burn that was sent stays pending until an operator says what became of i
 }
 
 test "a warning that comes after the command has gone raises an alarm" {
-  with_threat(crew => {
+  with_threat_and_usual_passes(crew => {
     case = send_nudge(crew)
     _ = crew.warn("b", approach(2300))
     expect crew.status(case) == "sent" and crew.ana.get(case).text_at("verdict") == "creates_risk"
@@ -64,7 +64,7 @@ test "a warning that comes after the command has gone raises an alarm" {
 }
 
 test "a burn that has fired counts in later checks, until the orbit data shows it" {
-  with_threat(crew => {
+  with_threat_and_usual_passes(crew => {
     later = Proposal { burn: Burn { ..nudge(20), at: after(12h) } }
     other = crew.open_case(later.burn)
     case = send_nudge(crew)
@@ -81,7 +81,7 @@ test "a burn that has fired counts in later checks, until the orbit data shows i
 }
 
 test "of a go-ahead and a rejection at the same time, only one goes through" {
-  with_threat(crew => {
+  with_threat_and_usual_passes(crew => {
     case = crew.open_case()
     crew.authorize(case)
     move_clock(2h)
@@ -98,7 +98,7 @@ test "of a go-ahead and a rejection at the same time, only one goes through" {
 }
 
 test "operators are reminded once, at a sent burn's time, to report its outcome" {
-  with_threat(crew => {
+  with_threat_and_usual_passes(crew => {
     case = send_nudge(crew)
     wait(after(10h - 1s) - Clock.now())
     expect notices(crew.otto, "outcome_due").is_empty()
@@ -120,7 +120,7 @@ type Steps = List<Step> where it.size <= 6
 
 test "there's one reminder just if the burn's time came with no report" (steps: Steps) {
   set_time_limit(5m)
-  with_threat(crew => {
+  with_threat_and_usual_passes(crew => {
     case = send_nudge(crew)
     var hour = 2, is_reported = false, reminders = 0
     for i, step in steps {

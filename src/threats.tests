@@ -3,9 +3,9 @@ import json
 import tasks
 import server/scenarios { kill, move_clock, start, wait }
 import ./drift { Burn, Warning }
-import ./samples { after, approach, kestrel, nudge, pass, passing }
+import ./samples { after, approach, kestrel, nudge, pass, passing, quick_kestrel }
 import ./satellite { Satellite }
-import ./scenes { Crew, events_in, notices, with_crew, with_threat }
+import ./scenes { Crew, events_in, notices, with_crew, with_threat_and_usual_passes }
 
 with scenarios
 
@@ -56,7 +56,7 @@ test "a threat that our own burn makes is announced when the burn is reported as
   with_crew(crew => {
     burn = Burn { ..nudge(), at: after(1m) }
     closest_at = burn.at + 86_400s
-    crew.set_up(Satellite { ..kestrel(), send_s: 1, arm_s: 0 })
+    crew.set_up(quick_kestrel())
     _ = crew.book("c1", pass(0s))
     _ = crew.warn("w1", Warning { ..passing([40, -200, 0]), closest_at })
     case = crew.open_case(burn)
@@ -165,7 +165,7 @@ fn take_step(crew: Crew, case: Str, edit model: Model, step: Step, revision: Siz
 }
 
 fn follow(steps: [Step]) {
-  with_threat(crew => {
+  with_threat_and_usual_passes(crew => {
     case = crew.open_case()
     crew.authorize(case)
     move_clock(2h + 20s)  // Approaches fall on whole hours, so this keeps each step clear of them.

@@ -2,7 +2,7 @@
 // minutes. It covers what the proofs don't: that cases are woken and saved, and people are told.
 import server/scenarios { kill, start, wait }
 import ./samples { approach, pass }
-import ./scenes { Crew, fields_in, sign, with_threat }
+import ./scenes { Crew, fields_in, sign, with_threat_and_usual_passes }
 
 with scenarios
 
@@ -106,7 +106,7 @@ fn take_step(crew: Crew, case: Str, edit model: Model, step: Step) {
 fn deputies(crew: Crew) -> List<scenarios.TestClient> { [crew.ned, crew.paul, crew.dan] }
 
 fn follow(steps: [Step]) {
-  with_threat(crew => {
+  with_threat_and_usual_passes(crew => {
     case = crew.open_case()
     var model = Model {}
     wait(20s)  // Deadlines fall on whole minutes, so this keeps each step clear of them.

@@ -2,16 +2,18 @@
 import server/scenarios { kill, move_clock, start, wait }
 import ./drift { Warning }
 import ./main
-import ./samples { after, kestrel, pass, passing }
-import ./satellite { Satellite, Seat }
-import ./scenes { Crew, events_in, fields_in, notices, uncovered, with_crew, with_usual_start }
+import ./samples { after, kestrel, pass, passing, quick_kestrel }
+import ./satellite { Satellite }
+import ./scenes {
+  Crew, events_in, fields_in, notices, uncovered, with_crew, with_readme_threat_and_c3,
+}
 import ./situation { Contact }
 import ./burn_case
 
 with scenarios
 
 test "a stage that gets worse is announced, each time that it does" {
-  with_usual_start(crew => {
+  with_readme_threat_and_c3(crew => {
     _ = crew.book("c4", pass(23h))
     crew.set_up(Satellite { ..kestrel(), lead_s: 0 })
     for person in [crew.otto, crew.ana, crew.dora] { expect uncovered(person) == "" }
@@ -35,7 +37,7 @@ test "a stage that gets worse is announced, each time that it does" {
 }
 
 test "a threat is announced whenever it loses its cover, after the case's own notice" {
-  with_usual_start(crew => {
+  with_readme_threat_and_c3(crew => {
     case = crew.open_case()
     expect "/cases/{crew.threats("case cover")}" == "{case} in_review"
     crew.authorize(case)
@@ -56,15 +58,7 @@ test "a threat is announced whenever it loses its cover, after the case's own no
 // Three contacts of 2 s end 5, 10 and 20 s from when the scene is given the crew.
 fn with_brief_contacts(scene: fn(Crew)) {
   with_crew(crew => {
-    settings = kestrel()
-    crew.set_up(Satellite {
-      ..settings,
-      send_s: 1,
-      arm_s: 0,
-      navigation: Seat { ..settings.navigation, reserve_s: 1 },
-      payload: Seat { ..settings.payload, reserve_s: 1 },
-      director: Seat { ..settings.director, reserve_s: 1 },
-    })
+    crew.set_up(quick_kestrel())
 
     now = Clock.now()
     for i, end in [5s, 10s, 20s] {
@@ -111,7 +105,7 @@ test "what came due while the server was down gives one notice" {
 
 test "cases that expire and a stage that gets worse at one moment give one notice, which is last" {
   is_down = each(false, true)
-  with_usual_start(crew => {
+  with_readme_threat_and_c3(crew => {
     _ = crew.warn("w2", passing([0, 900, 0]))
     _ = crew.warn("w3", passing([0, 0, 0]))
     for along in [7, 10] {
@@ -131,7 +125,7 @@ test "cases that expire and a stage that gets worse at one moment give one notic
 
 test "a threat that went by while the server was down is announced, unless its burn was sent" {
   (outage, step) = (each(25h, 200h), each("nothing", "proposed", "sent"))
-  with_usual_start(crew => {
+  with_readme_threat_and_c3(crew => {
     if step != "nothing" {
       case = crew.open_case()
       crew.authorize(case)
@@ -147,7 +141,7 @@ test "a threat that went by while the server was down is announced, unless its b
 }
 
 test "one notice counts every new threat, and calls the deputy for one that it doesn't list" {
-  with_usual_start(crew => {
+  with_readme_threat_and_c3(crew => {
     for i in 0..20 {
       _ = crew.warn("u{i}", Warning { ..passing([0, 1500, 0]), closest_at: after(11h) })
     }
@@ -185,7 +179,7 @@ test "threats that an earlier release stored count as new at the first start, an
   settings = ["ADMIN_NAME=ada", "ADMIN_PASSWORD=password of ada"]
   scenarios.run(main_after_old_release, settings: settings, () => {
     crew = scenes.set_up_crew()
-    for i, contact in samples.usual_passes() { _ = crew.book("c{i}", contact) }
+    crew.book_usual_passes()
     _ = crew.warn("w1", passing([40, -200, 0]))
     _ = crew.warn("w2", Warning { ..passing([0, 0, 0]), closest_at: after(1h) })
 

@@ -4,7 +4,7 @@ import server/scenarios { kill, move_clock, start, wait }
 import ./burn_case { Proposal }
 import ./drift { Warning }
 import ./samples { after, approach, kestrel, nudge, pass }
-import ./satellite { Satellite, Seat }
+import ./satellite { Satellite }
 import ./scenes { Crew, accept, fields_in, sign, uncovered, with_crew }
 
 with scenarios
@@ -137,16 +137,7 @@ fn compare(crew: Crew, edit model: Model) {
 }
 
 fn settings(limit_m: satellite.LimitMeters, lead: Few) -> Satellite {
-  usual = kestrel()
-  Satellite {
-    limit_m,
-    send_s: 3600,
-    arm_s: 0,
-    lead_s: lead * 3600,
-    navigation: Seat { ..usual.navigation, reserve_s: 3600 },
-    payload: Seat { ..usual.payload, reserve_s: 3600 },
-    director: Seat { ..usual.director, reserve_s: 3600 },
-  }
+  Satellite { ..kestrel([3600; 3]), limit_m, send_s: 3600, arm_s: 0, lead_s: lead * 3600 }
 }
 
 // Takes the next step that the case has, which the server may refuse.

@@ -2,12 +2,12 @@ import json
 import server/scenarios
 import ../drift { Burn }
 import ../samples { after, approach, nudge }
-import ../scenes { refused, with_threat }
+import ../scenes { refused, with_threat_and_usual_passes }
 
 with scenarios
 
 test "a proposal gets its figures, its contact and its deadlines" {
-  with_threat(crew => {
+  with_threat_and_usual_passes(crew => {
     proposal = Proposal { burn: nudge() }
     expect refused(crew.nina.post("/satellites/kestrel/cases", json.encode(proposal)))
       == "403 wrong_role"
@@ -23,7 +23,7 @@ test "a proposal gets its figures, its contact and its deadlines" {
 }
 
 test "a burn that solves one approach and brings in another needs emergency review" {
-  with_threat(crew => {
+  with_threat_and_usual_passes(crew => {
     _ = crew.warn("b", approach(2300))
     expect refused(crew.propose(Proposal { burn: nudge() })) == "409 creates_risk"
     expect crew.propose(Proposal { burn: nudge(), emergency: "b is tiny" }).status() == 201
@@ -31,7 +31,7 @@ test "a burn that solves one approach and brings in another needs emergency revi
 }
 
 test "no review takes a burn that's no use, or that can't be delivered" {
-  with_threat(crew => {
+  with_threat_and_usual_passes(crew => {
     emergency = Proposal { burn: nudge(), emergency: "hurry" }
     expect refused(crew.propose(Proposal { ..emergency, burn: nudge(0) })) == "409 no_help"
     for at in [after(-1h), after(2h + 11m)] {
@@ -45,7 +45,7 @@ test "no review takes a burn that's no use, or that can't be delivered" {
 }
 
 test "cases are listed newest first, and an analyst can withdraw one" {
-  with_threat(crew => {
+  with_threat_and_usual_passes(crew => {
     (first, second) = (crew.open_case(), crew.open_case(nudge(12)))
     expect crew.ana.post("{first}/withdraw", "").text_at("status") == "withdrawn"
     expect refused(crew.ana.post("{first}/withdraw", "")) == "409 wrong_status"

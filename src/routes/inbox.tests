@@ -1,12 +1,14 @@
 import json
 import server/scenarios { wait }
 import ../samples { approach, kestrel }
-import ../scenes { events_in, hire, notices, refused, sign, with_threat, with_usual_case }
+import ../scenes {
+  events_in, hire, notices, refused, sign, with_threat_and_usual_passes, with_readme_case,
+}
 
 with scenarios
 
 test "the desks hear of a case at once, and a deputy when they're called in" {
-  with_threat(crew => {
+  with_threat_and_usual_passes(crew => {
     case = crew.open_case()
     expect events_in(crew.ned.get("/inbox")) == ""
     wait(6h + 9m)
@@ -27,7 +29,7 @@ test "the desks hear of a case at once, and a deputy when they're called in" {
 }
 
 test "a replacement deputy is called in just if their own desk hasn't signed" {
-  with_threat(crew => {
+  with_threat_and_usual_passes(crew => {
     case = crew.open_case()
     (noor, dirk) = (hire(crew.ada, "noor", "approver"), hire(crew.ada, "dirk", "approver"))
     wait(7h + 50m)
@@ -43,7 +45,7 @@ test "a replacement deputy is called in just if their own desk hasn't signed" {
 }
 
 test "someone who replaces a deputy who was called in is called in too" {
-  with_threat(crew => {
+  with_threat_and_usual_passes(crew => {
     case = crew.open_case()
     (noor, pete) = (hire(crew.ada, "noor", "approver"), hire(crew.ada, "pete", "approver"))
     wait(6h + 9m)
@@ -67,7 +69,7 @@ test "someone who replaces a deputy who was called in is called in too" {
 }
 
 test "operators hear when a burn is authorized, and when that's undone" {
-  with_threat(crew => {
+  with_threat_and_usual_passes(crew => {
     crew.authorize(crew.open_case())
     _ = crew.warn("b", approach(2300))
     expect events_in(crew.otto.get("/inbox")) == "uncovered blocked authorized approved threats"
@@ -75,7 +77,7 @@ test "operators hear when a burn is authorized, and when that's undone" {
 }
 
 test "a new primary is told of a case that their desk has yet to sign" {
-  with_usual_case((crew, case) => {
+  with_readme_case((crew, case) => {
     (zed, zoe) = (hire(crew.ada, "zed", "approver"), hire(crew.ada, "zoe", "approver"))
     expect sign(crew.nina, case).status() == 200
     signed = crew.ana.get(case)
@@ -96,7 +98,7 @@ test "a new primary is told of a case that their desk has yet to sign" {
 }
 
 test "admins hear of a call to a deputy who is disabled, and of nothing else" {
-  with_usual_case((crew, case) => {
+  with_readme_case((crew, case) => {
     expect crew.ada.post("/people/ned/disable", "").status() == 204
     expect crew.otto.delete("/satellites/kestrel/contacts/c2").status() == 204
     expect crew.ana.get(case).int_at("deputies_called.size") == 3

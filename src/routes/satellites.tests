@@ -30,7 +30,7 @@ test "the desks need six different approvers" {
 }
 
 test "lead_s is optional, up to a week, and changes no case" {
-  scenes.with_usual_case((crew, case) => {
+  scenes.with_readme_case((crew, case) => {
     (shown, history) = (crew.ana.get(case).body, crew.history(case))
     crew.set_up(Satellite { ..kestrel(), lead_s: 604_800 })
     expect crew.ana.get("/satellites/kestrel").int_at("lead_s") == 604_800

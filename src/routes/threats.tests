@@ -1,14 +1,14 @@
 import server/scenarios { move_clock, wait }
-import ../drift { Burn, Warning }
+import ../drift { Warning }
 import ../samples { after, kestrel, nudge, pass, passing }
 import ../satellite { Satellite }
-import ../scenes { fields_in, with_crew, with_usual_start }
+import ../scenes { fields_in, with_crew, with_readme_threat_and_c3 }
 import ../burn_case
 
 with scenarios
 
 test "a threat is listed with its last chance, which goes by lead_s" {
-  with_usual_start(crew => {
+  with_readme_threat_and_c3(crew => {
     _ = crew.book("c4", pass(23h))
     _ = crew.warn("w2", passing([0, 1000, 0]))
     expect crew.threats("satellite warning revision object closest_at distance_m cover case stage")
@@ -26,7 +26,7 @@ test "a threat is listed with its last chance, which goes by lead_s" {
 }
 
 test "the cover is the best status of a case that solves the threat, and the oldest such case" {
-  with_usual_start(crew => {
+  with_readme_threat_and_c3(crew => {
     (first, second) = (crew.open_case(), crew.open_case(nudge(12)))
     expect "/cases/{crew.threats("case cover")}" == "{first} in_review"
     crew.authorize(second)
@@ -42,7 +42,7 @@ test "the cover is the best status of a case that solves the threat, and the old
 }
 
 test "a burn covers a threat that it takes to the limit, and not a meter short of it" {
-  with_usual_start(crew => {
+  with_readme_threat_and_c3(crew => {
     _ = crew.warn("w2", passing([0, 512, 0]))
     _ = crew.warn("w3", passing([0, 513, 0]))
     expect crew.propose(burn_case.Proposal { burn: nudge(), emergency: "w3" }).status() == 201
@@ -51,7 +51,7 @@ test "a burn covers a threat that it takes to the limit, and not a meter short o
 }
 
 test "a sent burn is checked against warnings that come after its time" {
-  with_usual_start(crew => {
+  with_readme_threat_and_c3(crew => {
     case = crew.open_case()
     crew.authorize(case)
     expect crew.send(case, "c1").status() == 200
