@@ -6,7 +6,7 @@ import ./drift { Warning }
 import ./samples { after, kestrel, nudge, passing }
 import ./satellite { Satellite }
 import ./scenes {
-  accept, events_in, fields_in, notices, refused, sign, uncovered, with_crew,
+  accept, events_in, fields_in, notices, refused, sign, sign_with_risks, uncovered, with_crew,
   with_readme_threat_and_c3,
 }
 
@@ -76,11 +76,11 @@ test "an acceptance changes no review, and lapses when a sent burn would break i
     expect accept(crew.dora, "w2", 800).status() == 200
     expect refused(crew.propose(Proposal { burn: nudge() })) == "409 leaves_risk"
 
-    case = "/cases/{crew.propose(Proposal { burn: nudge(), emergency: "w1" }).text_at("id")}"
+    case = crew.open_emergency_case()
     expect crew.threats() == "w1 in_review, w2 accepted"
     crew.sign_up_to_director(case)
     expect refused(sign(crew.dora, case)) == "409 risk_not_accepted"
-    expect crew.dora.post("{case}/approve", `{"round":1,"accepts":["w2"]}`).status() == 200
+    expect sign_with_risks(crew.dora, case, ["w2"]).status() == 200
     expect crew.threats() == "w1 authorized, w2 accepted" and uncovered(crew.ana) == ""
 
     shown = crew.send(case, "c1").body
@@ -169,9 +169,9 @@ test "an acceptance that races a closer miss never stands for it" {
 test "an acceptance that races a go-ahead never stands for the burn's miss" {
   with_readme_threat_and_c3(crew => {
     _ = crew.warn("w2", passing([0, 900, 0]))
-    case = "/cases/{crew.propose(Proposal { burn: nudge(), emergency: "w1" }).text_at("id")}"
+    case = crew.open_emergency_case()
     crew.sign_up_to_director(case)
-    expect crew.dora.post("{case}/approve", `{"round":1,"accepts":["w2"]}`).status() == 200
+    expect sign_with_risks(crew.dora, case, ["w2"]).status() == 200
     (accepted, _) = simulate(
       only: [],
       () => tasks.all(() => accept(crew.dora, "w2", 800), () => crew.send(case, "c1")),

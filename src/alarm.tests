@@ -1,13 +1,10 @@
 // A burn that was sent is watched until its outcome is reported.
-import server/rules
-import server/saved_state
 import server/scenarios { kill, move_clock, start, wait }
 import ./drift { Burn, Meters, Warning }
-import ./main
 import ./samples { after, kestrel, nudge, passing, quick_kestrel }
 import ./satellite { Satellite }
-import ./scenes { Crew, fields_in, notices, with_crew, with_readme_case }
-import ./state { database }
+import ./scenes { Crew, fields_in, notices, with_crew, with_old_release, with_readme_case }
+import ./state { State }
 
 with scenarios
 
@@ -71,27 +68,12 @@ test "a warning that was tracked after a sent burn's time shows the burn already
 }
 
 // Saves a warning as a release that stopped watching at the burn's time would have.
-fn warn_unwatched() {
-  with saved_state.Store = database.open() {
-    database.change(
-      rules.no_caller(),
-      (state, _) => state.warnings.put(("kestrel", "w2"), day_after([0, 2600, 0])),
-    )
-  }
-}
-
-fn main_after_old_release() -> u8 {
-  if Env.get("IS_OLD") == "yes" {
-    warn_unwatched() catch _ { return 1 }
-  }
-
-  main.main()
+fn warn_unwatched(edit state: State) {
+  state.warnings.put(("kestrel", "w2"), day_after([0, 2600, 0]))
 }
 
 test "an alarm that an earlier release didn't raise comes at the first start" {
-  settings = ["ADMIN_NAME=ada", "ADMIN_PASSWORD=password of ada"]
-  scenarios.run(main_after_old_release, settings: settings, () => {
-    crew = scenes.set_up_crew()
+  with_old_release([warn_unwatched], crew => {
     case = send_and_wait(crew)
     for setting in ["IS_OLD=yes", "IS_OLD=no"] {
       start([setting])

@@ -1,11 +1,11 @@
 // The desks sign in any order, and each goes by its own signature.
 import tasks
 import server/scenarios { kill, start, wait }
-import ./burn_case { Proposal }
 import ./drift { Warning }
 import ./samples { after, kestrel, nudge, passing, quick_kestrel }
 import ./scenes {
-  Crew, events_in, fields_in, hire, notices, refused, sign, with_crew, with_readme_case,
+  Crew, events_in, fields_in, hire, notices, refused, sign, sign_with_risks, with_crew,
+  with_readme_case,
 }
 import ./situation { Contact }
 
@@ -87,14 +87,12 @@ test "a deputy is called in just if their own desk hasn't signed" {
 test "in emergency review, the director alone lists the risks, even when they sign first" {
   with_readme_case((crew, _) => {
     _ = crew.warn("w2", passing([0, 900, 0]))
-    proposed = crew.propose(Proposal { burn: nudge(), emergency: "w1 is large" })
-    expect proposed.int_at("concerns.1.after_m") == 612
-    case = "/cases/{proposed.text_at("id")}"
+    case = crew.open_emergency_case()
+    expect crew.ana.get(case).int_at("concerns.1.after_m") == 612
 
-    accepting = `{"round":1,"accepts":["w2"]}`
     expect refused(sign(crew.dora, case)) == "409 risk_not_accepted"
-    expect crew.dora.post("{case}/approve", accepting).text_at("status") == "in_review"
-    expect refused(crew.pia.post("{case}/approve", accepting)) == "409 risk_not_accepted"
+    expect sign_with_risks(crew.dora, case, ["w2"]).text_at("status") == "in_review"
+    expect refused(sign_with_risks(crew.pia, case, ["w2"])) == "409 risk_not_accepted"
     expect sign(crew.pia, case).text_at("status") == "in_review"
     expect sign(crew.nina, case).text_at("status") == "authorized"
   })
@@ -177,8 +175,8 @@ test "a director who signed first has to name a new risk, but not sign again for
   is_new = each(false, true)
   with_readme_case((crew, _) => {
     _ = crew.warn("soon", Warning { ..passing([0, 900, 0]), closest_at: after(1h) })
-    case = "/cases/{crew.propose(Proposal { burn: nudge(), emergency: "w1" }).text_at("id")}"
-    expect crew.dora.post("{case}/approve", `{"round":1,"accepts":["soon"]}`).status() == 200
+    case = crew.open_emergency_case()
+    expect sign_with_risks(crew.dora, case, ["soon"]).status() == 200
     wait(61m)
 
     if is_new { _ = crew.warn("w2", passing([0, 900, 0])) }
@@ -186,7 +184,7 @@ test "a director who signed first has to name a new risk, but not sign again for
     if is_new {
       expect crew.status(case) == "in_review"
       expect refused(sign(crew.dora, case, round: 2)) == "409 risk_not_accepted"
-      _ = crew.dora.post("{case}/approve", `{"round":2,"accepts":["w2"]}`)
+      _ = sign_with_risks(crew.dora, case, ["w2"], round: 2)
     }
 
     expect crew.status(case) == "authorized"

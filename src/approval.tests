@@ -1,9 +1,8 @@
 import json
 import tasks
 import server/scenarios { wait }
-import ./burn_case { Proposal }
 import ./samples { approach, kestrel, nudge }
-import ./scenes { hire, refused, sign, with_threat_and_usual_passes }
+import ./scenes { hire, refused, sign, sign_with_risks, with_threat_and_usual_passes }
 
 with scenarios
 
@@ -53,16 +52,14 @@ test "in emergency review, the director names each approach that ends up inside 
   with_threat_and_usual_passes(crew => {
     _ = crew.warn("b", approach(2300))
     _ = crew.warn("c", approach(600))
-    case =
-      "/cases/{crew.propose(Proposal { burn: nudge(), emergency: "a is large" }).text_at("id")}"
+    case = crew.open_emergency_case()
     crew.sign_up_to_director(case)
-    for accepts in ["[]", `["b"]`, `["b","b"]`, `["a","b","c"]`] {
-      expect refused(crew.dora.post("{case}/approve", "\{\"round\":1,\"accepts\":{accepts}}"))
+    for risks in ["", "b", "b b", "a b c"] {
+      expect refused(sign_with_risks(crew.dora, case, risks.words().list()))
         == "409 risk_not_accepted"
     }
 
-    expect crew.dora.post("{case}/approve", `{"round":1,"accepts":["c","b"]}`).text_at("status")
-      == "authorized"
+    expect sign_with_risks(crew.dora, case, ["c", "b"]).text_at("status") == "authorized"
     expect crew.ana.get("{case}/history").json_at("items.3.event.accepts") == `["c","b"]`
   })
 }

@@ -1,14 +1,10 @@
 // A case that another burn keeps from being authorized covers nothing.
-import server/rules
-import server/saved_state
 import server/scenarios { start }
-import ./burn_case { Proposal }
 import ./drift { Burn, Warning }
-import ./main
 import ./samples { after, nudge, pass, passing }
-import ./scenes { Crew, accept, uncovered, with_crew }
+import ./scenes { Crew, accept, sign_with_risks, uncovered, with_crew, with_old_release }
 import ./standing { OpenBurn }
-import ./state { database }
+import ./state { State }
 
 with scenarios
 
@@ -54,14 +50,14 @@ test "authorizing one burn ends the cover of another, and rejecting it brings th
     crew.add_readme_threat()
     expect crew.warn("w2", passing([0, 900, 0])).status() == 201
     if is_accepted { expect accept(crew.dora, "w2", 0).status() == 200 }
-    first = "/cases/{crew.propose(Proposal { burn: nudge(), emergency: "w1" }).text_at("id")}"
+    first = crew.open_emergency_case()
     second = crew.open_case(nudge(20))
     expect crew.threats("cover case") == "in_review {id_of(first)}, in_review {id_of(second)}"
 
     (shown, history, earlier) =
       (crew.ana.get(second).body, crew.history(second), uncovered(crew.otto))
     crew.sign_up_to_director(first)
-    expect crew.dora.post("{first}/approve", `{"round":1,"accepts":["w2"]}`).status() == 200
+    expect sign_with_risks(crew.dora, first, ["w2"]).status() == 200
     expect crew.threats("cover case")
       == "authorized {id_of(first)}, {if is_accepted { "accepted" } else { "none" }} null"
     told = if is_accepted { earlier } else { "{earlier}; w2 urgent" }
@@ -74,40 +70,27 @@ test "authorizing one burn ends the cover of another, and rejecting it brings th
   })
 }
 
-// Leaves the data as a release that counted every case in review would have.
-fn cover_by_waiting_case() {
-  with saved_state.Store = database.open() {
-    ids = database.state().cases.all().keys()
-    database.change(rules.no_caller(), (state, _) => {
-      _ = state.standings.update(("kestrel", "w2"), threat => {
-        threat.cover = :in_review
-        threat.case = ids[1]
-      })
-    })
-
-    database.change(rules.no_caller(), (state, _) => {
-      _ = state.watches.update("kestrel", watch => {
-        watch.burns = [
-          OpenBurn { case: ids[0], cover: :sent, burn: nudge() },
-          OpenBurn { case: ids[1], cover: :in_review, burn: sooner_burn() },
-        ]
-      })
-    })
-  }
+// These two leave the data as a release that counted every case in review would have.
+fn cover_by_waiting_case(edit state: State) {
+  waiting = state.cases.all().keys()[1]
+  _ = state.standings.update(("kestrel", "w2"), threat => {
+    threat.cover = :in_review
+    threat.case = waiting
+  })
 }
 
-fn main_after_old_release() -> u8 {
-  if Env.get("IS_OLD") == "yes" {
-    cover_by_waiting_case() catch _ { return 1 }
-  }
-
-  main.main()
+fn watch_waiting_case(edit state: State) {
+  ids = state.cases.all().keys()
+  _ = state.watches.update("kestrel", watch => {
+    watch.burns = [
+      OpenBurn { case: ids[0], cover: :sent, burn: nudge() },
+      OpenBurn { case: ids[1], cover: :in_review, burn: sooner_burn() },
+    ]
+  })
 }
 
 test "a stored threat loses the cover of a case that has to wait, at the first start" {
-  settings = ["ADMIN_NAME=ada", "ADMIN_PASSWORD=password of ada"]
-  scenarios.run(main_after_old_release, settings: settings, () => {
-    crew = scenes.set_up_crew()
+  with_old_release([cover_by_waiting_case, watch_waiting_case], crew => {
     _ = send_and_propose(crew)
     for setting in ["IS_OLD=yes", "IS_OLD=no"] {
       start([setting])

@@ -1,5 +1,7 @@
 // What the scenario tests share. They run the real server on a simulated network, disk and clock.
 import json
+import server/rules
+import server/saved_state
 import server/scenarios { Reply, TestClient, anonymous, as_user }
 import ./burn_case { Proposal }
 import ./drift { Burn, Warning }
@@ -7,10 +9,11 @@ import ./main
 import ./samples
 import ./satellite { Satellite }
 import ./situation { Contact }
+import ./state { State, database }
 
-pub fn with_server(scene: fn()) {
-  scenarios.run(main.main, settings: ["ADMIN_NAME=ada", "ADMIN_PASSWORD=password of ada"], scene)
-}
+const admin_settings: List<Str> = ["ADMIN_NAME=ada", "ADMIN_PASSWORD=password of ada"]
+
+pub fn with_server(scene: fn()) { scenarios.run(main.main, settings: admin_settings, scene) }
 
 pub fn signed_in(name: Str) -> TestClient {
   login = json.object().put("name", name).put("password", "password of {name}").finish()
@@ -37,7 +40,7 @@ pub data Crew {
 }
 
 // Adds everyone, and the satellite kestrel.
-pub fn set_up_crew() -> Crew {
+fn set_up_crew() -> Crew {
   ada = signed_in("ada")
   crew = Crew {
     ada,
@@ -56,6 +59,28 @@ pub fn set_up_crew() -> Crew {
 }
 
 pub fn with_crew(scene: fn(Crew)) { with_server(() => scene(set_up_crew())) }
+
+// A start with IS_OLD=yes first makes these edits, each as a change of its own. They leave the data
+// as an earlier release would have.
+pub fn with_old_release(edits: [fn(edit State)], scene: fn(Crew)) {
+  scenarios.run(() => main_after(edits), settings: admin_settings, () => scene(set_up_crew()))
+}
+
+fn main_after(edits: [fn(edit State)]) -> u8 {
+  if Env.get("IS_OLD") == "yes" {
+    save_each(edits) catch _ { return 1 }
+  }
+
+  main.main()
+}
+
+fn save_each(edits: [fn(edit State)]) {
+  with saved_state.Store = database.open() {
+    for make_edit in edits {
+      database.change(rules.no_caller(), (state, _) => make_edit(edit state))
+    }
+  }
+}
 
 // Kestrel has `usual_passes` as c0 to c3, of which none is under way yet, and a routine threat "a"
 // at 200 m, which `nudge` solves.
@@ -116,6 +141,10 @@ pub fn Crew.open_case(self, burn: Burn = samples.nudge()) -> Text {
   "/cases/{@propose(Proposal { burn }).text_at("id")}"
 }
 
+pub fn Crew.open_emergency_case(self) -> Text {
+  "/cases/{@propose(Proposal { burn: samples.nudge(), emergency: "no time" }).text_at("id")}"
+}
+
 // Returns the types of the events in a history or an inbox, with spaces between them.
 pub fn events_in(page: Reply) -> Text {
   List.filled_by(page.int_at("items.size"), i => page.text_at("items.{i}.event.type")).join(" ")
@@ -127,6 +156,12 @@ pub fn Crew.status(self, case: Str) -> Text { @ana.get(case).text_at("status") }
 
 pub fn sign(approver: TestClient, case: Str, round: Int = 1) -> Reply {
   approver.post("{case}/approve", json.object().put("round", round).finish())
+}
+
+// Signs with these warnings in `accepts`, as the director does in emergency review.
+pub fn sign_with_risks(approver: TestClient, case: Str, risks: [Str], round: Int = 1) -> Reply {
+  approval = json.object().put("round", round).put("accepts", risks)
+  approver.post("{case}/approve", approval.finish())
 }
 
 // Navigation, payload and the director are 0, 1 and 2.

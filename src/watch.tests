@@ -1,11 +1,11 @@
 // A threat that nobody is dealing with is escalated, whether or not it has a case.
 import server/scenarios { kill, move_clock, start, wait }
 import ./drift { Warning }
-import ./main
 import ./samples { after, kestrel, pass, passing, quick_kestrel }
 import ./satellite { Satellite }
 import ./scenes {
-  Crew, events_in, fields_in, notices, uncovered, with_crew, with_readme_threat_and_c3,
+  Crew, events_in, fields_in, notices, uncovered, with_crew, with_old_release,
+  with_readme_threat_and_c3,
 }
 import ./situation { Contact }
 import ./burn_case
@@ -158,27 +158,13 @@ test "one notice counts every new threat, and calls the deputy for one that it d
 }
 
 // Leaves the data as a release that didn't watch threats would have.
-fn forget_watches() {
-  with saved_state.Store = database.open() {
-    database.change(rules.no_caller(), (state, _) => {
-      state.standings.clear()
-      state.watches.clear()
-    })
-  }
-}
-
-fn main_after_old_release() -> u8 {
-  if Env.get("IS_OLD") == "yes" {
-    forget_watches() catch _ { return 1 }
-  }
-
-  main.main()
+fn forget_watches(edit state: State) {
+  state.standings.clear()
+  state.watches.clear()
 }
 
 test "threats that an earlier release stored count as new at the first start, and are watched" {
-  settings = ["ADMIN_NAME=ada", "ADMIN_PASSWORD=password of ada"]
-  scenarios.run(main_after_old_release, settings: settings, () => {
-    crew = scenes.set_up_crew()
+  with_old_release([forget_watches], crew => {
     crew.book_usual_passes()
     _ = crew.warn("w1", passing([40, -200, 0]))
     _ = crew.warn("w2", Warning { ..passing([0, 0, 0]), closest_at: after(1h) })
