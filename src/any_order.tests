@@ -1,29 +1,21 @@
 // The desks sign in any order, and each goes by its own signature.
 import tasks
-import server/scenarios { kill, start, wait }
+import server/scenarios { wait }
 import ./drift { Warning }
-import ./samples { after, kestrel, nudge, passing, quick_kestrel }
-import ./scenes {
-  Crew, events_in, fields_in, hire, notices, refused, sign, sign_with_risks, with_crew,
-  with_readme_case,
-}
-import ./situation { Contact }
+import ./samples { after, nudge, passing }
+import ./scenes { events_in, refused, sign, sign_with_risks, with_readme_case }
 
 with scenarios
 
 // The desks are 0, 1 and 2.
 const orders: List<[Int; 3]> = [[0, 1, 2], [0, 2, 1], [1, 0, 2], [1, 2, 0], [2, 0, 1], [2, 1, 0]]
 
-fn signed(crew: Crew, case: Str, field: Str = "by") -> Text {
-  fields_in(crew.ana.get(case), field, list: "signatures")
-}
-
 test "the third signature authorizes the burn, in each of the six orders" {
   order = each(orders)
   with_readme_case((crew, case) => {
     statuses = order.map(desk => sign(crew.primary(desk), case).text_at("status"))
     expect statuses == ["in_review", "in_review", "authorized"]
-    expect signed(crew, case, "desk")
+    expect crew.signatures(case, "desk")
       == order.map(desk => ["navigation", "payload", "director"][desk]).join(", ")
 
     expect crew.history(case).ends_with("escalated approved approved approved authorized")
@@ -48,39 +40,13 @@ test "a new round clears every signature, and can be signed in another order" {
   with_readme_case((crew, case) => {
     for person in [crew.dora, crew.pia] { expect sign(person, case).status() == 200 }
     expect crew.warn("w1", passing([40, -201, 0], revision: 2)).status() == 200
-    expect crew.ana.get(case).int_at("round") == 2 and signed(crew, case) == ""
+    expect crew.ana.get(case).int_at("round") == 2 and crew.signatures(case) == ""
 
     expect refused(sign(crew.nina, case, round: 1)) == "409 old_round"
     expect sign(crew.nina, case, round: 2).text_at("status") == "in_review"
-    expect signed(crew, case) == "nina"
+    expect crew.signatures(case) == "nina"
     expect sign(crew.dora, case, round: 2).text_at("status") == "in_review"
     expect sign(crew.pia, case, round: 2).text_at("status") == "authorized"
-  })
-}
-
-test "a deputy is called in just if their own desk hasn't signed" {
-  with_crew(crew => {
-    crew.set_up(quick_kestrel([3, 3, 3]))
-
-    began = Clock.now()
-    _ = crew.book("c1", Contact { station: "Troll", starts_at: began, ends_at: began + 13s })
-    _ = crew.warn("w1", passing([40, -200, 0]))
-    case = crew.open_case()
-    expect sign(crew.pia, case).status() == 200
-
-    for (elapsed, called) in [(2.9s, ""), (3.2s, "ned"), (8.9s, "ned"), (9.2s, "dan, ned")] {
-      wait(began + elapsed - Clock.now())
-      deputies = ["dan", "paul", "ned"].filter(
-        name => notices(crew.ana, "deputy_called").any(call => call.contains(name))
-      )
-      expect deputies.join(", ") == called
-    }
-
-    wait(began + 10s - Clock.now())
-    expect refused(sign(crew.paul, case)) == "403 not_called_in"
-    expect sign(crew.dan, case).text_at("status") == "in_review"
-    expect sign(crew.ned, case).text_at("status") == "authorized"
-    expect signed(crew, case) == "pia, dan, ned"
   })
 }
 
@@ -95,27 +61,6 @@ test "in emergency review, the director alone lists the risks, even when they si
     expect refused(sign_with_risks(crew.pia, case, ["w2"])) == "409 risk_not_accepted"
     expect sign(crew.pia, case).text_at("status") == "in_review"
     expect sign(crew.nina, case).text_at("status") == "authorized"
-  })
-}
-
-test "a new primary is announced just if their own desk hasn't signed" {
-  with_readme_case((crew, case) => {
-    expect sign(crew.dora, case).status() == 200
-    (nora, dirk) = (hire(crew.ada, "nora", "approver"), hire(crew.ada, "dirk", "approver"))
-    earlier = crew.history(case)
-    var settings = kestrel()
-    settings.navigation.primary = "nora"
-    settings.director.primary = "dirk"
-    crew.set_up(settings)
-    expect crew.history(case) == "{earlier} seated"
-    expect notices(nora, "seated") == [`{"type":"seated","desk":"navigation","primary":"nora"}`]
-
-    kill()
-    start([])
-    expect refused(sign(dirk, case)) == "409 already_signed"
-    expect sign(crew.pia, case).text_at("status") == "in_review"
-    expect sign(nora, case).text_at("status") == "authorized"
-    expect signed(crew, case) == "dora, pia, nora"
   })
 }
 

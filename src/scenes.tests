@@ -154,6 +154,11 @@ pub fn Crew.history(self, case: Str) -> Text { events_in(@ana.get("{case}/histor
 
 pub fn Crew.status(self, case: Str) -> Text { @ana.get(case).text_at("status") }
 
+// Returns this field of each of the case's signatures, as in "nina, pia".
+pub fn Crew.signatures(self, case: Str, field: Str = "by") -> Text {
+  fields_in(@ana.get(case), field, list: "signatures")
+}
+
 pub fn sign(approver: TestClient, case: Str, round: Int = 1) -> Reply {
   approver.post("{case}/approve", json.object().put("round", round).finish())
 }

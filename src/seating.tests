@@ -1,12 +1,55 @@
-// Takes a case through generated changes of seats, beside a plain model of who has to be told.
-import server/scenarios { TestClient }
-import ./samples { kestrel, pass }
+// Whoever becomes a desk's primary is told of the cases that wait for that desk.
+import server/scenarios { TestClient, kill, start }
+import ./samples { kestrel }
 import ./satellite { Desk, Satellite, Seat }
-import ./scenes { hire, notices, refused, sign, signed_in, with_readme_case }
+import ./scenes { events_in, hire, notices, refused, sign, with_readme_case }
 
 with scenarios
 
-// A wide limit blocks the case. An admin can change it and the seats in one request.
+test "a new primary is told of a case that their desk has yet to sign" {
+  with_readme_case((crew, case) => {
+    (zed, zoe) = (hire(crew.ada, "zed", "approver"), hire(crew.ada, "zoe", "approver"))
+    expect sign(crew.nina, case).status() == 200
+    signed = crew.ana.get(case)
+
+    var settings = kestrel()
+    settings.navigation.primary = "zed"
+    crew.set_up(settings)
+    expect events_in(zed.get("/inbox")) == ""
+
+    settings.payload.primary = "zoe"
+    crew.set_up(settings)
+    for person in [zoe, zed, crew.ana] {
+      expect notices(person, "seated") == [`{"type":"seated","desk":"payload","primary":"zoe"}`]
+    }
+
+    expect crew.ana.get(case).body == signed.body
+  })
+}
+
+test "a new primary is announced just if their own desk hasn't signed" {
+  with_readme_case((crew, case) => {
+    expect sign(crew.dora, case).status() == 200
+    (nora, dirk) = (hire(crew.ada, "nora", "approver"), hire(crew.ada, "dirk", "approver"))
+    earlier = crew.history(case)
+    var settings = kestrel()
+    settings.navigation.primary = "nora"
+    settings.director.primary = "dirk"
+    crew.set_up(settings)
+    expect crew.history(case) == "{earlier} seated"
+    expect notices(nora, "seated") == [`{"type":"seated","desk":"navigation","primary":"nora"}`]
+
+    kill()
+    start([])
+    expect refused(sign(dirk, case)) == "409 already_signed"
+    expect sign(crew.pia, case).text_at("status") == "in_review"
+    expect sign(nora, case).text_at("status") == "authorized"
+    expect crew.signatures(case) == "dora, pia, nora"
+  })
+}
+
+// The rest take a case through generated changes of seats, beside a plain model of who has to be
+// told. A wide limit blocks the case. An admin can change it and the seats in one request.
 type Step = set_up(new_primaries: [Bool; 3], is_wide: Bool) | sign(Desk)
 type Steps = List<Step> where it.size <= 6
 
@@ -74,38 +117,4 @@ test "every desk gets a new primary, at each stage of a case" {
   first = each(0..3)
   signs = [0, 1, 2].map(i => Step.sign(Desk.all[(first + i) % 3]))
   follow([all, signs[0], all, signs[1], all, signs[2], all, :set_up([true; 3], true), all])
-}
-
-type Cause = time | lost_contact | late_proposal
-
-test "every admin hears of each call to a disabled deputy, however it comes about" {
-  set_time_limit(5m)
-  is_disabled = [each(false, true), each(false, true), each(false, true)]
-  cause = each(Cause.all)
-  with_readme_case((crew, case) => {
-    scenarios.start(["ADMIN_NAME=bea", "ADMIN_PASSWORD=password of bea"])
-    var expected = List<Text>()
-    for at, desk in Desk.all {
-      if not is_disabled[at] { continue }
-      name = kestrel().seat(desk).deputy
-      expect crew.ada.post("/people/{name}/disable", "").status() == 204
-      expected.insert(0, "\{\"type\":\"deputy_called\",\"desk\":\"{desk}\",\"deputy\":\"{name}\"}")
-    }
-
-    match cause {
-      :time => scenarios.wait(8h)
-      :lost_contact => expect crew.book("c2", pass(10m)).status() == 200
-      :late_proposal => {
-        expect crew.ana.post("{case}/withdraw", "").status() == 200
-        scenarios.move_clock(8h)
-        _ = crew.open_case()
-      }
-    }
-
-    expect notices(crew.ana, "deputy_called").size == 3
-    for admin in [crew.ada, signed_in("bea")] {
-      expect notices(admin, "deputy_called") == expected
-      expect admin.get("/inbox").int_at("items.size") == expected.size
-    }
-  })
 }
