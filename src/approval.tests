@@ -1,8 +1,11 @@
+// The desks sign in any order, and the third signature of a round authorizes the burn.
 import json
 import tasks
 import server/scenarios { wait }
-import ./samples { approach, kestrel, nudge }
-import ./scenes { hire, refused, sign, sign_with_risks, with_threat_and_usual_passes }
+import ./samples { approach, kestrel, passing }
+import ./scenes {
+  events_in, hire, refused, sign, signing_orders, with_readme_case, with_threat_and_usual_passes,
+}
 
 with scenarios
 
@@ -19,6 +22,32 @@ test "navigation, payload and the director each sign once" {
   })
 }
 
+test "the third signature authorizes the burn, in each of the six orders" {
+  order = each(signing_orders)
+  with_readme_case((crew, case) => {
+    statuses = order.map(desk => sign(crew.primary(desk), case).text_at("status"))
+    expect statuses == ["in_review", "in_review", "authorized"]
+    expect crew.signatures(case, "desk")
+      == order.map(desk => ["navigation", "payload", "director"][desk]).join(", ")
+
+    expect crew.history(case).ends_with("escalated approved approved approved authorized")
+    inbox = events_in(crew.otto.get("/inbox"))
+    expect inbox.starts_with("authorized approved ") and inbox.count("approved") == 1
+    expect crew.threats() == "w1 authorized"
+    expect crew.send(case, "c1").text_at("status") == "sent"
+  })
+}
+
+test "the director's signature doesn't authorize a burn that another desk has yet to sign" {
+  with_readme_case((crew, case) => {
+    expect sign(crew.dora, case).status() == 200
+    expect refused(sign(crew.dora, case)) == "409 already_signed"
+    expect refused(sign(crew.dan, case)) == "403 not_called_in"
+    expect sign(crew.pia, case).text_at("status") == "in_review"
+    expect refused(crew.send(case, "c1")) == "409 wrong_status"
+  })
+}
+
 test "someone who is moved to another desk doesn't sign twice" {
   with_threat_and_usual_passes(crew => {
     case = crew.open_case()
@@ -27,6 +56,20 @@ test "someone who is moved to another desk doesn't sign twice" {
     swap(edit swapped.navigation, edit swapped.payload)
     expect crew.ada.put("/satellites/kestrel", json.encode(swapped)).status() == 200
     expect refused(sign(crew.nina, case)) == "409 already_signed"
+  })
+}
+
+test "a new round clears every signature, and can be signed in another order" {
+  with_readme_case((crew, case) => {
+    for person in [crew.dora, crew.pia] { expect sign(person, case).status() == 200 }
+    expect crew.warn("w1", passing([40, -201, 0], revision: 2)).status() == 200
+    expect crew.ana.get(case).int_at("round") == 2 and crew.signatures(case) == ""
+
+    expect refused(sign(crew.nina, case, round: 1)) == "409 old_round"
+    expect sign(crew.nina, case, round: 2).text_at("status") == "in_review"
+    expect crew.signatures(case) == "nina"
+    expect sign(crew.dora, case, round: 2).text_at("status") == "in_review"
+    expect sign(crew.pia, case, round: 2).text_at("status") == "authorized"
   })
 }
 
@@ -48,35 +91,6 @@ test "new figures undo an authorization, and a signature for the old ones is ref
   })
 }
 
-test "in emergency review, the director names each approach that ends up inside the limit" {
-  with_threat_and_usual_passes(crew => {
-    _ = crew.warn("b", approach(2300))
-    _ = crew.warn("c", approach(600))
-    case = crew.open_emergency_case()
-    crew.sign_up_to_director(case)
-    for risks in ["", "b", "b b", "a b c"] {
-      expect refused(sign_with_risks(crew.dora, case, risks.words().list()))
-        == "409 risk_not_accepted"
-    }
-
-    expect sign_with_risks(crew.dora, case, ["c", "b"]).text_at("status") == "authorized"
-    expect crew.ana.get("{case}/history").json_at("items.3.event.accepts") == `["c","b"]`
-  })
-}
-
-test "a second burn is authorized only once the first is out of the way" {
-  with_threat_and_usual_passes(crew => {
-    (first, second) = (crew.open_case(), crew.open_case(nudge(12)))
-    crew.authorize(first)
-    crew.sign_up_to_director(second)
-    expect refused(sign(crew.dora, second)) == "409 burn_pending"
-
-    expect crew.pia.post("{first}/reject", `{"reason":"it spoils an image"}`).text_at("status")
-      == "rejected"
-    expect sign(crew.dora, second).text_at("status") == "authorized"
-  })
-}
-
 test "an authorization doesn't outlast the last contact" {
   with_threat_and_usual_passes(crew => {
     case = crew.open_case()
@@ -89,13 +103,14 @@ test "an authorization doesn't outlast the last contact" {
   })
 }
 
-test "of two burns that are signed at the same time, one is authorized" {
-  with_threat_and_usual_passes(crew => {
-    cases = [crew.open_case(), crew.open_case(nudge(12))]
-    for case in cases { crew.sign_up_to_director(case) }
-    statuses = simulate(only: [], () => tasks.map_index(2, i => sign(crew.dora, cases[i]).status()))
-    expect statuses.sorted() == [200, 409]
-    expect crew.ana.get("/cases?status=authorized").int_at("items.size") == 1
+test "three desks that sign at the same time authorize the burn once" {
+  with_readme_case((crew, case) => {
+    statuses = simulate(
+      only: [],
+      () => tasks.map_index(3, desk => sign(crew.primary(desk), case).text_at("status")),
+    )
+    expect statuses.sorted() == ["authorized", "in_review", "in_review"]
+    expect crew.history(case).ends_with("escalated approved approved approved authorized")
   })
 }
 

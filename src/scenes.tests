@@ -172,6 +172,16 @@ pub fn sign_with_risks(approver: TestClient, case: Str, risks: [Str], round: Int
 // Navigation, payload and the director are 0, 1 and 2.
 pub fn Crew.primary(self, desk: Int) -> TestClient { [@nina, @pia, @dora][desk] }
 
+// Each order in which the desks can sign.
+pub const signing_orders: List<[Int; 3]> = [
+  [0, 1, 2],
+  [0, 2, 1],
+  [1, 0, 2],
+  [1, 2, 0],
+  [2, 0, 1],
+  [2, 1, 0],
+]
+
 // Has every desk but the director's sign.
 pub fn Crew.sign_up_to_director(self, case: Str, round: Int = 1) {
   expect sign(@nina, case, round).status() == 200 and sign(@pia, case, round).status() == 200
