@@ -67,6 +67,20 @@ test "a warning that was tracked after a sent burn's time shows the burn already
   })
 }
 
+test "later orbit data that shows the threat to be gone raises an alarm, until the burn's report" {
+  with_crew(crew => {
+    wait(burn().at - 3s - Clock.now())
+    case = send_and_wait(crew)
+    moved = Warning { ..day_after([40, -2792, 0], revision: 2), tracked_at: burn().at + 1s }
+    expect crew.warn("w1", moved).status() == 200
+
+    expect crew.status(case) == "sent" and crew.ana.get(case).text_at("verdict") == "no_threat"
+    expect concerns(crew, case) == "" and crew.threats() == ""
+    expect crew.history(case).ends_with("sent outcome_due changed_after_sending")
+    expect crew.report(case, fired: true).status() == 200 and crew.threats() == ""
+  })
+}
+
 // Saves a warning as a release that stopped watching at the burn's time would have.
 fn warn_unwatched(edit state: State) {
   state.warnings.put(("kestrel", "w2"), day_after([0, 2600, 0]))

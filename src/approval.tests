@@ -4,7 +4,8 @@ import tasks
 import server/scenarios { wait }
 import ./samples { approach, kestrel, passing }
 import ./scenes {
-  events_in, hire, refused, sign, signing_orders, with_readme_case, with_threat_and_usual_passes,
+  accept, events_in, fields_in, hire, refused, sign, signing_orders, with_readme_case,
+  with_threat_and_usual_passes,
 }
 
 with scenarios
@@ -56,6 +57,22 @@ test "someone who is moved to another desk doesn't sign twice" {
     swap(edit swapped.navigation, edit swapped.payload)
     expect crew.ada.put("/satellites/kestrel", json.encode(swapped)).status() == 200
     expect refused(sign(crew.nina, case)) == "409 already_signed"
+  })
+}
+
+test "a signature and an acceptance stand once whoever gave them is disabled" {
+  with_readme_case((crew, case) => {
+    expect sign(crew.nina, case).status() == 200
+    expect accept(crew.dora, "w1", 150).status() == 200
+    expect sign(crew.dora, case).status() == 200
+    for name in ["nina", "dora"] {
+      expect crew.ada.post("/people/{name}/disable", "").status() == 204
+    }
+
+    expect sign(crew.pia, case).text_at("status") == "authorized"
+    expect crew.signatures(case) == "nina, dora, pia"
+    expect crew.ana.post("{case}/withdraw", "").status() == 200
+    expect fields_in(crew.ana.get("/threats"), "warning cover acceptance.by") == "w1 accepted dora"
   })
 }
 

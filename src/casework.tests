@@ -4,7 +4,7 @@ import ./burn_case { Proposal }
 import ./drift { Warning }
 import ./samples { after, approach, kestrel, nudge, pass, passing }
 import ./satellite { Satellite }
-import ./scenes { notices, with_threat_and_usual_passes, with_readme_case }
+import ./scenes { notices, refused, with_readme_case, with_threat_and_usual_passes }
 
 with scenarios
 
@@ -88,6 +88,21 @@ test "a case that's blocked after being canceled escalates and expires like any 
   })
 }
 
+test "a canceled case that has lost its contacts stays canceled, and its burn can be proposed again" {
+  with_readme_case((crew, case) => {
+    _ = crew.warn("w1", passing([40, -5000, 0], revision: 2))
+    for id in ["c1", "c2"] { _ = crew.otto.delete("/satellites/kestrel/contacts/{id}") }
+    expect crew.book("c2", pass(8h)).status() == 201
+    expect crew.warn("w1", passing([40, -200, 0], revision: 3)).status() == 200
+
+    expect crew.status(case) == "canceled" and crew.ana.get(case).json_at("plan") == "null"
+    expect crew.history(case) == "proposed escalated canceled"
+    expect crew.threats("warning cover stage") == "w1 none last_contact"
+    expect refused(crew.ana.post("{case}/withdraw", "")) == "409 wrong_status"
+    expect crew.propose(Proposal { burn: nudge() }).status() == 201
+  })
+}
+
 test "a change to the limit is applied to open cases" {
   with_threat_and_usual_passes(crew => {
     case = crew.open_case()
@@ -135,5 +150,20 @@ test "a satellite has at most 20 open cases" {
     expect crew.propose(Proposal { burn: nudge() }).status() == 409
     _ = crew.ana.post("{cases[0]}/withdraw", "")
     expect crew.propose(Proposal { burn: nudge() }).status() == 201
+  })
+}
+
+test "blocked cases count toward the 20" {
+  with_readme_case((crew, first) => {
+    for _ in 0..19 { _ = crew.open_case() }
+    _ = crew.warn("w1", passing([40, -5000, 0], revision: 2))
+    _ = crew.warn("w2", passing([0, 900, 0]))
+    expect crew.ana.get("/cases?status=blocked").int_at("items.size") == 20
+
+    extra = crew.propose(Proposal { burn: nudge(20) })
+    expect extra.status() == 409
+    expect extra.text_at("message") == "This satellite has 20 open cases. Withdraw one first."
+    expect crew.ana.post("{first}/withdraw", "").status() == 200
+    expect crew.propose(Proposal { burn: nudge(20) }).status() == 201
   })
 }

@@ -180,6 +180,22 @@ test "a replacement deputy is called in just if their own desk hasn't signed" {
   })
 }
 
+test "someone who replaces a deputy of a blocked case isn't told, but can reject it in their place" {
+  with_ned_called_in((crew, case) => {
+    _ = crew.warn("w2", passing([0, 1512, 0]))
+    expect crew.status(case) == "blocked"
+    noor = hire(crew.ada, "noor", "approver")
+    var settings = kestrel([100_000, 1, 1])
+    settings.navigation.deputy = "noor"
+    crew.set_up(settings)
+
+    expect events_in(noor.get("/inbox")) == ""
+    expect refused(crew.ned.post("{case}/reject", `{"reason":"no"}`)) == "403 not_at_a_desk"
+    rejected = noor.post("{case}/reject", `{"reason":"no"}`)
+    expect rejected.status() == 200 and rejected.text_at("status") == "rejected"
+  })
+}
+
 test "admins hear of a call to a deputy who is disabled, and of nothing else" {
   with_readme_case((crew, case) => {
     expect crew.ada.post("/people/ned/disable", "").status() == 204

@@ -2,7 +2,7 @@ import json
 import server/scenarios
 import ../drift { Burn }
 import ../samples { after, approach, nudge }
-import ../scenes { refused, with_threat_and_usual_passes }
+import ../scenes { refused, with_crew, with_threat_and_usual_passes }
 
 with scenarios
 
@@ -55,5 +55,17 @@ test "cases are listed newest first, and an analyst can withdraw one" {
     expect crew.otto.get("/cases?satellite=kestrel").int_at("items.size") == 2
     expect crew.otto.get("/cases?status=withdrawn").int_at("items.size") == 1
     expect crew.otto.get("/cases?satellite=osprey&status=withdrawn").int_at("items.size") == 0
+  })
+}
+
+test "a proposal that's repeated under its key gets the first reply, and opens one case" {
+  with_crew(crew => {
+    crew.add_readme_threat()
+    ana = crew.ana.with_header("idempotency-key", "k")
+    proposal = json.encode(Proposal { burn: nudge() })
+    first = ana.post("/satellites/kestrel/cases", proposal)
+    repeat = ana.post("/satellites/kestrel/cases", proposal)
+    expect first.status() == 201 and repeat.status() == 201 and repeat.body == first.body
+    expect crew.ana.get("/cases").int_at("items.size") == 1
   })
 }

@@ -1,6 +1,6 @@
 import server/scenarios { wait }
-import ../samples { approach }
-import ../scenes { events_in, with_threat_and_usual_passes }
+import ../samples { approach, passing }
+import ../scenes { events_in, fields_in, hire, with_crew, with_threat_and_usual_passes }
 
 with scenarios
 
@@ -30,5 +30,19 @@ test "operators hear when a burn is authorized, and when that's undone" {
     crew.authorize(crew.open_case())
     _ = crew.warn("b", approach(2300))
     expect events_in(crew.otto.get("/inbox")) == "uncovered blocked authorized approved threats"
+  })
+}
+
+test "someone who is hired later hears only of later threats" {
+  with_crew(crew => {
+    crew.add_readme_threat()
+    olga = hire(crew.ada, "olga", "operator")
+    expect events_in(olga.get("/inbox")) == ""
+
+    expect crew.warn("w2", passing([0, 900, 0])).status() == 201
+    expect fields_in(
+      olga.get("/inbox"),
+      "event.type event.count event.closest.size event.closest.0.warning",
+    ) == "uncovered 1 1 w2, threats 1 1 w2"
   })
 }

@@ -1,5 +1,5 @@
 import server/scenarios { TestClient, anonymous, as_user, start }
-import ../scenes { hire, signed_in, with_server }
+import ../scenes { hire, refused, signed_in, with_server }
 
 with scenarios
 
@@ -20,6 +20,24 @@ test "only an admin adds people, and never another admin" {
     expect ada.post("/people", eve.replace("approver", "admin")).status() == 400
     expect ada.post("/people", eve.replace("eve", "otto")).status() == 409
     expect otto.get("/people").int_at("items.size") == 2
+  })
+}
+
+test "a hire that's repeated under its key is already done" {
+  with_server(() => {
+    ada = signed_in("ada").with_header("idempotency-key", "k")
+    eve = `{"name":"eve","password":"password of eve","role":"approver"}`
+    expect ada.post("/people", eve).status() == 201
+    expect refused(ada.post("/people", eve)) == "409 already_done"
+  })
+}
+
+test "a person's name has up to 64 letters" {
+  with_server(() => {
+    ada = signed_in("ada")
+    person = `{"name":"NAME","password":"password of eve","role":"approver"}`
+    expect ada.post("/people", person.replace("NAME", "e".repeat(64))).status() == 201
+    expect refused(ada.post("/people", person.replace("NAME", "e".repeat(65)))) == "400 bad_name"
   })
 }
 

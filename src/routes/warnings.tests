@@ -28,6 +28,13 @@ test "a warning has to make sense, and come from an operator" {
   })
 }
 
+test "a warning's id has up to 80 letters" {
+  with_crew(crew => {
+    expect crew.warn("w".repeat(80), approach(100)).status() == 201
+    expect refused(crew.warn("w".repeat(81), approach(100))) == "404 not_found"
+  })
+}
+
 test "a warning is forgotten a week after its approach" {
   with_crew(crew => {
     expect crew.warn("a", approach(100)).status() == 201
