@@ -1,13 +1,14 @@
 // Keeps the stored cases up to date, saves what happens to them, and tells people.
 import server/saved_state { Tx }
-import ./burn_case { Case }
+import ./burn_case { Case, Status }
 import ./event { Event, Threats }
+import ./review
 import ./satellite { Desk, Satellite }
 import ./schedule
 import ./situation { Situation }
 import ./state { Entry, Role, State }
 
-// Call this in each change to a satellite's settings, warnings, contacts or fired burns.
+// Brings each of a satellite's open cases up to date.
 pub fn update_satellite(edit state: State, edit tx: Tx, name: Str) {
   claim is_only_news(old state, state)
 
@@ -17,15 +18,15 @@ pub fn update_satellite(edit state: State, edit tx: Tx, name: Str) {
   for id in ids { update(edit state, edit tx, id, situation) }
 }
 
-// Call this in each change to a satellite's settings, warnings or fired burns, with the state from
-// before it, and the ids of the warnings that it may have made into threats.
+// Tells people which of these warnings have become threats since `before`.
 pub fn announce_threats(edit state: State, edit tx: Tx, before: State, name: Str, ids: [Text]) {
   threats = state.new_threats(before, name, ids, tx.now)
   if threats.is_empty() { return }
   record(edit state, edit tx, none, :threats(Threats.of(name, threats)), threat_handlers(state))
 }
 
-// Call this once a satellite's new settings are saved, with those that they replaced.
+// Updates a satellite's cases for the settings that have replaced `earlier`, and tells whoever is
+// newly seated.
 pub fn apply_settings(edit state: State, edit tx: Tx, name: Str, earlier: Satellite) {
   claim is_only_news(old state, state)
 
@@ -50,10 +51,28 @@ fn add_events(edit state: State, edit tx: Tx, name: Str, events_of: pure fn(Case
 pub fn update_due(edit state: State, edit tx: Tx, name: Str) {
   claim is_only_news(old state, state)
 
-  ids = state.due_cases(name, tx.now)
+  ids = due_cases(state, name, tx.now)
   if ids.is_empty() { return }
   situation = situation_of(state, tx, name)
   for id in ids { update(edit state, edit tx, id, situation) }
+}
+
+pub fn due_cases(state: State, name: Str, now: Moment) -> List<Text> {
+  var ids = List<Text>()
+  for row in state.cases.all_with_key(it => it.watched, name) {
+    if row.value().wakes_at() is some(at) and at <= now { ids.push(row.key()) }
+  }
+
+  ids
+}
+
+// Whether the satellite's sent case, if it has one, shows what's now at stake.
+pub fn sent_case_is_current(state: State, name: Str, now: Moment) -> Bool {
+  sent = state.cases.all_with_key(it => it.listed, (name, Status.sent.name)).values()
+  sent.all(case => {
+    situation = state.situation(name, now) else panic("a satellite is never removed")
+    case.has_same_concerns(review.concerns(situation, case.proposal.burn), now)
+  })
 }
 
 fn update(edit state: State, edit tx: Tx, id: Str, situation: Situation) {

@@ -9,6 +9,7 @@ import server/config
 import server/http
 import server/members
 import server/saved_state
+import ./changes
 import ./routes/cases
 import ./routes/checks
 import ./routes/contacts
@@ -18,7 +19,6 @@ import ./routes/satellites
 import ./routes/threats
 import ./routes/warnings
 import ./state { Person, Role, database }
-import ./watch
 
 fn add_routes(edit router: http.Router<Text>) {
   people.add_routes(edit router)
@@ -65,7 +65,7 @@ pub fn main() {
   http_config.validate(host)
   with saved_state.Store = database.open() {
     add_admin()
-    watch.catch_up()
+    changes.catch_up()
     cores.each(config.core_count(port), _ => {
       http.serve(
         host,

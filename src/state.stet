@@ -139,24 +139,6 @@ pub fn State.is_active_approver(self, tx: Tx, name: Str) -> Bool {
   person.role is :approver and tx.members.get(id) is some(member) and not member.disabled
 }
 
-pub fn State.due_cases(self, name: Str, now: Moment) -> List<Text> {
-  var ids = List<Text>()
-  for row in @cases.all_with_key(it => it.watched, name) {
-    if row.value().wakes_at() is some(at) and at <= now { ids.push(row.key()) }
-  }
-
-  ids
-}
-
-// Whether the satellite has a sent burn whose case doesn't show what's now at stake.
-pub fn State.owes_alarm(self, name: Str, now: Moment) -> Bool {
-  sent = @cases.all_with_key(it => it.listed, (name, Status.sent.name)).values()
-  sent.any(case => {
-    situation = @situation(name, now) else panic("a satellite is never removed")
-    not case.has_same_concerns(review.concerns(situation, case.proposal.burn), now)
-  })
-}
-
 // Whether the satellite's authorized case, if it has one, reflects all that's stored.
 fn State.is_up_to_date(self, name: Str, now: Moment) -> Bool {
   authorized = @cases.all_with_key(it => it.listed, (name, Status.authorized.name)).values()

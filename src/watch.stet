@@ -1,6 +1,5 @@
 // Keeps the stored standing of each threat up to date, and escalates those that nobody is dealing
 // with.
-import server/rules
 import server/saved_state { Tx }
 import ./casework
 import ./event { Accepted, StagedThreat, Uncovered }
@@ -8,11 +7,11 @@ import ./satellite { Seat }
 import ./stage { Outlook }
 import ./situation { Situation }
 import ./standing { Decision, Standing }
-import ./state { State, Watch, database }
+import ./state { State, Watch }
 
-// Call this last in each change to a satellite's settings, warnings, contacts or cases, with the
-// ids of any warnings that it saved.
-pub fn update(edit state: State, edit tx: Tx, name: Str, saved: [Text] = []) {
+// Brings a satellite's standings up to date. `saved` has the ids of the warnings that this change
+// saved.
+pub fn update(edit state: State, edit tx: Tx, name: Str, saved: [Text]) {
   claim leaves_reviews_alone(old state, state)
 
   bare = state.bare_situation(name, tx.now)
@@ -75,50 +74,6 @@ pub fn accept(
   notice = Accepted { satellite, warning, floor_m: decision.floor_m, reason: decision.reason }
   casework.record(edit state, edit tx, none, :accepted(notice), told)
   threat
-}
-
-// The step for a satellite whose watch is due. It takes in all that has come due by now.
-pub fn wake(edit state: State, edit tx: Tx, name: Str) {
-  casework.update_due(edit state, edit tx, name)
-  update(edit state, edit tx, name)
-}
-
-// The step for a case whose `wakes_at` has come.
-pub fn wake_for_case(edit state: State, edit tx: Tx, id: Str) {
-  case = state.cases.get(id) else panic("a case that's due is there")
-  wake(edit state, edit tx, case.satellite)
-}
-
-// Call this before serving, so that no request gets ahead of what came due while the server was
-// down.
-pub fn catch_up() {
-  for name in database.state().satellites.all().keys() {
-    if is_left_behind(database.state(), name, Clock.now()) {
-      // No job would ever do this. If it has no watch yet, its threats count as new.
-      database.change(rules.no_caller(), (state, tx) => {
-        casework.update_satellite(edit state, edit tx, name)
-        update(edit state, edit tx, name)
-      })
-    } else if is_due(database.state(), name, Clock.now()) {
-      // The jobs will try again, so a full disk needn't keep the server from starting.
-      wake_now(name) catch e { Log.line("couldn't catch up with a satellite: {e}") }
-    }
-  }
-}
-
-// Whether an earlier release, which had other rules, left the satellite out of date.
-fn is_left_behind(state: State, name: Str, now: Moment) -> Bool {
-  last = state.watches.get(name) else return true
-  last.burns != state.open_burns(name) or state.owes_alarm(name, now)
-}
-
-fn is_due(state: State, name: Str, now: Moment) -> Bool {
-  (state.watches.get(name)?.wakes_at is some(at) and at <= now)
-    or not state.due_cases(name, now).is_empty()
-}
-
-fn wake_now(name: Str) {
-  database.change(rules.no_caller(), (state, tx) => wake(edit state, edit tx, name))
 }
 
 // A verdict, a case and a signature depend on just these tables.

@@ -8,12 +8,12 @@ import server/verbs { Verbs }
 import ../access
 import ../burn_case { Approval, Case, Proposal, Status }
 import ../casework
+import ../changes
 import ../event { Event, Reason }
 import ../refusal { Refusal }
 import ../satellite { Label }
 import ../situation { Situation }
 import ../state { State, database, holds_of_rows }
-import ../watch
 import ./paging { Page, Wanted }
 import ./views { CaseView, EntryView }
 
@@ -36,7 +36,7 @@ pub fn add_routes(edit router: http.Router<Text>) {
   router.write("POST /satellites/:name/cases", propose)
 
   router.background(
-    () => jobs.when_due(database, state => state.cases.times(it => it.wakes), watch.wake_for_case)
+    () => jobs.when_due(database, state => state.cases.times(it => it.wakes), changes.wake_for_case)
   )
 }
 
@@ -77,8 +77,7 @@ fn propose(caller: SignedIn<Text>, request: Request, name: Label, proposal: Prop
 
     id = tx.new_id()
     if state.cases.has(id) { panic("a new id isn't in use") }
-    casework.save(edit state, edit tx, id, case, events)
-    watch.update(edit state, edit tx, name)
+    changes.put_case(edit state, edit tx, id, case, events)
     Created(views.of_case(id, case)).respond()
   })
 }
@@ -145,16 +144,6 @@ fn act(
   situation = casework.situation_of(state, tx, case.satellite)
   events = step(edit case, situation) catch e { fail e.to_error() }
   proof holds_of_rows(state, situation, case)
-  before = copy state
-  casework.save(edit state, edit tx, id, case, events)
-
-  // The satellite is on a new path, which its warnings and other cases have to be checked against.
-  if case.status is :fired {
-    name = case.satellite
-    casework.announce_threats(edit state, edit tx, before, name, state.warning_ids(name))
-    casework.update_satellite(edit state, edit tx, name)
-  }
-
-  watch.update(edit state, edit tx, case.satellite)
+  changes.put_case(edit state, edit tx, id, case, events)
   http.json_of(200, views.of_case(id, case))
 }

@@ -4,14 +4,12 @@ import format
 import json { Json }
 import server/http { Request, Response, SignedIn }
 import server/jobs
-import server/saved_state { Tx }
 import server/verbs { Verbs }
 import ../access
-import ../casework
+import ../changes
 import ../satellite { Label }
 import ../situation { Contact }
-import ../state { State, database }
-import ../watch
+import ../state { database }
 import ./paging { Page, Wanted }
 
 pub fn add_routes(edit router: http.Router<Text>) {
@@ -22,7 +20,11 @@ pub fn add_routes(edit router: http.Router<Text>) {
   router.write("PUT /satellites/:name/contacts/:id", book)
 
   router.background(
-    () => jobs.when_due(database, state => state.contacts.times(it => it.forgotten), forget)
+    () => jobs.when_due(
+      database,
+      state => state.contacts.times(it => it.forgotten),
+      changes.remove_contact,
+    )
   )
 }
 
@@ -52,9 +54,7 @@ fn book(
     _ = access.permit(state, tx, :operate)
     _ = error.found(state.satellites.get(name))
     status: u16 = if state.contacts.has((name, id)) { 200 } else { 201 }
-    state.contacts.put((name, id), contact)
-    casework.update_satellite(edit state, edit tx, name)
-    watch.update(edit state, edit tx, name)
+    changes.put_contact(edit state, edit tx, (name, id), contact)
     http.json_of(status, view(id, contact))
   })
 }
@@ -63,15 +63,7 @@ fn remove(caller: SignedIn<Text>, request: Request, name: Label, id: Label) -> R
   database.write(request, caller, (state, tx) => {
     _ = access.permit(state, tx, :operate)
     _ = error.found(state.contacts.get((name, id)))
-    state.contacts.remove((name, id))
-    casework.update_satellite(edit state, edit tx, name)
-    watch.update(edit state, edit tx, name)
+    changes.remove_contact(edit state, edit tx, (name, id))
     http.empty(204)
   })
-}
-
-fn forget(edit state: State, edit tx: Tx, key: (Text, Text)) {
-  state.contacts.remove(key)
-  casework.update_satellite(edit state, edit tx, key.0)
-  watch.update(edit state, edit tx, key.0)
 }

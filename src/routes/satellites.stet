@@ -6,10 +6,9 @@ import server/http { Request, Response, SignedIn }
 import server/saved_state { Tx }
 import server/verbs { Verbs }
 import ../access
-import ../casework
+import ../changes
 import ../satellite { Label, Satellite }
 import ../state { State, database }
-import ../watch
 import ./paging { Page, Wanted }
 
 pub fn add_routes(edit router: http.Router<Text>) {
@@ -41,13 +40,9 @@ fn set_up(caller: SignedIn<Text>, request: Request, name: Label, settings: Satel
   database.write(request, caller, (state, tx) => {
     _ = access.permit(state, tx, :set_up_satellite)
     check_approvers(state, tx, settings.approvers())
-    earlier = state.satellites.get(name)
-    before = copy state
-    state.satellites.put(name, settings)
-    casework.announce_threats(edit state, edit tx, before, name, state.warning_ids(name))
-    if earlier is some(replaced) { casework.apply_settings(edit state, edit tx, name, replaced) }
-    watch.update(edit state, edit tx, name)
-    http.json_of(if earlier is none { 201 } else { 200 }, view(name, settings))
+    status: u16 = if state.satellites.has(name) { 200 } else { 201 }
+    changes.put_settings(edit state, edit tx, name, settings)
+    http.json_of(status, view(name, settings))
   })
 }
 

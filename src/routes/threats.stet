@@ -5,12 +5,12 @@ import server/http { Request, Response, SignedIn }
 import server/jobs
 import server/verbs { Verbs }
 import ../access
+import ../changes
 import ../satellite { Label }
 import ../situation { Situation }
 import ../stage { Stage }
 import ../standing { Cover, Decision, Standing }
 import ../state { State, database }
-import ../watch
 import ./paging { Page, Wanted }
 import ./views { PlanView }
 
@@ -19,7 +19,7 @@ pub fn add_routes(edit router: http.Router<Text>) {
   router.write("POST /satellites/:name/warnings/:id/accept", accept)
 
   router.background(
-    () => jobs.when_due(database, state => state.watches.times(it => it.wakes), watch.wake)
+    () => jobs.when_due(database, state => state.watches.times(it => it.wakes), changes.wake)
   )
 }
 
@@ -94,11 +94,17 @@ fn accept(
   database.write(request, caller, (state, tx) => {
     by = access.permit(state, tx, :sign)
     situation = error.found(state.situation(name, tx.now))
-    threat = watch.accept(edit state, edit tx, situation, (name, id), by, decision) catch e {
+    threat = changes.accept_threat(
+      edit state,
+      edit tx,
+      situation,
+      (name, id),
+      by,
+      decision,
+    ) catch e {
       fail e.to_error()
     }
 
-    watch.update(edit state, edit tx, name)
     http.json_of(200, view(state, situation, (name, id), threat))
   })
 }

@@ -4,14 +4,13 @@ import format
 import json { Json }
 import server/http { Request, Response, SignedIn }
 import server/jobs
-import server/saved_state { Tx }
 import server/verbs { Verbs }
 import ../access
 import ../casework
+import ../changes
 import ../drift { Warning }
 import ../satellite { Label }
-import ../state { State, database }
-import ../watch
+import ../state { database }
 import ./paging { Page, Wanted }
 
 pub fn add_routes(edit router: http.Router<Text>) {
@@ -21,7 +20,11 @@ pub fn add_routes(edit router: http.Router<Text>) {
   router.write("PUT /satellites/:name/warnings/:id", report)
 
   router.background(
-    () => jobs.when_due(database, state => state.warnings.times(it => it.forgotten), forget)
+    () => jobs.when_due(
+      database,
+      state => state.warnings.times(it => it.forgotten),
+      changes.forget_warning,
+    )
   )
 }
 
@@ -60,19 +63,7 @@ fn report(
       fail error.conflict("Revision {known.revision} is already here.", code: "old_revision")
     }
 
-    before = copy state
-    state.warnings.put((name, id), warning)
-    casework.announce_threats(edit state, edit tx, before, name, [id])
-    casework.update_satellite(edit state, edit tx, name)
-    watch.update(edit state, edit tx, name, [id])
+    changes.put_warning(edit state, edit tx, (name, id), warning)
     http.json_of(if earlier is none { 201 } else { 200 }, view(id, warning))
   })
-}
-
-fn forget(edit state: State, edit tx: Tx, key: (Text, Text)) {
-  // It went by a week ago, so it's no news to a case. But after a long outage it may still have a
-  // standing, which the watch can only end while the warning is there.
-  casework.update_satellite(edit state, edit tx, key.0)
-  watch.update(edit state, edit tx, key.0)
-  state.warnings.remove(key)
 }
