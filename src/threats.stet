@@ -44,22 +44,6 @@ pub fn State.warning_ids(self, name: Str) -> List<Text> {
   @warnings_of(name).map(known => known.id)
 }
 
-// Whether this change tells every operator and analyst of any new threats among these warnings.
-fn State.announces_threats(self, before: State, name: Str, ids: [Text], now: Moment) -> Bool {
-  count = @new_threats(before, name, ids, now).size
-  if count == 0 { return true }
-
-  audience = @people.all().values().filter(person => person.role is :operator | :analyst)
-  is_silent = @history.all_changes(before.history, (_, _, later) => {
-    some(Entry { event: :threats(notice), told, .. }) = later else return true
-    notice.satellite != name
-      or notice.count < count
-      or audience.any(person => not told.has(person.name))
-  })
-
-  not is_silent
-}
-
 // By the exact drift model, with no rounding.
 spec fn State.is_too_close(self, name: Str, id: Text, now: Moment) -> Bool {
   satellite = @satellites.row(name) else return false

@@ -2,6 +2,20 @@
 // so it doesn't rely on the gathering, the review or the schedule.
 part of state
 
+// A burn is safe to fire and can be delivered, whenever it's authorized or gets the go-ahead. This
+// is only for the proof, and never runs.
+fn check_safety(before: State, after: State, tx: Tx) {
+  if not tx.skips_proof {
+    proved require every id: Text {
+      if after.cases.row(id) is some(case)
+          and case.status is :authorized | :sent
+          and before.cases.row(id)?.status != case.status {
+        before.is_clear_or_emergency(case, tx.now) and before.can_deliver(case, tx.now)
+      }
+    }
+  }
+}
+
 // Unless it's an emergency, the burn leaves no stored approach that's ahead inside the limit.
 pub spec fn State.is_clear_or_emergency(self, case: Case, now: Moment) -> Bool {
   satellite = @satellites.row(case.satellite) else return false
