@@ -13,7 +13,7 @@ import ./refusal { Refusal }
 import ./review {
   Prediction, Verdict, ends_too_close, is_too_close, passes, shows_all_at_stake, verdict,
 }
-import ./satellite { Desk, Label, Satellite }
+import ./satellite { Desk, Label, Satellite, Seat }
 import ./schedule { Plan, Urgency, delivers, is_in_time }
 import ./situation { Situation }
 
@@ -175,7 +175,7 @@ pub fn open(
 
   var case = Case { satellite, proposer, proposal, concerns, plan }
   var events: List<Event> = [:proposed(Figures.of(concerns))]
-  events += escalation(:routine, plan.urgency())
+  events += escalation(none, plan)
   events += case.call_deputies(situation)
   (case, events)
 }

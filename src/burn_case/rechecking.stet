@@ -1,14 +1,10 @@
 // Bringing a case up to date with the warnings, the contacts and the time.
 part of burn_case
 
-// Brings the case up to date with the warnings, the contacts and the time.
+// Its claims are in five groups: the status, the plan, the signatures, the deputies and a sent
+// burn.
 pub fn Case.update(edit self, situation: Situation) -> List<Event> {
-  claim if @status is :in_review | :authorized { @is_sound(situation) }
-  claim if @status is :in_review | :authorized {
-    @concerns == review.concerns(situation, @proposal.burn)
-  }
-
-  claim if old @plan is not none { @plan == schedule.plan(situation, @proposal.burn.at) }
+  // 1. The status
 
   // An open case runs out only with its contacts, and until then can be signed just if it passes.
   claim if old @plan is not none {
@@ -18,6 +14,12 @@ pub fn Case.update(edit self, situation: Situation) -> List<Event> {
       @follows_verdict(verdict(review.concerns(situation, @proposal.burn)))
     }
   }
+
+  // One that's over stays over.
+  claim if old @plan is none { @status == old @status and @plan is none }
+
+  // News never authorizes a burn, and never writes off one that was sent.
+  claim if @status.is_pending() or old @status is :sent { @status == old @status }
 
   // Nobody is led to think that the danger has passed while an approach is really inside the limit.
   claim if @status is :canceled and @plan is not none {
@@ -29,16 +31,23 @@ pub fn Case.update(edit self, situation: Situation) -> List<Event> {
     any event in result { event is :blocked(_) }
   }
 
-  // One that's over stays over.
-  claim if old @plan is none { @status == old @status and @plan is none }
+  // 2. The plan
+
+  // An open case has the latest plan.
+  claim if old @plan is not none { @plan == schedule.plan(situation, @proposal.burn.at) }
 
   // It escalates as its contacts run out. A canceled case is quiet, so it starts afresh.
   claim if @status is not :canceled and @plan is some(plan) {
     announces_escalation(result, if old @status is :canceled { none } else { old @plan }, plan)
   }
 
-  // News never authorizes a burn, and never writes off one that was sent.
-  claim if @status.is_pending() or old @status is :sent { @status == old @status }
+  // 3. The figures and the signatures
+
+  // A case that people can sign or act on is safe, in time, and shows the latest figures.
+  claim if @status is :in_review | :authorized { @is_sound(situation) }
+  claim if @status is :in_review | :authorized {
+    @concerns == review.concerns(situation, @proposal.burn)
+  }
 
   // A signature survives only if the figures that it was for do. Otherwise there's a new round.
   claim if @status is :in_review | :authorized {
@@ -62,6 +71,8 @@ pub fn Case.update(edit self, situation: Situation) -> List<Event> {
     }
   }
 
+  // 4. The deputies
+
   // A deputy is called in when their desk is late, and not before.
   claim every desk: Desk {
     if @is_late(desk, situation.now) { @deputies_called.has(desk) }
@@ -76,6 +87,8 @@ pub fn Case.update(edit self, situation: Situation) -> List<Event> {
     calls_deputy(result, situation.satellite, desk)
       == (@deputies_called.has(desk) and not @keeps_deputy(old self, desk))
   }
+
+  // 5. A burn that was sent
 
   // Whatever the time, a sent burn shows the latest figures, and raises an alarm just if they're
   // new.
@@ -113,7 +126,7 @@ pub fn Case.update(edit self, situation: Situation) -> List<Event> {
     events.push(:replanned(Replanning { contact: plan.contact.id, send_by: plan.send_by }))
   }
 
-  events += escalation(if was_canceled { :routine } else { previous.urgency() }, plan.urgency())
+  events += escalation(if was_canceled { none } else { previous }, plan)
   events += @call_deputies(situation)
   events
 }
@@ -154,8 +167,17 @@ pub fn Case.has_same_concerns(self, latest: [Prediction], now: Moment) -> Bool {
   latest == @concerns.filter(each => each.closest_at >= now)
 }
 
-fn escalation(previous: Urgency, urgency: Urgency) -> List<Event> {
-  if Int(urgency) > Int(previous) { [:escalated(Escalation { urgency })] } else { [] }
+// With no earlier plan, any urgency but `routine` is news.
+fn escalation(earlier: Plan?, plan: Plan) -> List<Event> {
+  claim announces_escalation(result, earlier, plan)
+
+  urgency = plan.urgency()
+  is_news = match earlier {
+    some(was) => Int(urgency) > Int(was.urgency())
+    none => urgency is not :routine
+  }
+
+  if is_news { [:escalated(Escalation { urgency })] } else { [] }
 }
 
 // A command can't be called back from here, so all that news can do is raise an alarm.

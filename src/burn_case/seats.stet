@@ -53,12 +53,8 @@ pub fn Case.calls_to_new_deputies(self, earlier: Satellite, satellite: Satellite
         and satellite.seat(desk).deputy != earlier.seat(desk).deputy)
   }
 
-  if @status is not :in_review { return [] }
-  @deputies_called
-    .filter(desk => {
-      not @has_signed(desk) and satellite.seat(desk).deputy != earlier.seat(desk).deputy
-    })
-    .map(desk => call_to(satellite, desk))
+  desks = @reseated(@deputies_called, earlier, satellite, seat => seat.deputy)
+  desks.map(desk => call_to(satellite, desk))
 }
 
 // Whoever becomes a desk's primary has to be told if the case is waiting for that desk.
@@ -68,12 +64,22 @@ pub fn Case.seatings(self, earlier: Satellite, satellite: Satellite) -> List<Eve
       == (@is_waiting_for(desk) and satellite.seat(desk).primary != earlier.seat(desk).primary)
   }
 
+  desks = @reseated(Desk.all, earlier, satellite, seat => seat.primary)
+  desks.map(desk => Event.seated(Seating { desk, primary: satellite.seat(desk).primary }))
+}
+
+// Returns those of these desks that the case is waiting for, and whose `holder` has changed.
+fn Case.reseated(
+  self,
+  desks: [Desk],
+  earlier: Satellite,
+  satellite: Satellite,
+  holder: pure fn(Seat) -> Str,
+) -> List<Desk> {
   if @status is not :in_review { return [] }
-  Desk.all
-    .filter(desk => {
-      not @has_signed(desk) and satellite.seat(desk).primary != earlier.seat(desk).primary
-    })
-    .map(desk => Event.seated(Seating { desk, primary: satellite.seat(desk).primary }))
+  desks.filter(desk => {
+    not @has_signed(desk) and holder(satellite.seat(desk)) != holder(earlier.seat(desk))
+  })
 }
 
 fn call_to(satellite: Satellite, desk: Desk) -> Event {

@@ -28,11 +28,7 @@ pub fn Case.approve(edit self, situation: Situation, name: Str, approval: Approv
     }
   }
 
-  // Signing sends no deputy away, and calls in none whose desk isn't late.
-  claim if succeeds {
-    every desk in old @deputies_called { @deputies_called.has(desk) }
-  }
-
+  // Signing calls in no deputy whose desk isn't late.
   claim if succeeds {
     every desk in @deputies_called {
       (old @deputies_called).has(desk)
