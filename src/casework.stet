@@ -90,10 +90,6 @@ pub fn situation_of(state: State, tx: Tx, name: Str) -> Situation {
   state.situation(name, tx.now) else panic("a satellite is never removed")
 }
 
-// The latest time that has come, for judging one that a caller gives. `tx.now` is rounded down to a
-// millisecond, but unlike the clock, it doesn't follow a small step back.
-pub fn present(tx: Tx) -> Moment { max(tx.now, Clock.now()) }
-
 // Whether a go-ahead that was given earlier can still be acted on.
 pub fn go_ahead_holds(state: State, id: Str, now: Moment) -> Bool {
   // An alarm or a report of the outcome would come after it in the history.

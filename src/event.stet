@@ -11,21 +11,25 @@ pub type Reason = Text
 // A case keeps only its latest concerns, so its history has a summary of the earlier ones.
 pub data Figures { verdict: Verdict, concern_count: Int, closest: List<Prediction> }
 
+pub fn Figures.of(concerns: [Prediction]) -> Figures {
+  closest = closest_of(concerns, each => min(each.before_m, each.after_m))
+  Figures { verdict: review.verdict(concerns), concern_count: concerns.size, closest }
+}
+
 // History is kept for good, and a wide limit can make thousands of warnings into concerns.
 const max_closest = 20
 
-pub fn Figures.of(concerns: [Prediction]) -> Figures {
-  var closest = concerns.sorted_by(each => min(each.before_m, each.after_m))
+fn closest_of<T: Copy, K: Ordered>(approaches: [T], rank: fn(T) -> K) -> List<T> {
+  var closest = approaches.sorted_by(rank)
   closest.truncate(max_closest)
-  Figures { verdict: review.verdict(concerns), concern_count: concerns.size, closest }
+  closest
 }
 
 // The new threats that one change made.
 pub data Threats { satellite: Text, count: Int, closest: List<Threat> }
 
 pub fn Threats.of(satellite: Str, threats: [Threat]) -> Threats {
-  var closest = threats.sorted_by(each => (each.distance_m, each.warning[..]))
-  closest.truncate(max_closest)
+  closest = closest_of(threats, each => (each.distance_m, each.warning[..]))
   Threats { satellite, count: threats.size, closest }
 }
 
@@ -35,8 +39,7 @@ pub data StagedThreat { warning: Text, closest_at: Moment, distance_m: Int, stag
 pub data Uncovered { satellite: Text, count: Int, closest: List<StagedThreat> }
 
 pub fn Uncovered.of(satellite: Str, threats: [StagedThreat]) -> Uncovered {
-  var closest = threats.sorted_by(each => (each.distance_m, each.warning[..]))
-  closest.truncate(max_closest)
+  closest = closest_of(threats, each => (each.distance_m, each.warning[..]))
   Uncovered { satellite, count: threats.size, closest }
 }
 

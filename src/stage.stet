@@ -59,7 +59,7 @@ pub fn Stage.of(last_chance: Plan?, now: Moment) -> Stage {
 // A later burn can use every contact that an earlier one can. So all that matters is how soon a
 // command could start to go out, which is none if it never could.
 pub type Outlook {
-  notice: Duration,  // From the start of the last chance's command to the approach.
+  time_needed: Duration,  // From the start of the last chance's command to the approach.
   first: Moment?,
   reviewed: Moment?,  // if the desks first take all of their reserves
   second: Moment?,    // if one chance were missed
@@ -74,7 +74,7 @@ pub fn Outlook.of(situation: Situation) -> Outlook {
   first = opening(situation, situation.now, none)
   second = next_opening(situation, first)
   Outlook {
-    notice: notice_of(situation),
+    time_needed: time_needed(situation),
     first: first?.starts_at,
     reviewed: opening(situation, situation.now + reserves_of(situation), none)?.starts_at,
     second: second?.starts_at,
@@ -83,7 +83,7 @@ pub fn Outlook.of(situation: Situation) -> Outlook {
 }
 
 pub fn Outlook.stage(self, closest_at: Moment) -> Stage {
-  start_by = closest_at - @notice
+  start_by = closest_at - @time_needed
   if not is_by(@first, start_by) { return :no_contact }
   if not is_by(@reviewed, start_by) { return :late }
   if not is_by(@second, start_by) { return :last_contact }
@@ -120,7 +120,7 @@ fn next_opening(situation: Situation, missed: Opening?) -> Opening? {
   opening(situation, situation.now, (try missed).ends_at)
 }
 
-fn notice_of(situation: Situation) -> Duration {
+fn time_needed(situation: Situation) -> Duration {
   satellite = situation.satellite
   (satellite.send_s + satellite.arm_s + satellite.lead_s) * 1s
 }
@@ -144,7 +144,7 @@ pub fn quiet_until(situation: Situation, approaches: [Moment]) -> Moment? {
   }
 
   // The last moments at which a command can start, for each approach and in each contact.
-  starts = approaches.map(closest_at => closest_at - notice_of(situation))
+  starts = approaches.map(closest_at => closest_at - time_needed(situation))
     + situation.contacts.map(known => known.contact.ends_at - situation.satellite.send_s * 1s)
   deadlines = starts.map(start => start - reserves_of(situation))
   first_approach = try approaches.min()

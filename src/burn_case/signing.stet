@@ -73,7 +73,7 @@ pub fn Case.approve(edit self, situation: Situation, name: Str, approval: Approv
   if @status is not :in_review { fail Refusal.wrong_status }
   if approval.round != shown_round or @round != shown_round { fail Refusal.old_round }
   if @signatures.any(each => each.desk == desk or each.by == name) { fail Refusal.already_signed }
-  if not @is_accepted(desk, approval.accepts) { fail Refusal.risk_not_accepted }
+  if not @lists_right_risks(desk, approval.accepts) { fail Refusal.risk_not_accepted }
 
   // While another burn is pending, this one can't be authorized, and the director can't sign it.
   authorizes = @signatures.size == 2
@@ -89,7 +89,9 @@ pub fn Case.approve(edit self, situation: Situation, name: Str, approval: Approv
   events
 }
 
-fn Case.is_accepted(self, desk: Desk, accepts: [Label]) -> Bool {
+// The director lists exactly the approaches that end up inside the limit, and other desks list
+// none.
+fn Case.lists_right_risks(self, desk: Desk, accepts: [Label]) -> Bool {
   if desk is not :director { return accepts.is_empty() }
   risks = @concerns.filter(each => each.ends_inside())
   accepts.size == risks.size and risks.all(risk => accepts.any(id => id == risk.warning))

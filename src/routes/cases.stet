@@ -9,6 +9,7 @@ import ../access
 import ../burn_case { Approval, Case, Proposal, Status }
 import ../casework
 import ../changes
+import ../clock
 import ../event { Event, Reason }
 import ../refusal { Refusal }
 import ../satellite { Label }
@@ -128,7 +129,7 @@ data Outcome is Json { fired: Bool }
 fn record_outcome(caller: SignedIn<Text>, request: Request, id: Str, outcome: Outcome) -> Response {
   database.write(request, caller, (state, tx) => {
     _ = access.permit(state, tx, :operate)
-    now = casework.present(tx)
+    now = clock.present(tx)
     act(edit state, edit tx, id, (case, _) => case.record_outcome(now, outcome.fired))
   })
 }

@@ -6,8 +6,8 @@ import server/http { Request, Response, SignedIn }
 import server/jobs
 import server/verbs { Verbs }
 import ../access
-import ../casework
 import ../changes
+import ../clock
 import ../drift { Warning }
 import ../satellite { Label }
 import ../state { database }
@@ -53,7 +53,7 @@ fn report(
   database.write(request, caller, (state, tx) => {
     _ = access.permit(state, tx, :operate)
     _ = error.found(state.satellites.get(name))
-    if warning.tracked_at > casework.present(tx) {
+    if warning.tracked_at > clock.present(tx) {
       fail error.bad_request("tracked_at is in the future.", code: "tracked_in_future")
     }
 
