@@ -140,7 +140,7 @@ pub fn open(
 ) -> (Case, List<Event>) {
   claim succeeds
     == (passes(verdict(review.concerns(situation, proposal.burn)), proposal.is_emergency())
-      and schedule.plan(situation, proposal.burn.at) is not none)
+      and schedule.plan(situation.timetable(), proposal.burn.at) is not none)
   claim if succeeds {
     result.0.status is :in_review and result.0.is_sound(situation)
   }
@@ -152,7 +152,7 @@ pub fn open(
   claim if succeeds {
     result.0.satellite == satellite
       and result.0.concerns == review.concerns(situation, proposal.burn)
-      and result.0.plan == schedule.plan(situation, proposal.burn.at)
+      and result.0.plan == schedule.plan(situation.timetable(), proposal.burn.at)
   }
 
   claim if succeeds {
@@ -171,7 +171,7 @@ pub fn open(
   concerns = review.concerns(situation, proposal.burn)
   found = verdict(concerns)
   if not passes(found, proposal.is_emergency()) { fail Refusal.of_verdict(found) }
-  plan = schedule.plan(situation, proposal.burn.at) else fail Refusal.no_contact
+  plan = schedule.plan(situation.timetable(), proposal.burn.at) else fail Refusal.no_contact
 
   var case = Case { satellite, proposer, proposal, concerns, plan }
   var events: List<Event> = [:proposed(Figures.of(concerns))]
@@ -201,7 +201,9 @@ fn Case.close(edit self, status: Status) {
 
 // What has to be true of a case that people can sign or act on.
 pub spec fn Case.is_sound(self, situation: Situation) -> Bool {
-  @is_reviewed(situation) and @plan is some(plan) and is_in_time(plan, situation, @proposal.burn.at)
+  @is_reviewed(situation)
+    and @plan is some(plan)
+    and is_in_time(plan, situation.timetable(), @proposal.burn.at)
 }
 
 // Each approach that ends up too close is among its concerns, and normal review allows none.

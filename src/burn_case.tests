@@ -22,8 +22,9 @@ fn apply(edit case: Case, edit situation: Situation, step: Step) {
       ..approach(0),
       closest_at: after(min(at, 599) * 1m),
     }
-    :book(slot, start, length) =>
-      situation.contacts[slot].contact = pass(start * 1m, (length + 1) * 1m)
+    :book(slot, start, length) => situation.contacts.edit_value(contacts => {
+      contacts[slot].contact = pass(start * 1m, (length + 1) * 1m)
+    })
     :sign_all => for name in ["nina", "pia", "dora"] { try_signing(edit case, situation, name) }
     :sign_one(person) => try_signing(edit case, situation, kestrel().approvers()[person])
     :wait(minutes) => situation.now += minutes * 1m

@@ -98,7 +98,7 @@ pub fn go_ahead_holds(state: State, id: Str, now: Moment) -> Bool {
 
   case = state.cases.get(id) else panic("a case is never removed")
   situation = state.situation(case.satellite, now) else panic("a satellite is never removed")
-  schedule.can_send(situation, uplink.contact, case.proposal.burn.at)
+  schedule.can_send(situation.timetable(), uplink.contact, case.proposal.burn.at)
 }
 
 // Saves a case, adds its events to the history, and tells the people whom they concern.

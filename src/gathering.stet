@@ -14,29 +14,44 @@ pub fn State.situation(self, name: Str, now: Moment) -> Situation? {
     now,
     satellite,
     warnings,
-    contacts: @contacts_of(name),
+    contacts: Frozen.of(@contacts_of(name)),
     fired,
     has_pending_burn: @has_pending_burn(name),
   }
 }
 
-// A situation with no warnings, which is enough for a plan and much quicker to gather.
-pub fn State.bare_situation(self, name: Str, now: Moment) -> Situation {
-  Situation {
-    now,
-    satellite: @satellites.get(name) else panic("a satellite is never removed"),
-    warnings: [],
-    contacts: @contacts_of(name),
-    fired: [],
-    has_pending_burn: @has_pending_burn(name),
-  }
+pub fn State.timetable(self, name: Str, now: Moment) -> Timetable {
+  satellite = @satellites.get(name) else panic("a satellite is never removed")
+  Timetable { now, satellite, contacts: Frozen.of(@contacts_of(name)) }
 }
 
-// Gives it the warnings with these ids, and the burns that they may have yet to show.
-pub fn State.with_warnings(self, take bare: Situation, name: Str, ids: [Text]) -> Situation {
+// Completes the satellite's timetable with just the warnings that have these ids.
+pub fn State.situation_for(self, name: Str, timetable: Timetable, ids: [Text]) -> Situation {
+  Timetable { now, satellite, contacts } = timetable
+  (warnings, fired) = @warnings_and_fired(name, ids, now)
+  Situation { now, satellite, warnings, contacts, fired, has_pending_burn: @has_pending_burn(name) }
+}
+
+// Returns the stored warnings with these ids, and the fired burns that they may have yet to show.
+fn State.warnings_and_fired(
+  self,
+  name: Str,
+  ids: [Text],
+  now: Moment,
+) -> (List<KnownWarning>, List<Burn>) {
+  claim every id in ids {
+    if @warnings.row((name, id)) is some(warning) { result.0.has(KnownWarning { id, warning }) }
+  }
+
+  claim every known in result.0 {
+    ids.has(known.id)
+      and @warnings.row((name, known.id)) == known.warning
+      and moves_alike(known.warning, result.1, @burns_fired(name))
+  }
+
   warnings = ids.filter_map(id => KnownWarning { id, warning: try @warnings.get((name, id)) })
-  fired = @fired_for(name, warnings, bare.now)
-  Situation { ..bare, warnings, fired }
+  fired = @fired_for(name, warnings, now)
+  (warnings, fired)
 }
 
 fn State.warnings_of(self, name: Str) -> List<KnownWarning> {

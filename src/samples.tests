@@ -54,11 +54,12 @@ pub fn usual_passes() -> List<Contact> { [pass(2h), pass(5h), pass(8h), pass(11h
 // Kestrel at the start of a scene. Its warnings are named w0, w1 and so on, and its contacts c0,
 // c1.
 pub fn facing(warnings: [Warning], contacts: [Contact] = usual_passes()) -> Situation {
+  known = List.filled_by(contacts.size, i => KnownContact { id: "c{i}", contact: contacts[i] })
   Situation {
     now: after(0s),
     satellite: kestrel(),
     warnings: List.filled_by(warnings.size, i => KnownWarning { id: "w{i}", warning: warnings[i] }),
-    contacts: List.filled_by(contacts.size, i => KnownContact { id: "c{i}", contact: contacts[i] }),
+    contacts: Frozen.of(known),
     fired: [],
     has_pending_burn: false,
   }

@@ -2,7 +2,7 @@
 import json { Json }
 import server/store
 import ./satellite { Desk, Satellite }
-import ./situation { KnownContact, Situation }
+import ./situation { KnownContact, Timetable }
 
 pub data Deadlines { navigation: Moment, payload: Moment, director: Moment }
 
@@ -67,24 +67,24 @@ pub fn Plan.urgency(self) -> Urgency {
 }
 
 // Returns none if no contact can deliver the command any more.
-pub fn plan(situation: Situation, burn_at: Moment) -> Plan? {
-  claim (result is none) == every known in situation.contacts {
-    not delivers(situation, known, burn_at, max(situation.now, known.contact.starts_at))
+pub fn plan(timetable: Timetable, burn_at: Moment) -> Plan? {
+  claim (result is none) == every known in timetable.contacts {
+    not delivers(timetable, known, burn_at, max(timetable.now, known.contact.starts_at))
   }
 
-  claim if result is some(found) { is_in_time(found, situation, burn_at) }
+  claim if result is some(found) { is_in_time(found, timetable, burn_at) }
 
   // No contact, this one or another, would allow a later start.
   claim if result is some(found) {
-    every known in situation.contacts {
+    every known in timetable.contacts {
       every start: Moment {
-        if delivers(situation, known, burn_at, start) { start <= found.send_by }
+        if delivers(timetable, known, burn_at, start) { start <= found.send_by }
       }
     }
   }
 
   claim if result is some(found) {
-    (satellite, due) = (situation.satellite, found.deadlines)
+    (satellite, due) = (timetable.satellite, found.deadlines)
     found.send_by - due.director == satellite.director.reserve_s * 1s
       and due.director - due.payload == satellite.payload.reserve_s * 1s
       and due.payload - due.navigation == satellite.navigation.reserve_s * 1s
@@ -93,36 +93,36 @@ pub fn plan(situation: Situation, burn_at: Moment) -> Plan? {
   // There really are that many separate chances, and no choice of contacts gives more.
   claim if result is some(found) {
     found.contacts_left >= 1 and any chosen: List<KnownContact> {
-      are_chances(chosen, situation, burn_at) and chosen.size == found.contacts_left
+      are_chances(chosen, timetable, burn_at) and chosen.size == found.contacts_left
     }
   }
 
   claim if result is some(found) {
     every chosen: List<KnownContact> {
-      if are_chances(chosen, situation, burn_at) { chosen.size <= found.contacts_left }
+      if are_chances(chosen, timetable, burn_at) { chosen.size <= found.contacts_left }
     }
   }
 
   // No contact is lost up to `next_loss`, and one is a moment later.
   claim if result is some(found) {
-    situation.now <= found.next_loss <= found.send_by and every later: Moment {
-      if situation.now <= later {
-        (usable_at(later, situation, burn_at) == usable_at(situation.now, situation, burn_at))
+    timetable.now <= found.next_loss <= found.send_by and every later: Moment {
+      if timetable.now <= later {
+        (usable_at(later, timetable, burn_at) == usable_at(timetable.now, timetable, burn_at))
           == (later <= found.next_loss)
       }
     }
   }
 
-  satellite = situation.satellite
-  usable = situation.contacts.filter(known => {
-    max(situation.now, known.contact.starts_at) <= latest_start(satellite, known, burn_at)
+  satellite = timetable.satellite
+  usable = timetable.contacts.filter(known => {
+    max(timetable.now, known.contact.starts_at) <= latest_start(satellite, known, burn_at)
   })
 
   first = try usable.min_by(known => latest_start(satellite, known, burn_at))
   last = try usable.max_by(known => latest_start(satellite, known, burn_at))
   send_by = latest_start(satellite, last, burn_at)
   chances = most_apart(usable)
-  prove are_chances(chances, situation, burn_at)
+  prove are_chances(chances, timetable, burn_at)
   Plan {
     contact: last,
     send_by,
@@ -193,16 +193,16 @@ proof fn one_for_each_end(chosen: [KnownContact], taken: [KnownContact]) {
 }
 
 // Whether the command can start to go out through this contact right now.
-pub fn can_send(situation: Situation, contact_id: Str, burn_at: Moment) -> Bool {
-  claim result == any known in situation.contacts {
-    known.id == contact_id and delivers(situation, known, burn_at, situation.now)
+pub fn can_send(timetable: Timetable, contact_id: Str, burn_at: Moment) -> Bool {
+  claim result == any known in timetable.contacts {
+    known.id == contact_id and delivers(timetable, known, burn_at, timetable.now)
   }
 
-  situation.contacts.any(known => {
+  timetable.contacts.any(known => {
     known.id == contact_id
       and known.contact.starts_at
-        <= situation.now
-        <= latest_start(situation.satellite, known, burn_at)
+        <= timetable.now
+        <= latest_start(timetable.satellite, known, burn_at)
   })
 }
 
@@ -219,30 +219,30 @@ fn work_back(satellite: Satellite, send_by: Moment) -> Deadlines {
 // Whether a command that starts to go out at `start` is all sent within the contact, and is on
 // board in time for its burn.
 pub spec fn delivers(
-  situation: Situation,
+  timetable: Timetable,
   known: KnownContact,
   burn_at: Moment,
   start: Moment,
 ) -> Bool {
-  finish = start.micros() + situation.satellite.send_s * 1_000_000
-  situation.now <= start
+  finish = start.micros() + timetable.satellite.send_s * 1_000_000
+  timetable.now <= start
     and known.contact.starts_at <= start
     and finish <= known.contact.ends_at.micros()
-    and finish + situation.satellite.arm_s * 1_000_000 <= burn_at.micros()
+    and finish + timetable.satellite.arm_s * 1_000_000 <= burn_at.micros()
 }
 
 // How many contacts could deliver the command, if it weren't ready until `time`.
-spec fn usable_at(time: Moment, situation: Situation, burn_at: Moment) -> Int {
-  situation.contacts.count(known => {
-    delivers(situation, known, burn_at, max(time, known.contact.starts_at))
+spec fn usable_at(time: Moment, timetable: Timetable, burn_at: Moment) -> Int {
+  timetable.contacts.count(known => {
+    delivers(timetable, known, burn_at, max(time, known.contact.starts_at))
   })
 }
 
 // Each of these contacts can still deliver the command, and no two overlap.
-pub spec fn are_chances(chosen: [KnownContact], situation: Situation, burn_at: Moment) -> Bool {
+pub spec fn are_chances(chosen: [KnownContact], timetable: Timetable, burn_at: Moment) -> Bool {
   are_apart(chosen) and every known in chosen {
-    situation.contacts.has(known)
-      and delivers(situation, known, burn_at, max(situation.now, known.contact.starts_at))
+    timetable.contacts.has(known)
+      and delivers(timetable, known, burn_at, max(timetable.now, known.contact.starts_at))
   }
 }
 
@@ -255,7 +255,7 @@ spec fn are_apart(chosen: [KnownContact]) -> Bool {
   }
 }
 
-pub spec fn is_in_time(found: Plan, situation: Situation, burn_at: Moment) -> Bool {
-  situation.contacts.has(found.contact)
-    and delivers(situation, found.contact, burn_at, found.send_by)
+pub spec fn is_in_time(found: Plan, timetable: Timetable, burn_at: Moment) -> Bool {
+  timetable.contacts.has(found.contact)
+    and delivers(timetable, found.contact, burn_at, found.send_by)
 }

@@ -3,7 +3,7 @@ import ./situation { Contact }
 
 // The burn is at 10h, so its command has to be on board by 9h 50m, and takes 2 minutes to send.
 fn plan_at(elapsed: Duration, contacts: [Contact]) -> Plan? {
-  plan(Situation { ..facing([], contacts), now: after(elapsed) }, after(10h))
+  plan(Timetable { ..facing([], contacts).timetable(), now: after(elapsed) }, after(10h))
 }
 
 test "the deadlines are worked back from the last contact before the burn" {

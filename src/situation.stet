@@ -12,11 +12,19 @@ pub Contact is Json
 pub data KnownWarning { id: Text, warning: Warning }
 pub data KnownContact { id: Text, contact: Contact }
 
+// What a plan or a stage is worked out from. It's much quicker to gather than a whole situation.
+pub data Timetable { now: Moment, satellite: Satellite, contacts: Frozen<List<KnownContact>> }
+  where now >= Moment.epoch()  // so that working back from a time can't run off the calendar
+
 pub data Situation {
   now: Moment,
   satellite: Satellite,
-  warnings: List<KnownWarning>,  // in order of id, if it has them all
-  contacts: List<KnownContact>,
-  fired: List<Burn>,  // the burns that it has already made
+  warnings: List<KnownWarning>,  // all of them in order of id, or just those that were asked for
+  contacts: Frozen<List<KnownContact>>,  // so that its timetable can share them
+  fired: List<Burn>,  // the burns that it has made, and that those warnings may have yet to show
   has_pending_burn: Bool,
-} where now >= Moment.epoch()  // so that working back from a time can't run off the calendar
+} where now >= Moment.epoch()
+
+pub fn Situation.timetable(self) -> Timetable {
+  Timetable { now: @now, satellite: @satellite, contacts: @contacts }
+}

@@ -2,7 +2,7 @@
 // `lead_s` before its approach.
 import json { Json }
 import ./schedule { Plan, are_chances, delivers }
-import ./situation { KnownContact, Situation }
+import ./situation { KnownContact, Timetable }
 
 // From best to worst.
 pub type Stage = routine | urgent | last_contact | late | no_contact
@@ -13,28 +13,28 @@ pub fn Stage.is_worse_than(self, other: Stage) -> Bool { Int(self) > Int(other) 
 // Whether it's too late for the desks to keep their deadlines.
 pub fn Stage.needs_deputy(self) -> Bool { self is :late | :no_contact }
 
-pub fn last_chance(situation: Situation, closest_at: Moment) -> Plan? {
-  claim if situation.now <= closest_at {
-    Stage.of(result, situation.now) == stage_of(situation, closest_at, situation.now)
+pub fn last_chance(timetable: Timetable, closest_at: Moment) -> Plan? {
+  claim if timetable.now <= closest_at {
+    Stage.of(result, timetable.now) == stage_of(timetable, closest_at, timetable.now)
   }
 
-  burn_at = closest_at - situation.satellite.lead_s * 1s
-  plan = schedule.plan(situation, burn_at)
-  prove if situation.now <= closest_at and plan is some(found) {
-    (found.contacts_left >= 2) == has_two(situation, closest_at, situation.now.micros())
-      and (found.contacts_left >= 3) == has_three(situation, closest_at, situation.now.micros())
+  burn_at = closest_at - timetable.satellite.lead_s * 1s
+  plan = schedule.plan(timetable, burn_at)
+  prove if timetable.now <= closest_at and plan is some(found) {
+    (found.contacts_left >= 2) == has_two(timetable, closest_at, timetable.now.micros())
+      and (found.contacts_left >= 3) == has_three(timetable, closest_at, timetable.now.micros())
   } by {
-    chances_in_a_row(situation, closest_at, burn_at)
+    chances_in_a_row(timetable, closest_at, burn_at)
   }
 
-  prove if situation.now <= closest_at and plan is not none {
-    every known in situation.contacts {
-      if serves(situation, known, closest_at, (situation.now + reserves_of(situation)).micros()) {
+  prove if timetable.now <= closest_at and plan is not none {
+    every known in timetable.contacts {
+      if serves(timetable, known, closest_at, (timetable.now + reserves_of(timetable)).micros()) {
         delivers(
-          situation,
+          timetable,
           known,
           burn_at,
-          max(situation.now + reserves_of(situation), known.contact.starts_at),
+          max(timetable.now + reserves_of(timetable), known.contact.starts_at),
         )
       }
     }
@@ -66,19 +66,19 @@ pub type Outlook {
   third: Moment?,     // if two were
 }
 
-pub fn Outlook.of(situation: Situation) -> Outlook {
+pub fn Outlook.of(timetable: Timetable) -> Outlook {
   claim every closest_at: Moment {
-    result.stage(closest_at) == stage_of(situation, closest_at, situation.now)
+    result.stage(closest_at) == stage_of(timetable, closest_at, timetable.now)
   }
 
-  first = opening(situation, situation.now, none)
-  second = next_opening(situation, first)
+  first = opening(timetable, timetable.now, none)
+  second = next_opening(timetable, first)
   Outlook {
-    time_needed: time_needed(situation),
+    time_needed: time_needed(timetable),
     first: first?.starts_at,
-    reviewed: opening(situation, situation.now + reserves_of(situation), none)?.starts_at,
+    reviewed: opening(timetable, timetable.now + reserves_of(timetable), none)?.starts_at,
     second: second?.starts_at,
-    third: next_opening(situation, second)?.starts_at,
+    third: next_opening(timetable, second)?.starts_at,
   }
 }
 
@@ -98,14 +98,14 @@ data Opening { starts_at: Moment, ends_at: Moment }
 
 // Looks at the contacts that have time for a command that's `ready`, and don't start before
 // `after`.
-fn opening(situation: Situation, ready: Moment, after: Moment?) -> Opening? {
-  claim is_opening(result, situation, situation.contacts, ready, after)
+fn opening(timetable: Timetable, ready: Moment, after: Moment?) -> Opening? {
+  claim is_opening(result, timetable, timetable.contacts, ready, after)
 
   var found: Opening? = none
-  for known in situation.contacts {
+  for known in timetable.contacts {
     (starts_at, ends_at) = (max(ready, known.contact.starts_at), known.contact.ends_at)
     if after is some(earliest) and known.contact.starts_at < earliest { continue }
-    if ends_at - starts_at < situation.satellite.send_s * 1s { continue }
+    if ends_at - starts_at < timetable.satellite.send_s * 1s { continue }
     found = Opening {
       starts_at: min(starts_at, found?.starts_at else starts_at),
       ends_at: min(ends_at, found?.ends_at else ends_at),
@@ -116,101 +116,101 @@ fn opening(situation: Situation, ready: Moment, after: Moment?) -> Opening? {
 }
 
 // Whichever contact ends first leaves the most room for another chance.
-fn next_opening(situation: Situation, missed: Opening?) -> Opening? {
-  opening(situation, situation.now, (try missed).ends_at)
+fn next_opening(timetable: Timetable, missed: Opening?) -> Opening? {
+  opening(timetable, timetable.now, (try missed).ends_at)
 }
 
-fn time_needed(situation: Situation) -> Duration {
-  satellite = situation.satellite
+fn time_needed(timetable: Timetable) -> Duration {
+  satellite = timetable.satellite
   (satellite.send_s + satellite.arm_s + satellite.lead_s) * 1s
 }
 
-fn reserves_of(situation: Situation) -> Duration {
-  satellite = situation.satellite
+fn reserves_of(timetable: Timetable) -> Duration {
+  satellite = timetable.satellite
   (satellite.navigation.reserve_s + satellite.payload.reserve_s + satellite.director.reserve_s) * 1s
 }
 
 // Returns a time up to which none of these approaches goes by or changes its stage, if nothing else
 // happens first. It's none if there are no approaches.
-pub fn quiet_until(situation: Situation, approaches: [Moment]) -> Moment? {
-  claim if every at in approaches { situation.now <= at } {
+pub fn quiet_until(timetable: Timetable, approaches: [Moment]) -> Moment? {
+  claim if every at in approaches { timetable.now <= at } {
     every closest_at in approaches {
-      result is some(until) and situation.now <= until <= closest_at and every later: Moment {
-        if situation.now <= later <= until {
-          stage_of(situation, closest_at, later) == stage_of(situation, closest_at, situation.now)
+      result is some(until) and timetable.now <= until <= closest_at and every later: Moment {
+        if timetable.now <= later <= until {
+          stage_of(timetable, closest_at, later) == stage_of(timetable, closest_at, timetable.now)
         }
       }
     }
   }
 
   // The last moments at which a command can start, for each approach and in each contact.
-  starts = approaches.map(closest_at => closest_at - time_needed(situation))
-    + situation.contacts.map(known => known.contact.ends_at - situation.satellite.send_s * 1s)
-  deadlines = starts.map(start => start - reserves_of(situation))
+  starts = approaches.map(closest_at => closest_at - time_needed(timetable))
+    + timetable.contacts.map(known => known.contact.ends_at - timetable.satellite.send_s * 1s)
+  deadlines = starts.map(start => start - reserves_of(timetable))
   first_approach = try approaches.min()
   spec last_starts = starts
-  until = try (starts + deadlines + [first_approach]).filter(at => at >= situation.now).min()
+  until = try (starts + deadlines + [first_approach]).filter(at => at >= timetable.now).min()
   prove every start in last_starts {
-    (start < situation.now or until <= start)
-      and (start - reserves_of(situation) < situation.now
-        or until <= start - reserves_of(situation))
+    (start < timetable.now or until <= start)
+      and (start - reserves_of(timetable) < timetable.now
+        or until <= start - reserves_of(timetable))
   }
 
   prove every closest_at in approaches {
     every later: Moment {
-      if situation.now <= later <= until and situation.now <= closest_at {
-        stage_of(situation, closest_at, later) == stage_of(situation, closest_at, situation.now)
+      if timetable.now <= later <= until and timetable.now <= closest_at {
+        stage_of(timetable, closest_at, later) == stage_of(timetable, closest_at, timetable.now)
       }
     }
   } by {
-    same_stage(situation, closest_at, later)
+    same_stage(timetable, closest_at, later)
   }
 
   until
 }
 
 // An approach's stage at `now`, in terms of the contacts alone.
-pub spec fn stage_of(situation: Situation, closest_at: Moment, now: Moment) -> Stage {
-  (satellite, contacts) = (situation.satellite, situation.contacts)
+pub spec fn stage_of(timetable: Timetable, closest_at: Moment, now: Moment) -> Stage {
+  (satellite, contacts) = (timetable.satellite, timetable.contacts)
   reserves =
     satellite.navigation.reserve_s + satellite.payload.reserve_s + satellite.director.reserve_s
   ready = now.micros()
-  if not any a in contacts { serves(situation, a, closest_at, ready) } { return :no_contact }
+  if not any a in contacts { serves(timetable, a, closest_at, ready) } { return :no_contact }
   if not any a in contacts {
-    serves(situation, a, closest_at, ready + reserves * 1_000_000)
+    serves(timetable, a, closest_at, ready + reserves * 1_000_000)
   } {
     return :late
   }
 
-  if not has_two(situation, closest_at, ready) { return :last_contact }
-  if has_three(situation, closest_at, ready) { :routine } else { :urgent }
+  if not has_two(timetable, closest_at, ready) { return :last_contact }
+  if has_three(timetable, closest_at, ready) { :routine } else { :urgent }
 }
 
 // Whether the contact can deliver the last chance's command, if that isn't `ready` until then.
-spec fn serves(situation: Situation, known: KnownContact, closest_at: Moment, ready: Int) -> Bool {
-  satellite = situation.satellite
+spec fn serves(timetable: Timetable, known: KnownContact, closest_at: Moment, ready: Int) -> Bool {
+  satellite = timetable.satellite
   finish = max(ready, known.contact.starts_at.micros()) + satellite.send_s * 1_000_000
   finish <= known.contact.ends_at.micros()
     and finish + (satellite.arm_s + satellite.lead_s) * 1_000_000 <= closest_at.micros()
 }
 
-spec fn has_two(situation: Situation, closest_at: Moment, ready: Int) -> Bool {
-  any a in situation.contacts {
-    any b in situation.contacts {
-      serves(situation, a, closest_at, ready)
-        and serves(situation, b, closest_at, ready)
+spec fn has_two(timetable: Timetable, closest_at: Moment, ready: Int) -> Bool {
+  any a in timetable.contacts {
+    any b in timetable.contacts {
+      serves(timetable, a, closest_at, ready)
+        and serves(timetable, b, closest_at, ready)
         and a.contact.ends_at <= b.contact.starts_at
     }
   }
 }
 
-spec fn has_three(situation: Situation, closest_at: Moment, ready: Int) -> Bool {
-  any a in situation.contacts {
-    any b in situation.contacts {
-      any c in situation.contacts {
-        serves(situation, a, closest_at, ready)
-          and serves(situation, b, closest_at, ready)
-          and serves(situation, c, closest_at, ready)
+spec fn has_three(timetable: Timetable, closest_at: Moment, ready: Int) -> Bool {
+  any a in timetable.contacts {
+    any b in timetable.contacts {
+      any c in timetable.contacts {
+        serves(timetable, a, closest_at, ready)
+          and serves(timetable, b, closest_at, ready)
+          and serves(timetable, c, closest_at, ready)
           and a.contact.ends_at <= b.contact.starts_at
           and b.contact.ends_at <= c.contact.starts_at
       }
@@ -220,55 +220,55 @@ spec fn has_three(situation: Situation, closest_at: Moment, ready: Int) -> Bool 
 
 spec fn is_opening(
   found: Opening?,
-  situation: Situation,
+  timetable: Timetable,
   contacts: [KnownContact],
   ready: Moment,
   after: Moment?,
 ) -> Bool {
   soonest = found
-    else return every known in contacts { not is_open(situation, known, ready, after) }
+    else return every known in contacts { not is_open(timetable, known, ready, after) }
   (every known in contacts {
-    if is_open(situation, known, ready, after) {
+    if is_open(timetable, known, ready, after) {
       soonest.starts_at <= max(ready, known.contact.starts_at)
         and soonest.ends_at <= known.contact.ends_at
     }
   })
     and (any known in contacts {
-      is_open(situation, known, ready, after)
+      is_open(timetable, known, ready, after)
         and soonest.starts_at == max(ready, known.contact.starts_at)
     })
     and any known in contacts {
-      is_open(situation, known, ready, after) and soonest.ends_at == known.contact.ends_at
+      is_open(timetable, known, ready, after) and soonest.ends_at == known.contact.ends_at
     }
 }
 
-spec fn is_open(situation: Situation, known: KnownContact, ready: Moment, after: Moment?) -> Bool {
+spec fn is_open(timetable: Timetable, known: KnownContact, ready: Moment, after: Moment?) -> Bool {
   (after else known.contact.starts_at) <= known.contact.starts_at
-    and max(ready, known.contact.starts_at).micros() + situation.satellite.send_s * 1_000_000
+    and max(ready, known.contact.starts_at).micros() + timetable.satellite.send_s * 1_000_000
       <= known.contact.ends_at.micros()
 }
 
 // Chances that don't overlap can be put in order of time.
-proof fn chances_in_a_row(situation: Situation, closest_at: Moment, burn_at: Moment) {
-  require burn_at.micros() == closest_at.micros() - situation.satellite.lead_s * 1_000_000
+proof fn chances_in_a_row(timetable: Timetable, closest_at: Moment, burn_at: Moment) {
+  require burn_at.micros() == closest_at.micros() - timetable.satellite.lead_s * 1_000_000
 
-  spec now = situation.now.micros()
-  claim has_two(situation, closest_at, now) == any chosen: List<KnownContact> {
-    are_chances(chosen, situation, burn_at) and chosen.size >= 2
+  spec now = timetable.now.micros()
+  claim has_two(timetable, closest_at, now) == any chosen: List<KnownContact> {
+    are_chances(chosen, timetable, burn_at) and chosen.size >= 2
   }
 
-  claim has_three(situation, closest_at, now) == any chosen: List<KnownContact> {
-    are_chances(chosen, situation, burn_at) and chosen.size >= 3
+  claim has_three(timetable, closest_at, now) == any chosen: List<KnownContact> {
+    are_chances(chosen, timetable, burn_at) and chosen.size >= 3
   }
 
-  prove every a in situation.contacts {
-    every b in situation.contacts {
-      if serves(situation, a, closest_at, now)
-          and serves(situation, b, closest_at, now)
+  prove every a in timetable.contacts {
+    every b in timetable.contacts {
+      if serves(timetable, a, closest_at, now)
+          and serves(timetable, b, closest_at, now)
           and a.contact.ends_at <= b.contact.starts_at {
-        are_chances([a, b], situation, burn_at) and every c in situation.contacts {
-          if serves(situation, c, closest_at, now) and b.contact.ends_at <= c.contact.starts_at {
-            are_chances([a, b, c], situation, burn_at)
+        are_chances([a, b], timetable, burn_at) and every c in timetable.contacts {
+          if serves(timetable, c, closest_at, now) and b.contact.ends_at <= c.contact.starts_at {
+            are_chances([a, b, c], timetable, burn_at)
           }
         }
       }
@@ -276,25 +276,25 @@ proof fn chances_in_a_row(situation: Situation, closest_at: Moment, burn_at: Mom
   }
 
   prove every chosen: List<KnownContact> {
-    if are_chances(chosen, situation, burn_at) and chosen.size >= 3 {
-      has_three(situation, closest_at, now)
+    if are_chances(chosen, timetable, burn_at) and chosen.size >= 3 {
+      has_three(timetable, closest_at, now)
     }
   }
 }
 
 // The stage stays the same while each contact does.
-proof fn same_stage(situation: Situation, closest_at: Moment, later: Moment) {
+proof fn same_stage(timetable: Timetable, closest_at: Moment, later: Moment) {
   spec reserves = (
-    situation.satellite.navigation.reserve_s + situation.satellite.payload.reserve_s
-      + situation.satellite.director.reserve_s
+    timetable.satellite.navigation.reserve_s + timetable.satellite.payload.reserve_s
+      + timetable.satellite.director.reserve_s
   ) * 1_000_000
 
-  require every known in situation.contacts {
-    serves(situation, known, closest_at, later.micros())
-        == serves(situation, known, closest_at, situation.now.micros())
-      and serves(situation, known, closest_at, later.micros() + reserves)
-        == serves(situation, known, closest_at, situation.now.micros() + reserves)
+  require every known in timetable.contacts {
+    serves(timetable, known, closest_at, later.micros())
+        == serves(timetable, known, closest_at, timetable.now.micros())
+      and serves(timetable, known, closest_at, later.micros() + reserves)
+        == serves(timetable, known, closest_at, timetable.now.micros() + reserves)
   }
 
-  claim stage_of(situation, closest_at, later) == stage_of(situation, closest_at, situation.now)
+  claim stage_of(timetable, closest_at, later) == stage_of(timetable, closest_at, timetable.now)
 }

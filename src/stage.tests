@@ -4,7 +4,8 @@ import ./situation { Contact }
 
 // The last chance is a burn at 10h, so the deadlines are those of `usual_passes`.
 fn stage_at(elapsed: Duration, contacts: [Contact] = usual_passes()) -> Stage {
-  Outlook.of(Situation { ..facing([], contacts), now: after(elapsed) }).stage(after(11h))
+  Outlook.of(Timetable { ..facing([], contacts).timetable(), now: after(elapsed) })
+    .stage(after(11h))
 }
 
 expect stage_at(2h + 8m) == :routine
@@ -23,15 +24,15 @@ expect stage_at(0s, [pass(10m), pass(30m), pass(50m)]) == :late
 expect stage_at(0s, [pass(8h), pass(8h), pass(8h + 5m)]) == :last_contact
 expect stage_at(0s, [pass(1h, 8h), pass(8h), pass(5h), pass(2h)]) == :routine
 
-expect quiet_until(facing([]), []) is none
-expect quiet_until(facing([], []), [after(1h), after(5h)]) == after(1h)
+expect quiet_until(facing([]).timetable(), []) is none
+expect quiet_until(facing([], []).timetable(), [after(1h), after(5h)]) == after(1h)
 
 type Minutes = Int where 0 <= it <= 20
 type Few = Int where 0 <= it <= 3
 type Bookings = List<(Minutes, Minutes)> where it.size <= 8
 
 // Everything falls on a whole minute, so that there are many ties.
-fn small_world(bookings: Bookings, now: Minutes, lead: Few) -> Situation {
+fn small_world(bookings: Bookings, now: Minutes, lead: Few) -> Timetable {
   seat = Seat { primary: "a", deputy: "b", reserve_s: 60 }
   satellite = Satellite {
     ..kestrel(),
@@ -43,28 +44,28 @@ fn small_world(bookings: Bookings, now: Minutes, lead: Few) -> Situation {
   }
 
   contacts = bookings.map(((start, length)) => pass(start * 2m, (length / 3 + 1) * 1m))
-  Situation { ..facing([], contacts), satellite, now: after(now * 1m) }
+  Timetable { ..facing([], contacts).timetable(), satellite, now: after(now * 1m) }
 }
 
-fn by_its_plan(situation: Situation, closest_at: Moment) -> Stage {
-  Stage.of(last_chance(situation, closest_at), situation.now)
+fn by_its_plan(timetable: Timetable, closest_at: Moment) -> Stage {
+  Stage.of(last_chance(timetable, closest_at), timetable.now)
 }
 
 test "the outlook gives the stage of the plan" (bookings: Bookings, now: Minutes, lead: Few) {
-  situation = small_world(bookings, now, lead)
+  timetable = small_world(bookings, now, lead)
   for minute in now..50 {
     closest_at = after(minute * 1m)
-    expect Outlook.of(situation).stage(closest_at) == by_its_plan(situation, closest_at)
+    expect Outlook.of(timetable).stage(closest_at) == by_its_plan(timetable, closest_at)
   }
 }
 
 test "no stage changes while it's quiet" (bookings: Bookings, now: Minutes, lead: Few) {
-  situation = small_world(bookings, now, lead)
+  timetable = small_world(bookings, now, lead)
   for minute in now..50 {
     closest_at = after(minute * 1m)
-    until = quiet_until(situation, [closest_at]) else panic("there's an approach")
-    expect situation.now <= until <= closest_at
-    expect by_its_plan(Situation { ..situation, now: until }, closest_at)
-      == by_its_plan(situation, closest_at)
+    until = quiet_until(timetable, [closest_at]) else panic("there's an approach")
+    expect timetable.now <= until <= closest_at
+    expect by_its_plan(Timetable { ..timetable, now: until }, closest_at)
+      == by_its_plan(timetable, closest_at)
   }
 }

@@ -150,12 +150,12 @@ pub fn accept(
         and given.keeps_floor(situation, burns, known)
         and (by == seat.primary
           or (by == seat.deputy
-            and stage_of(situation, known.warning.closest_at, situation.now) is :late
+            and stage_of(situation.timetable(), known.warning.closest_at, situation.now) is :late
               | :no_contact))
     }
   }
 
-  (outlook, director) = (Outlook.of(situation), situation.satellite.director)
+  (outlook, director) = (Outlook.of(situation.timetable()), situation.satellite.director)
   found = situation.warnings.first_where(known => known.id == id)
   known = found
     else fail if by == director.primary { Refusal.not_found } else { Refusal.cannot_accept }

@@ -13,7 +13,7 @@ import ./event { Event }
 import ./review { Threat }
 import ./satellite { Satellite }
 import ./schedule
-import ./situation { Contact, KnownContact, KnownWarning, Situation }
+import ./situation { Contact, KnownContact, KnownWarning, Situation, Timetable }
 import ./stage { Outlook, Stage }
 import ./standing { Cover, OpenBurn, Standing }
 

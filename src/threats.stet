@@ -33,8 +33,7 @@ fn State.threats(self, name: Str, ids: [Text], now: Moment) -> List<Threat> {
   }
 
   satellite = @satellites.get(name) else return []
-  warnings = ids.filter_map(id => KnownWarning { id, warning: try @warnings.get((name, id)) })
-  fired = @fired_for(name, warnings, now)
+  (warnings, fired) = @warnings_and_fired(name, ids, now)
   warnings.filter_map(known => review.threat(known, satellite.limit_m, fired, now))
 }
 

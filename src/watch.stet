@@ -14,8 +14,9 @@ import ./state { State, Watch }
 pub fn update(edit state: State, edit tx: Tx, name: Str, saved: [Text]) {
   claim leaves_reviews_alone(old state, state)
 
-  bare = state.bare_situation(name, tx.now)
-  (outlook, burns, limit_m) = (Outlook.of(bare), state.open_burns(name), bare.satellite.limit_m)
+  timetable = state.timetable(name, tx.now)
+  outlook = Outlook.of(timetable)
+  (burns, limit_m) = (state.open_burns(name), timetable.satellite.limit_m)
 
   // A burn that fires leaves `burns`, so while those and the limit stay, no other miss or cover
   // moves.
@@ -27,7 +28,7 @@ pub fn update(edit state: State, edit tx: Tx, name: Str, saved: [Text]) {
     if row.value().is_outdated(outlook, tx.now) { ids.add(row.key().1) }
   }
 
-  situation = state.with_warnings(bare, name, ids.keys())
+  situation = state.situation_for(name, timetable, ids.keys())
   var announced = List<StagedThreat>()
   for known in situation.warnings {
     stored = state.standings.get((name, known.id))
@@ -42,7 +43,7 @@ pub fn update(edit state: State, edit tx: Tx, name: Str, saved: [Text]) {
 
   var approaches = List<Moment>()
   for row in state.standings.all().under(name) { approaches.push(row.value().closest_at) }
-  wakes_at = stage.quiet_until(situation, approaches).map(last_quiet => last_quiet + 1ms)
+  wakes_at = stage.quiet_until(timetable, approaches).map(last_quiet => last_quiet + 1ms)
   state.watches.put(name, Watch { limit_m, burns, wakes_at })
   announce(edit state, edit tx, name, situation.satellite.director, announced)
 }

@@ -34,7 +34,9 @@ pub fn Case.update(edit self, situation: Situation) -> List<Event> {
   // 2. The plan
 
   // An open case has the latest plan.
-  claim if old @plan is not none { @plan == schedule.plan(situation, @proposal.burn.at) }
+  claim if old @plan is not none {
+    @plan == schedule.plan(situation.timetable(), @proposal.burn.at)
+  }
 
   // It escalates as its contacts run out. A canceled case is quiet, so it starts afresh.
   claim if @status is not :canceled and @plan is some(plan) {
@@ -113,7 +115,7 @@ pub fn Case.update(edit self, situation: Situation) -> List<Event> {
   if @status is :sent { return @recheck_sent(situation) + @remind(situation.now) }
   previous = copy @plan else return []
   was_canceled = @status is :canceled
-  plan = schedule.plan(situation, @proposal.burn.at) else {
+  plan = schedule.plan(situation.timetable(), @proposal.burn.at) else {
     @close(if was_canceled { :canceled } else { :expired })
     return if was_canceled { [] } else { [:expired] }
   }

@@ -14,14 +14,16 @@ pub fn Case.send(edit self, situation: Situation, contact_id: Str) -> List<Event
 
   claim if succeeds {
     any known in situation.contacts {
-      known.id == contact_id and delivers(situation, known, @proposal.burn.at, situation.now)
+      known.id == contact_id
+        and delivers(situation.timetable(), known, @proposal.burn.at, situation.now)
     }
   }
 
   // A safe burn isn't held up: any contact that has time for it will do.
   claim if old @status is :authorized and (old self).is_current_and_clear(situation) {
     every known in situation.contacts {
-      if known.id == contact_id and delivers(situation, known, @proposal.burn.at, situation.now) {
+      if known.id == contact_id
+          and delivers(situation.timetable(), known, @proposal.burn.at, situation.now) {
         succeeds and @status is :sent
       }
     }
@@ -34,13 +36,17 @@ pub fn Case.send(edit self, situation: Situation, contact_id: Str) -> List<Event
 
   // A contact that has time right now keeps the case from expiring.
   prove every known in situation.contacts {
-    if old @status is :authorized and delivers(situation, known, @proposal.burn.at, situation.now) {
+    if old @status is :authorized
+        and delivers(situation.timetable(), known, @proposal.burn.at, situation.now) {
       max(situation.now, known.contact.starts_at) == situation.now and @plan is not none
     }
   }
 
   if @status is not :authorized { fail Refusal.wrong_status }
-  if not schedule.can_send(situation, contact_id, @proposal.burn.at) { fail Refusal.cannot_send }
+  if not schedule.can_send(situation.timetable(), contact_id, @proposal.burn.at) {
+    fail Refusal.cannot_send
+  }
+
   @close(:sent)
   events.push(:sent(Uplink { contact: contact_id }))
   events

@@ -123,7 +123,7 @@ pub fn Case.reject(edit self, situation: Situation, name: Str, reason: Reason) -
 spec fn Case.is_ready_for(self, desk: Desk, situation: Situation, name: Str) -> Bool {
   @is_waiting_for(desk)
     and @is_current_and_clear(situation)
-    and schedule.plan(situation, @proposal.burn.at) is not none
+    and schedule.plan(situation.timetable(), @proposal.burn.at) is not none
     and @may_act(situation.satellite, desk, name)
     and sits_only_at(situation.satellite, desk, name)
     and (every signature in @signatures { signature.by != name })

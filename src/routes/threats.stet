@@ -7,7 +7,7 @@ import server/verbs { Verbs }
 import ../access
 import ../changes
 import ../satellite { Label }
-import ../situation { Situation }
+import ../situation { Timetable }
 import ../stage { Stage }
 import ../standing { Cover, Decision, Standing }
 import ../state { State, database }
@@ -41,9 +41,9 @@ data ThreatView {
 
 ThreatView is Json { writes_null = true }
 
-fn view(state: State, situation: Situation, key: (Text, Text), threat: Standing) -> ThreatView {
+fn view(state: State, timetable: Timetable, key: (Text, Text), threat: Standing) -> ThreatView {
   warning = state.warnings.get(key) else panic("a threat has a warning")
-  plan = stage.last_chance(situation, threat.closest_at)
+  plan = stage.last_chance(timetable, threat.closest_at)
   ThreatView {
     satellite: key.0,
     warning: key.1,
@@ -54,7 +54,7 @@ fn view(state: State, situation: Situation, key: (Text, Text), threat: Standing)
     cover: threat.cover,
     case: threat.case,
     plan: plan.map(found => views.of_plan(found)),
-    stage: Stage.of(plan, situation.now),
+    stage: Stage.of(plan, timetable.now),
     acceptance: threat.acceptance.map(given => {
       AcceptanceView { by: given.by, at: given.at, floor_m: given.floor_m, reason: given.reason }
     }),
@@ -75,8 +75,8 @@ fn list(_: SignedIn<Text>, request: Request, filter: Filter, wanted: Wanted) -> 
     // One satellite at a time, since the contacts of 200 might not fit in a request's memory.
     var items = List<ThreatView>()
     for name, threats in page.items.group_by(((key, _)) => key.0) {
-      situation = state.bare_situation(name, now)
-      for (key, threat) in threats { items.push(view(state, situation, key, threat)) }
+      timetable = state.timetable(name, now)
+      for (key, threat) in threats { items.push(view(state, timetable, key, threat)) }
     }
 
     items.sort_by(item => (item.closest_at, item.satellite[..], item.warning[..]))
@@ -105,6 +105,6 @@ fn accept(
       fail e.to_error()
     }
 
-    http.json_of(200, view(state, situation, (name, id), threat))
+    http.json_of(200, view(state, situation.timetable(), (name, id), threat))
   })
 }

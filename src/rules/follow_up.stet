@@ -34,7 +34,7 @@ fn State.is_up_to_date(self, name: Str, now: Moment) -> Bool {
     situation = @situation(name, now) else return false
     burn = case.proposal.burn
     case.concerns == review.concerns(situation, burn)
-      and case.plan == schedule.plan(situation, burn.at)
+      and case.plan == schedule.plan(situation.timetable(), burn.at)
   })
 }
 
@@ -88,10 +88,12 @@ fn touch(edit touched: Map<Text, List<Text>>, name: Str, ids: [Text]) -> Bool {
 // Whether the satellite's standings reflect its limit, cases and contacts, and these warnings.
 fn State.is_watched(self, name: Str, ids: [Text], now: Moment) -> Bool {
   watch = @watches.get(name) else return false
-  bare = @bare_situation(name, now)
-  if watch.limit_m != bare.satellite.limit_m or watch.burns != @open_burns(name) { return false }
+  timetable = @timetable(name, now)
+  if watch.limit_m != timetable.satellite.limit_m or watch.burns != @open_burns(name) {
+    return false
+  }
 
-  outlook = Outlook.of(bare)
+  outlook = Outlook.of(timetable)
   for row in @standings.all().under(name) {
     if row.value().is_outdated(outlook, now) { return false }
   }
