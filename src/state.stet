@@ -143,29 +143,57 @@ pub State is saved_state.Stored {
   keeps_members = true
 
   fn rules(before: State, after: State, edit tx: Tx) {
-    // A new table won't compile until it's listed here. Give it a rule, and then write `name: _`.
+    // A new table won't compile until it's listed here, so give it a rule first.
     State {
-      people,
-      history,
+      people: _,
       satellites: _,
       warnings: _,
       contacts: _,
       standings: _,
       watches: _,
       cases: _,
+      history: _,
     } = after
 
-    check_cases(before, after, edit tx)
-    check_safety(before, after, tx)
-    check_follow_up(before, after, edit tx)
+    // A `proved require` is left to each route and job only if it's written here. The first never
+    // runs.
+    if not tx.skips_proof {
+      proved require after.passes_only_safe_burns(before, tx.now)
+    }
 
-    tx.guard_rule("history is never rewritten", history.all_old_rows(before.history, _ => false))
+    one_pending =
+      tx.keeps_rule("a satellite has at most one burn pending", after.keeps_one_pending(before))
+    proved require one_pending
 
-    tx.guard_rule(
-      "a person's name and role never change",
-      people.all_old_rows(before.people, _ => false),
+    sent_stays = tx.keeps_rule(
+      "only an operator's report ends a burn that was sent",
+      after.keeps_sent_until_reported(before, tx.user_id),
     )
+    proved require sent_stays
 
+    ends_once = tx.keeps_rule(
+      "an ending is final, and only a sent burn has an outcome",
+      after.keeps_endings(before),
+    )
+    proved require ends_once
+
+    signed_in_person = tx.keeps_rule(
+      "only its signer adds a signature",
+      after.is_signed_in_person(before, tx.user_id),
+    )
+    proved require signed_in_person
+
+    // The rest are checked as each change is saved, and aren't proved.
+    check_follow_up(before, after, edit tx)
+    check_records(before, after, edit tx)
     check_quotas(before, after, edit tx)
   }
+}
+
+fn check_records(before: State, after: State, edit tx: Tx) {
+  keeps_history = after.history.all_old_rows(before.history, _ => false)
+  tx.guard_rule("history is never rewritten", keeps_history)
+
+  keeps_people = after.people.all_old_rows(before.people, _ => false)
+  tx.guard_rule("a person's name and role never change", keeps_people)
 }

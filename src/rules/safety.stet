@@ -2,16 +2,13 @@
 // so it doesn't rely on the gathering, the review or the schedule.
 part of state
 
-// A burn is safe to fire and can be delivered, whenever it's authorized or gets the go-ahead. This
-// is only for the proof, and never runs.
-fn check_safety(before: State, after: State, tx: Tx) {
-  if not tx.skips_proof {
-    proved require every id: Text {
-      if after.cases.row(id) is some(case)
-          and case.status is :authorized | :sent
-          and before.cases.row(id)?.status != case.status {
-        before.is_clear_or_emergency(case, tx.now) and before.can_deliver(case, tx.now)
-      }
+// A burn is safe to fire and can be delivered, whenever it's authorized or gets the go-ahead.
+spec fn State.passes_only_safe_burns(self, before: State, now: Moment) -> Bool {
+  every id: Text {
+    if @cases.row(id) is some(case)
+        and case.status is :authorized | :sent
+        and before.cases.row(id)?.status != case.status {
+      before.is_clear_or_emergency(case, now) and before.can_deliver(case, now)
     }
   }
 }
