@@ -13,30 +13,22 @@ import time
 
 sys.path.insert(0, str(pathlib.Path(__file__).parent.parent / "test"))
 from serving import (
-    CASES, CONTACTS, SATELLITE, WARNINGS, accept_all, call, fill, fire, set_up, stamp, start, threats,
-    timed, timings,
+    CASES, CONTACTS, NOW, SATELLITE, WARNINGS, accept_all, authorize, call, contact, fill, fire,
+    random_warning, running_server, set_up, stamp, threats, timed, timings,
 )
 
 FIRED = int(sys.argv[1]) if sys.argv[1:] else 50
-NOW = int(time.time())
 IDS = [f"{i:080}" for i in range(WARNINGS)]
 BURN = {"at": stamp(NOW + 36_000), "delta_v_mm_s": [7, 40, -13]}
 rng = random.Random(1)
 
 
-def warning(at, revision=1):
-    return {
-        "object": "x" * 80,
-        "revision": revision,
-        "tracked_at": stamp(NOW - 3600),
-        "closest_at": stamp(NOW + 40_000 + at * 100),
-        "miss_m": [rng.randint(-5000, 5000) for _ in range(3)],
-        "drift": [[rng.randint(-3000, 3000) / 1000 for _ in range(3)] for _ in range(3)],
-    }
+def nth_warning(at, revision=1):
+    return random_warning(rng, NOW + 40_000 + at * 100, object="x" * 80, revision=revision)
 
 
-def contact(at):
-    return {"station": "x" * 80, "starts_at": stamp(NOW + at), "ends_at": stamp(NOW + at + 30_000)}
+def nth_contact(at):
+    return contact(NOW + at, station="x" * 80)
 
 
 def propose(burn=BURN):
@@ -44,11 +36,8 @@ def propose(burn=BURN):
     return "/cases/" + timed("proposal", "ana", "POST", f"{SATELLITE}/cases", proposal, 201)["id"]
 
 
-def authorize(case):
-    round = timed("case", "dora", "GET", case)["round"]
-    for name, accepts in [("nina", []), ("pia", []), ("dora", IDS)]:
-        signed = timed("signature", name, "POST", f"{case}/approve", {"round": round, "accepts": accepts})
-    assert signed["status"] == "authorized"
+def round_of(case):
+    return timed("case", "dora", "GET", case)["round"]
 
 
 def send(case):
@@ -56,27 +45,27 @@ def send(case):
 
 
 def revise(label, revision):
-    timed(label, "otto", "PUT", f"{SATELLITE}/warnings/{IDS[0]}", warning(0, revision))
+    timed(label, "otto", "PUT", f"{SATELLITE}/warnings/{IDS[0]}", nth_warning(0, revision))
 
 
 def load():
     """Leaves room for one more case, and one more fired burn."""
     set_up(limit_m=1_000_000, send_s=1, arm_s=0)
-    fill("warnings", {id: warning(at) for at, id in enumerate(IDS)})
-    call("otto", "PUT", f"{SATELLITE}/contacts/first", contact(0), 201)
+    fill("warnings", {id: nth_warning(at) for at, id in enumerate(IDS)})
+    call("otto", "PUT", f"{SATELLITE}/contacts/first", nth_contact(0), 201)
     accept_all(IDS)
     for _ in range(FIRED - 1):
-        fire([rng.choice([-1, 1]) for _ in range(3)], accepts=IDS, contact="first")
+        fire([rng.choice([-1, 1]) for _ in range(3)], accepts=IDS, contact_id="first")
 
     call("otto", "DELETE", f"{SATELLITE}/contacts/first", expect=204)
-    fill("contacts", {f"c{at}": contact(at) for at in range(CONTACTS)})
+    fill("contacts", {f"c{at}": nth_contact(at) for at in range(CONTACTS)})
     return [propose() for _ in range(CASES - 1)]
 
 
 def fire_last():
     at = int(time.time()) + 10
     case = propose(dict(BURN, at=stamp(at)))
-    authorize(case)
+    authorize(case, IDS, round_of(case))
     send(case)
     time.sleep(max(at + 1 - time.time(), 0))
     revise("warning after a sent burn's time", 2)
@@ -99,18 +88,18 @@ def run():
     cases.append(propose())
     revise("warning that reopens every case", 3)
 
-    authorize(cases[0])
+    authorize(cases[0], IDS, round_of(cases[0]))
     timed("removal of a contact", "otto", "DELETE", f"{SATELLITE}/contacts/c{CONTACTS - 1}", expect=204)
-    timed("contact", "otto", "PUT", f"{SATELLITE}/contacts/last", contact(CONTACTS), 201)
+    timed("contact", "otto", "PUT", f"{SATELLITE}/contacts/last", nth_contact(CONTACTS), 201)
     decision = {"revision": 3, "floor_m": 1, "reason": "x" * 2000}
     timed("acceptance", "dora", "POST", f"{SATELLITE}/warnings/{IDS[0]}/accept", decision)
     revise("warning that undoes an authorization", 4)
 
-    authorize(cases[0])
+    authorize(cases[0], IDS, round_of(cases[0]))
     timed("rejection", "pia", "POST", f"{cases[0]}/reject", {"reason": "x" * 2000})
-    authorize(cases[1])
+    authorize(cases[1], IDS, round_of(cases[1]))
     timed("withdrawal", "ana", "POST", f"{cases[1]}/withdraw")
-    authorize(cases[2])
+    authorize(cases[2], IDS, round_of(cases[2]))
     send(cases[2])
     cases += [propose(), propose()]
     revise("warning after sending", 5)
@@ -127,8 +116,5 @@ def run():
     assert max(timings)[0] < 1
 
 
-server = start()
-try:
+with running_server():
     run()
-finally:
-    server.kill()

@@ -6,26 +6,20 @@ and accepts threats, takes a burn to its go-ahead, and kills the server to see t
 """
 import math
 import random
-import time
 from datetime import datetime
 from fractions import Fraction
 
-from serving import CASES, CONTACTS, SATELLITE, WARNINGS, call, fill, set_up, stamp, start, timed
+from serving import (
+    CASES, CONTACTS, NOW, SATELLITE, WARNINGS, authorize, call, contact, fill, random_warning,
+    running_server, set_up, stamp, threats, timed,
+)
 
 LIMIT_M = 1_000_000
-NOW = int(time.time())
 BURN_AT, DELTA_V = NOW + 36_000, [7, 40, -13]
 
 
-def random_warning(rng, revision=1):
-    return {
-        "object": "debris",
-        "revision": revision,
-        "tracked_at": stamp(NOW - 3600),
-        "closest_at": stamp(BURN_AT + rng.randint(1, 600_000)),
-        "miss_m": [rng.randint(-5000, 5000) for _ in range(3)],
-        "drift": [[rng.randint(-3000, 3000) / 1000 for _ in range(3)] for _ in range(3)],
-    }
+def warning_after_burn(rng, revision=1):
+    return random_warning(rng, BURN_AT + rng.randint(1, 600_000), revision=revision)
 
 
 def exact_square(warning):
@@ -56,11 +50,7 @@ def raise_limit(predictions):
 
 def list_and_accept(warnings):
     """Reads every page of threats, and accepts the last one."""
-    page = timed("/threats", "dora", "GET", "/threats?limit=200")
-    listed = page["items"]
-    while page["next"]:
-        page = call("dora", "GET", f"/threats?limit=200&from={page['next']}")
-        listed += page["items"]
+    listed = threats()
     in_order = sorted(warnings, key=lambda id: (warnings[id]["closest_at"], id))
     assert [threat["warning"] for threat in listed] == in_order
     assert all(threat["cover"] == "none" and threat["stage"] == "last_contact" for threat in listed)
@@ -74,13 +64,9 @@ def run():
     """Returns the path of the case that was sent."""
     set_up(limit_m=LIMIT_M, send_s=120, arm_s=600)
     rng = random.Random(1)
-    warnings = {f"{i:080}": random_warning(rng) for i in range(WARNINGS)}
+    warnings = {f"{i:080}": warning_after_burn(rng) for i in range(WARNINGS)}
     fill("warnings", warnings)
-    contacts = {
-        f"c{i}": {"station": "Svalbard", "starts_at": stamp(NOW + i), "ends_at": stamp(NOW + i + 30_000)}
-        for i in range(CONTACTS)
-    }
-    fill("contacts", contacts)
+    fill("contacts", {f"c{i}": contact(NOW + i) for i in range(CONTACTS)})
 
     burn = {"at": stamp(BURN_AT), "delta_v_mm_s": DELTA_V}
     checked = timed("check", "ana", "POST", f"{SATELLITE}/checks", {"burn": burn})
@@ -98,37 +84,28 @@ def run():
 
     first = f"{SATELLITE}/warnings/{0:080}"
     for revision in range(2, 12):
-        timed("warning that reopens every case", "otto", "PUT", first, random_warning(rng, revision))
+        timed("warning that reopens every case", "otto", "PUT", first, warning_after_burn(rng, revision))
     timed("contact", "otto", "DELETE", f"{SATELLITE}/contacts/c{CONTACTS - 1}", expect=204)
-    for path in ["/cases", "/inbox", f"{case}/history", f"{SATELLITE}/warnings"]:
+    for path in ["/threats", "/cases", "/inbox", f"{case}/history", f"{SATELLITE}/warnings"]:
         timed(path, "dora", "GET", f"{path}?limit=200")
 
     shown = call("dora", "GET", case)
     assert shown["round"] == 12
-    for name in ["nina", "pia"]:
-        call(name, "POST", f"{case}/approve", {"round": 12})
     accepts = [concern["warning"] for concern in shown["concerns"]]
-    timed("authorization", "dora", "POST", f"{case}/approve", {"round": 12, "accepts": accepts})
+    authorize(case, accepts, round=12)
 
     # That case makes way for one that's signed in the opposite order.
     call("ana", "POST", f"{case}/withdraw")
     case = f"/cases/{ids[1]}"
-    timed("director signs first", "dora", "POST", f"{case}/approve", {"round": 12, "accepts": accepts})
-    call("pia", "POST", f"{case}/approve", {"round": 12})
-    last = timed("navigation signs last", "nina", "POST", f"{case}/approve", {"round": 12})
-    assert last["status"] == "authorized"
+    authorize(case, accepts, round=12, signers=["dora", "pia", "nina"])
     timed("go-ahead", "otto", "POST", f"{case}/send", {"contact": "c0"})
     return case
 
 
-server = start()
-try:
+with running_server():
     sent = run()
-    server.kill()
-    server.wait()
-    server = start()
+
+with running_server() as server:
     assert call("otto", "GET", sent)["status"] == "sent"
     server.terminate()
     assert server.wait(30) == 0
-finally:
-    server.kill()

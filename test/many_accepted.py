@@ -4,39 +4,27 @@
 Its argument is how many burns have fired, which is 10 unless it's given.
 """
 import sys
-import time
 
 from serving import (
-    SATELLITE, WARNINGS, accept_all, authorize, call, fill, fire, set_up, stamp, start, threats, timed,
+    NOW, SATELLITE, WARNINGS, accept_all, authorize, call, contact, fill, fire, running_server, set_up,
+    stamp, threats, timed, warning,
 )
 
 FIRED = int(sys.argv[1]) if sys.argv[1:] else 10
-NOW = int(time.time())
+DRIFT = [[0, 0, 0], [0, -3, -0.1], [0, 0, 0]]  # so that a cross-track burn helps a little
 
 
-def warning(miss_m, revision=1):
-    return {
-        "object": "debris",
-        "revision": revision,
-        "tracked_at": stamp(NOW - 7200),
-        "closest_at": stamp(NOW + 86_400),
-        "miss_m": miss_m,
-        "drift": [[0, 0, 0], [0, -3, -0.1], [0, 0, 0]],
-    }
-
-
-def book(id, start):
-    contact = {"station": "Troll", "starts_at": stamp(start), "ends_at": stamp(start + 20_000)}
-    timed("contact", "otto", "PUT", f"{SATELLITE}/contacts/{id}", contact, 201)
+def book(id, starts_at):
+    timed("contact", "otto", "PUT", f"{SATELLITE}/contacts/{id}", contact(starts_at, 20_000), 201)
 
 
 def run():
     set_up(limit_m=1000, send_s=1, arm_s=0)
     book("c1", NOW)
-    warnings = {f"w{i + 1}": warning([40, -200, 0]) for i in range(WARNINGS)}
+    warnings = {f"w{i + 1}": warning(drift=DRIFT) for i in range(WARNINGS)}
     fill("warnings", warnings)
     for _ in range(FIRED):
-        fire([0, 0, 1], accepts=warnings, contact="c1")
+        fire([0, 0, 1], accepts=warnings, contact_id="c1")
 
     proposal = {"burn": {"at": stamp(NOW + 36_000), "delta_v_mm_s": [0, 10, 0]}}
     proposed = call("ana", "POST", f"{SATELLITE}/cases", proposal, 201)
@@ -46,7 +34,7 @@ def run():
     accept_all(warnings)
 
     # The authorized burn moves a miss by 1,512 m, and each that fired by 8.64 m.
-    in_path = warning([0, 1512 + round(8.64 * FIRED), 0], revision=2)
+    in_path = warning(drift=DRIFT, miss_m=[0, 1512 + round(8.64 * FIRED), 0], revision=2)
     timed("warning that blocks the burn", "otto", "PUT", f"{SATELLITE}/warnings/w1", in_path)
     shown = call("ana", "GET", case)
     assert (shown["status"], shown["verdict"]) == ("blocked", "creates_risk")
@@ -59,8 +47,5 @@ def run():
     assert [threat["cover"] for threat in threats()] == ["accepted"] * (WARNINGS - 1)
 
 
-server = start()
-try:
+with running_server():
     run()
-finally:
-    server.kill()
