@@ -63,7 +63,25 @@ fn State.warnings_of(self, name: Str) -> List<KnownWarning> {
 fn State.contacts_of(self, name: Str) -> List<KnownContact> {
   claim @has_just_contacts(name, result)
 
-  @contacts.all().under(name).to_list().map((((_, id), contact)) => KnownContact { id, contact })
+  // `to_list` would copy each of 5,000 contacts once more, in nearly every request.
+  var found = List<KnownContact>()
+  for row in @contacts.all().under(name) {
+    invariant found.all_distinct(known => known.id)
+    invariant every known in found {
+      @contacts.row((name, known.id)) == known.contact
+        and not _rest.rows_left().has((name, known.id))
+    }
+
+    invariant every id: Text {
+      if @contacts.row((name, id)) is some(contact) {
+        _rest.rows_left().has((name, id)) or found.has(KnownContact { id, contact })
+      }
+    }
+
+    found.push(KnownContact { id: row.key().1, contact: row.value() })
+  }
+
+  found
 }
 
 fn State.has_pending_burn(self, name: Str) -> Bool {

@@ -26,5 +26,7 @@ pub data Situation {
 } where now >= Moment.epoch()
 
 pub fn Situation.timetable(self) -> Timetable {
+  claim result.now == @now and result.satellite == @satellite and result.contacts == @contacts
+
   Timetable { now: @now, satellite: @satellite, contacts: @contacts }
 }
