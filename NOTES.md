@@ -49,9 +49,8 @@ These are the ones that neither SPEC.md nor README.md gives.
   their deadline.
 - A desk that has signed the round gets `already_signed`. A deputy who wasn't called in gets
   `not_called_in`, even if their desk has signed.
-- A deputy who was called in gets the case's notices, and can reject it whenever their primary can, even
-  while it's `blocked` or `canceled`. No other deputy is called in then, and a new round starts with only
-  the deputies of desks that are late.
+- While a case is `blocked` or `canceled`, its called-in deputies can reject it whenever their primary can,
+  and no other deputy is called in. A new round starts with only the deputies of desks that are late.
 - When a seat changes hands while a case is in review without that desk's signature, the new holder is
   told. A primary gets `seated`, once the rest of the new settings have been applied to the case. Someone
   who replaces a called-in deputy is called in.

@@ -1,28 +1,25 @@
 # Satellite Dodge Approval
 
-An HTTP service that checks a proposed avoidance burn against every known close approach, and
-escalates its approval as the remaining ground contacts run out. It watches each threat until someone
-deals with it, and keeps its data on disk.
-[NOTES.md](NOTES.md) has the rules that must always hold, and the smaller ones.
+This is an HTTP service for the people who fly a fleet of satellites. When a warning says that debris
+will pass too close, an analyst proposes a small engine burn. The service checks that burn against every
+known close approach, and finds the last ground contact that can deliver its command. Three desks then
+have to sign it in time: navigation, payload and the flight director. As the contacts run out, the service
+escalates the case and calls in deputies. It watches each threat until someone deals with it, and keeps
+its data on disk.
+
+Three promises matter most, and [each is proved](#whats-proved-and-whats-only-tested):
+- A burn that solves one close approach and brings another inside the limit never passes normal review.
+- An approval is never tied to a contact that ends before the command can be sent.
+- A satellite never has two authorized burns pending.
 
 ## Running it
-Build it with `stet build`, and start it with a name and a password for the first admin:
+Build the server, and start it with a name and a password for the first admin:
 
+    stet build
     ADMIN_NAME=ada ADMIN_PASSWORD='password of ada' tmp/main
 
-It listens on `HOST` (127.0.0.1) and `PORT` (8080), and saves in the folder `DATA` (data). `HOSTS`
-lists the names that it answers to once it's deployed.
-
-To replace an admin who has left or whose password has leaked, start it with a name that's new, and
-have that admin disable the old one. `ADMIN_PASSWORD` doesn't reset the password of a name in use.
-
-Back up `DATA` before replacing a release in which the desks signed in a fixed order, since that
-release can't read it afterward. Stored cases keep their signatures. If that release had no
-`GET /threats`, then at the first start, open cases are brought up to date, and stored threats count as
-new for the `uncovered` notice. After any earlier release, the first start also rechecks sent burns and
-the cover of stored threats, and gives the notices that are owed.
-
-This takes a burn from its warning to its go-ahead. It needs curl, jq and GNU date.
+Then run this in another terminal. It hires a crew, sets up a satellite, and takes a burn from its warning
+to the go-ahead for its command. It needs bash, curl, jq and GNU date, and a server with no data yet.
 
 ```sh
 url=127.0.0.1:8080
@@ -55,7 +52,36 @@ for name in nina pia dora; do as $name POST /cases/$id/approve '{"round":1}' | j
 as otto POST /cases/$id/send '{"contact":"c1"}' | jq .status    # "sent"
 ```
 
+The server listens on `HOST` (127.0.0.1) and `PORT` (8080), and saves in the folder `DATA` (data). `HOSTS`
+lists the names that it answers to once it's deployed.
+
+To replace an admin who has left or whose password has leaked, start it with a name that's new, and
+have that admin disable the old one. `ADMIN_PASSWORD` doesn't reset the password of a name in use.
+
+## Limits to know before you rely on it
+- **People are told only through their inboxes,** so something outside has to poll an inbox to wake a
+  person. Its token lasts about 30 days, and then it has to sign in again. Notices have no id, so it has
+  to tell new ones by their time and content.
+- **Nobody is reminded to send an authorized burn.** Its threat counts as covered until the case expires.
+- **An acceptance can't be taken back.** It can only be replaced by another, or lapse.
+- **One operator's report of an outcome is enough, and is final.** `not_fired` frees the satellite for
+  another burn at once, even before the first burn's time. If it was wrong, two commands may be on
+  board, and the burn that fired can't be recorded.
+- **An admin is trusted.** One can authorize a burn alone, by hiring three approvers, seating them and
+  signing as each. An admin can also lower a limit, and no history records either.
+- **A satellite has at most 5,000 warnings, 5,000 contacts and 20 open cases.** Withdrawn and past
+  warnings count toward the 5,000 until they're forgotten, a week after their `closest_at`.
+- **With a full disk, `/healthz` gives 200 while nobody is told anything.** Writes get 507, and notices
+  wait until there's room, so watch the disk's free space separately.
+- **After a restore or a cut data file, a sent burn may show as `authorized`.** Check each authorized
+  case against what the ground stations sent.
+- **If the clock jumps past a threat and back, the threat is unlisted** until its warning is put again.
+- **A restart with the same `ADMIN_NAME` logs a false warning** that no working admin has that name. The
+  admin still works, so don't add another because of it.
+
 ## How it decides
+[NOTES.md](NOTES.md) has the rules that must always hold, and the smaller ones that aren't given here.
+
 **Miss distances.** Vectors are radial, along-track and cross-track. A burn moves a warning's miss
 vector by `drift × delta-v × time from the burn to the approach`. The `drift` comes with each
 warning, as a 3 by 3 matrix with a row for each axis of the miss. Burns that have fired since the
@@ -81,13 +107,16 @@ desk's `reserve_s` earlier, payload's is its own `reserve_s` before the director
 likewise before payload's. A case's `contacts_left` is the largest number of contacts that can still
 deliver it, of which no two overlap. Overlap goes by their whole booked times, and one that starts just
 as another ends doesn't overlap it. The case is `routine` at three or more, `urgent` at two and
-`last_contact` at one.
+`last_contact` at one. It gets an `escalated` event when it comes down to either, or is there already when
+it's opened or comes back from `canceled`. Its `plan` shows all of these.
 
-**Signatures.** The desks sign in any order, and the third signature authorizes the burn. A desk that
-hasn't signed by its deadline has its deputy called in, whichever others have signed. The deputy stays
-until a new round starts, even while the case is blocked or canceled. A burn is *pending* while it's
-`authorized` or `sent`. While another of the satellite's burns is pending, a third signature gets 409
-`burn_pending`, and so does the director's, even if it's the first or second.
+**Signatures.** A case's `concerns` are the approaches ahead that are inside the limit, with its burn or
+without it, and they're what the desks sign for. The desks sign in any order, and the third signature
+authorizes the burn. A desk that hasn't signed by its deadline has its deputy called in, whichever others
+have signed. The deputy stays until a new round starts, even while the case is blocked or canceled.
+
+A burn is *pending* while it's `authorized` or `sent`. While another of the satellite's burns is pending, a
+third signature gets 409 `burn_pending`, and so does the director's, even if it's the first or second.
 
 | Status | Meaning |
 |-|-|
@@ -126,27 +155,6 @@ more than 60 s from what was accepted, or when the warning stops being a threat.
 notice to every operator and analyst, the director's primary and whoever accepted. It changes no
 verdict, case or signature, and a director's `accepts` in emergency review isn't one.
 
-## Limits to know before you rely on it
-- **People are told only through their inboxes,** so something outside has to poll an inbox to wake a
-  person. Its token lasts about 30 days, and then it has to sign in again. Notices have no id, so it has
-  to tell new ones by their time and content.
-- **Nobody is reminded to send an authorized burn.** Its threat counts as covered until the case expires.
-- **An acceptance can't be taken back.** It can only be replaced by another, or lapse.
-- **One operator's report of an outcome is enough, and is final.** `not_fired` frees the satellite for
-  another burn at once, even before the first burn's time. If it was wrong, two commands may be on
-  board, and the burn that fired can't be recorded.
-- **An admin is trusted.** One can authorize a burn alone, by hiring three approvers, seating them and
-  signing as each. An admin can also lower a limit, and no history records either.
-- **A satellite has at most 5,000 warnings, 5,000 contacts and 20 open cases.** Withdrawn and past
-  warnings count toward the 5,000 until they're forgotten, a week after their `closest_at`.
-- **With a full disk, `/healthz` gives 200 while nobody is told anything.** Writes get 507, and notices
-  wait until there's room, so watch the disk's free space separately.
-- **After a restore or a cut data file, a sent burn may show as `authorized`.** Check each authorized
-  case against what the ground stations sent.
-- **If the clock jumps past a threat and back, the threat is unlisted** until its warning is put again.
-- **A restart with the same `ADMIN_NAME` logs a false warning** that no working admin has that name. The
-  admin still works, so don't add another because of it.
-
 ## Routes
 Send the token from `POST /login` as a bearer token. Everyone who is signed in can read the whole
 fleet. Lists return `items` and `next`, and take `limit` and `from`. Errors have an `error` code and
@@ -160,12 +168,12 @@ holds gets 409 `go_ahead_lapsed`.
 | `POST /logout`, `POST /password` | everyone | the second takes `old_password`, `new_password` |
 | `POST /people` | admin | `name`, `password`, `role`: operator, analyst or approver |
 | `POST /people/:name/disable` | admin | |
-| `PUT /satellites/:name` | admin | as above, and `lead_s` if it isn't 3,600 |
-| `PUT /satellites/:name/warnings/:id` | operator | as above. An update has a higher `revision`, and may say `"withdrawn":true` |
+| `PUT /satellites/:name` | admin | as in the example, and `lead_s` if it isn't 3,600 |
+| `PUT /satellites/:name/warnings/:id` | operator | as in the example. An update has a higher `revision`, and may say `"withdrawn":true` |
 | `POST /satellites/:name/warnings/:id/accept` | the director | `revision`, `floor_m` (0 to 1,000,000), `reason`. Returns the threat as listed |
-| `PUT`, `DELETE /satellites/:name/contacts/:id` | operator | as above |
+| `PUT`, `DELETE /satellites/:name/contacts/:id` | operator | as in the example |
 | `POST /satellites/:name/checks` | everyone | `burn`. Returns every prediction, and saves nothing |
-| `POST /satellites/:name/cases` | analyst | `burn`, and for emergency review, a reason in `emergency` |
+| `POST /satellites/:name/cases` | analyst | `burn`, and for emergency review, a reason in `emergency`. All three desks still sign |
 | `POST /cases/:id/withdraw` | analyst | |
 | `POST /cases/:id/approve` | a desk | `round`. The director lists in `accepts` each warning that ends up inside the limit |
 | `POST /cases/:id/reject` | a desk | `reason` |
@@ -177,132 +185,62 @@ holds gets 409 `go_ahead_lapsed`.
 | `GET /cases/:id`, `/cases/:id/history`, `/people`, `/satellites`, `/satellites/:name`, and its `/warnings` and `/contacts` | everyone | |
 | `GET /healthz` | anyone | |
 
-## What's proved, and what isn't
+## What's proved, and what's only tested
 The numbers are those of the rules in [NOTES.md](NOTES.md). The proofs don't rule out a crash, and they
-take the library's store on trust. A person means an account, so see [the limits](#limits-to-know-before-you-rely-on-it).
-"Really inside the limit" goes by the exact drift model, with no rounding.
+take the library's store on trust. A person means an account. "Really inside the limit" goes by the exact
+drift model. The distances that are shown are never more than the exact ones, and are short of them by
+less than 1.003 m.
 
-**Proved for every route and job,** of the stored data:
-- (1) When a burn in normal review is authorized or gets the go-ahead, it leaves no approach ahead
-  really inside the limit, (14) even one that was accepted. The burns that have fired are counted.
+**The main promises are proved of the stored data, for every route and job.**
+- (1, 14) When a burn in normal review is authorized or gets the go-ahead, it leaves no approach ahead
+  really inside the limit, even one that was accepted. The burns that have fired are counted.
 - (2) When a burn is authorized, it's tied to a contact that can still deliver the whole command in
   time. When it gets the go-ahead, such a contact is under way.
 - (3) No satellite is given a second pending burn.
-- (4) No burn is authorized without three signatures from three people, one for each desk. Each was
-  added by its signer, an approver who was that desk's primary or its called-in deputy. No signature
-  is carried over to another burn or round.
-- (7) A burn that was sent stays so until an operator reports it as fired or not fired.
-- (8) Only a burn that was sent becomes `fired` or `not_fired`. A case that's over is never removed,
-  and its status never changes.
+- (4) No burn is authorized until three people have signed its round, one for each desk. Each signature
+  was added by its signer, who was that desk's primary or its called-in deputy.
+- (7, 8) A sent burn stays so until an operator reports its outcome, and no other burn has an outcome. A
+  case that's over stays as it ended.
 
-**Proved of each decision,** for every input. To *recheck* a case or a threat is to bring it up to date
-with the warnings, contacts, settings and time. These say what a recheck or a request decides. That
-rechecks happen when they should, and that people hear of the result, isn't proved.
-
-*Distances and review*
-- (1, 2) A decision about a case uses each of the satellite's stored warnings and contacts once, and no
-  others. It leaves out no fired burn that moves a miss.
-- (1) A miss distance is never more than the exact one, and is short of it by less than 1.003 m.
-- (1) A burn in normal review is never opened or signed if it leaves an approach ahead inside the limit.
-  In emergency review, the director has named each such approach that's left when the burn is
-  authorized, even if they signed first.
-- (5) A case's concerns are exactly the approaches ahead that are inside the limit, with the burn or
-  without it, each with its time and both distances.
-- A recheck expires a case only if no contact is left. Until then, a case that passes its review is in
-  review or authorized, and one that doesn't is blocked or canceled, as in the table of statuses.
+**Each decision is proved, for every input.** To *recheck* a case or a threat is to bring it up to date
+with the warnings, contacts, settings and time. These proofs say what a recheck or a request decides, and
+not that it happens on time or that people hear of it. The claims in src/ have the details.
+- (5) A signature or a go-ahead is given only if the case already showed all that's at stake, and a recheck
+  clears the signatures if that has changed. In emergency review, the director has named each approach
+  that the burn leaves inside the limit.
+- (6, 17) A recheck calls in the deputy of each late desk, and no other. No step of a case sends one away
+  during the round.
 - (10) A recheck never leaves a case `canceled` while it has a contact and an approach ahead is really
-  inside the limit. Becoming `blocked` always gives a `blocked` event.
-
-*Signatures and sending*
-- (4) Signatures are listed in the order in which they're given, and the third, never an earlier one,
-  authorizes the burn.
-- (5) A signature or a go-ahead is given only if the stored case already showed all that's at stake.
-- (5) When a recheck leaves a case in review or authorized, it clears the signatures if the concerns
-  have changed, and keeps them if not. An approach that has simply gone by isn't a change.
-- (2, 7) The go-ahead is given only for an authorized burn, in a contact that has time for it, and always
-  marks the burn as sent.
-- (15) A recheck of a sent case, before its burn's time or after, updates its concerns and raises an alarm
-  exactly when they've changed. If it raises none, the case already showed every approach ahead that's
-  really inside the limit, with the burn or without it.
-- (7) A sent burn can be reported as not fired at any time, and as fired from its time on. A case is
-  rejected or withdrawn only while it has a `plan`. Each of those gives the status that was asked for.
-
-*A safe burn isn't held up*
-- A burn that passes its review and has a contact can be opened.
-- While its case is up to date, `clear` and in review, any desk that hasn't signed can do so. The exceptions
-  are a person who has signed already, and `burn_pending` as above.
-- While it's up to date, `clear` and authorized, it can be sent in any contact that's under way and has
-  time for it.
-
-*Contacts, deadlines and deputies*
-- (2) A case is opened or signed only with a contact that can still deliver the command. No contact
-  allows a later start than its `send_by`, and the deadlines are worked back from that as above.
-- (11) `contacts_left` and `urgency` are as described above, so contacts that overlap never count as two
-  chances. A case that isn't canceled gets an `escalated` event exactly when the count comes down to two
-  or to one, or is there already when the case is opened or comes back from `canceled`.
-- (6) A desk is late if the case is in review, and past that desk's deadline without its signature,
-  whichever others have signed. Opening or rechecking a case calls in the deputy of each late desk, and
-  no other, with an event that names them.
-- (17) No step of a case takes a desk out of `deputies_called` until a new round starts, whatever its
-  status. No deputy is carried into the next round.
-- A `seated` event names a desk's new primary exactly when the case is in review without that desk's
-  signature.
-- Until it's sent, an open case asks for a recheck within 1 ms of when it next loses a contact, a concern
-  goes by, or a deputy is due to be called in.
-- A sent case asks for a recheck at its burn's time. While it's sent, it gets one `outcome_due`, at the
-  first recheck from that time on.
-
-*Threats*
-- (9) The search for new threats misses none that's really inside the limit, among the warnings that it's
-  given. Each one that it finds is a threat, at the right distance, and wasn't really inside the limit
-  before.
-- A recheck counts a warning as a threat if it's ahead and really inside the limit. Its cover is the best
-  of the cases that it's checked against, and never one whose burn leaves it really inside the limit.
-- (16) The cases that are gathered for that check are exactly the satellite's sent or authorized case, or
-  if it has none, its cases in review.
-- (12) A threat's stage follows from its last chance, as above. No stage changes, and no threat goes by,
-  before the time that's worked out for the next recheck.
-- (12) A threat that's still ahead is picked for an `uncovered` notice exactly when its cover is `none` and
-  it has lost a cover, has a worse stage, or is new and worse than `routine`.
-- (13) An acceptance is given only for the stored revision, and only by the director's primary, or the
-  deputy at `late` or `no_contact`.
+  inside the limit.
+- (11) A plan has the latest `send_by` that any contact allows, and contacts that overlap never count as two
+  chances.
+- (15) A recheck of a sent case raises an alarm exactly when its concerns have changed.
+- (9, 12) Among the warnings that are looked at, none that has really come inside the limit is missed. A
+  threat that's ahead is picked for an `uncovered` notice exactly as [described above](#watching-a-threat).
 - (13) An acceptance is given or kept only if the exact miss is at least its floor, with and without any
-  sent burn that it's checked against. A recheck ends it exactly when the rounded miss is under the floor,
-  the time has moved by over 60 s, or the warning has stopped being a threat.
-- (14) Accepting or rechecking a threat changes nothing that a review reads: no case, warning, contact,
-  setting or person.
+  sent burn that it's checked against.
+- (16) The cases that are offered as cover are exactly the satellite's pending one, or if it has none,
+  those in review.
+- A safe burn isn't held up. A `clear` burn that has a contact can be proposed, and while its case is up to
+  date, each desk can sign it and an operator can send it. The exceptions are `burn_pending`, a person who
+  has signed already, and the quota of open cases.
 
-**Checked as each change is saved,** and not proved. A change is refused unless:
-- it leaves an authorized burn up to date with any settings, warnings or contacts that it changed;
-- (9) it saves a notice of any new threats for every operator and analyst;
-- (12) it leaves the satellite's stages up to date, and saves a notice for the right people if an
-  uncovered threat's stage is worse;
-- (13) it leaves no acceptance standing for a miss below its floor;
-- it rewrites no history, name or role, and keeps to the quotas.
+**Some rules are checked as each change is saved, and aren't proved.** A change is refused unless it leaves
+an authorized burn and the threats' stages up to date, (9, 12) saves a notice of any new threat or worse
+uncovered stage for the right people, and (13) leaves no acceptance standing for a miss below its floor. It
+also has to keep to the quotas, and rewrite no history, name or role.
 
-**Only tested,** apart from those checks:
-- That a case is rechecked when news comes, and at the time that it asks for. So it's only tested
-  that escalations, calls to deputies and reminders happen on time, that a returning threat reaches a
-  canceled case, and that news reaches a sent one. A signature or a go-ahead doesn't rely on that, since
-  each rechecks its case first.
-- That events are saved in the history and reach the right inboxes. That includes telling a new
-  primary, someone who replaces a deputy who was called in, and the admins of a call to a disabled
-  deputy. src/timeline.tests, src/seating.tests and src/alarm.tests compare the inboxes with plain models.
-- That a change gives just one notice of its threats, with the right count and list. src/threats.tests
-  compares those with a plain model.
-- That threats are rechecked on time, after a restart and at each change that can move them, and against
-  the right contacts, fired burns and open cases. Also that a change gives just one `uncovered` notice,
-  which comes last. src/watch_model.tests compares the list and the inboxes with a plain model.
-- What `GET /threats` shows, with its plans, order, pages and filters, the `accepted` notice, and which
-  refusal an acceptance gets.
-- That a go-ahead is repeated, under its idempotency key, only while it holds. The proofs above are
-  about the first time that it's given.
-- That routes store the warnings, contacts and outcomes that they're sent, and accept a valid request,
-  such as one with a time that has only just passed.
-- What the first start does with an earlier release's data.
-- Which refusal a burn or a signature gets, that an emergency burn can be signed in any order, that
-  only the director lists `accepts`, and that a deputy can reject a blocked or canceled case.
-- Signing in, the other roles, races, and recovery from crashes.
+**The rest is only tested.** Much of it is compared with plain models, over generated steps.
+- It's only tested that cases and threats are rechecked when news comes, when their time comes and after a
+  restart, and that threats are rechecked against the right contacts and burns. So escalations, calls to
+  deputies, reminders and alarms are only tested to come on time. A signature or a go-ahead doesn't rely
+  on that, since each rechecks its case first.
+- It's only tested that events reach the history and the right inboxes, once each and in order.
+- What the routes store and show is only tested, and so is which refusal a request gets. That includes
+  repeating a go-ahead under its idempotency key, since the proofs are about the first time that it's given.
+- Signing in, the other roles, races, recovery from crashes and an earlier release's data are only tested.
+
+To check it all, run `stet prove --thorough` and `stet test --thorough --scripts`.
 
 ## The largest load that was measured
 slow/every_request.py times the built server with a satellite at every quota: 5,000 warnings, 5,000
@@ -320,3 +258,11 @@ tracked after it.
 
 The scripts in slow/ take minutes, so run them by hand, from an empty folder, with the built program's
 path in `PROGRAM` and a free `PORT`. `stet test --scripts` runs the lighter ones in test/.
+
+## Replacing an earlier release
+Back up `DATA` first. A release in which the desks signed in a fixed order can't read it afterward.
+
+Stored cases keep their signatures. The first start rechecks sent burns and the cover of stored threats,
+and gives the notices that are owed. If the earlier release had no `GET /threats`, it also brings open
+cases up to date, and counts stored threats as new for the `uncovered` notice. If it has any of that to
+save and the disk is full, the server doesn't start.
